@@ -1,0 +1,24 @@
+# Notes
+
+## Open questions
+The spec is silent on these, so each has a decision that the owner may want to change.
+
+- **How is a stay counted?** In nights at the destination, from the local date of landing to the
+  local date of the flight home. A night in the air doesn't count. Some airlines count from the day
+  of departure, which would open cheap fares a day sooner after an overnight flight.
+- **What does a fare cover?** One whole journey in one direction, however it's routed. A round trip
+  takes two fares, and the stay has to satisfy both. Fares for single flights aren't added up to
+  price a connection.
+- **How long may a connection be?** The spec has only a minimum, but without a maximum next week's
+  flight would be a connection. The airline's data gives one for each airport.
+
+## What must always hold
+1. I'm never offered a dead end. Every option is part of a whole round trip that has everything
+   I've already chosen.
+2. I can make every connection, and I never fly home before I've arrived.
+3. I'm never quoted a fare whose conditions my trip breaks.
+4. The price beside an option is one I can really have by going on from it, and no trip with that
+   option is cheaper.
+5. No trip is hidden from me, whatever order I choose things in.
+6. Every date and time is the one on the clock at that airport, even after a night in the air.
+7. The itinerary that prints is the trip I was looking at, and its fares add up to the price I saw.
