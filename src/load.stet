@@ -1,15 +1,25 @@
 // Turns the airline's files into values that have been checked. README.md describes the columns.
 import csv
+import time
 import tzdata
 import ./airport { Airport, AirportId }
+import ./calendar { Day, Season }
+import ./flight { Service }
 import ./rows { BadRow }
 
 type Code = Text where is_code(it), "must be capital letters and digits"
 type Name = Text where is_printable(it), "must be one line of text"
 type Minutes = Int where 0 <= it <= 65_535
+type FlightMinutes = Int where 1 <= it <= 65_535
+type Weekdays = Text where is_weekdays(it), "must be digits from 1 for Monday to 7, as in 135"
 
 fn is_code(text: Str) -> Bool {
   not text.is_empty() and text.bytes.all(byte => byte is 'A'..='Z' | '0'..='9')
+}
+
+// Timetables often have a dot or a dash for each day off, as in 1.3.5..
+fn is_weekdays(text: Str) -> Bool {
+  text.bytes.all(byte => byte is '1'..='7' | '.' | '-') and text.bytes.any(byte => byte.is_digit())
 }
 
 fn is_printable(text: Str) -> Bool {
@@ -47,4 +57,65 @@ pub fn airports(text: Str) -> List<Frozen<Airport>> {
 
   found.sort_by(each => each.code[..])
   List.filled_by(found.size, at => Frozen.of(Airport { ..found[at], id: AirportId(at) }))
+}
+
+fn airport_named(known: [Frozen<Airport>], code: Str) -> Frozen<Airport> {
+  known.first_where(each => each.code == code)
+    else fail BadRow { message: "unknown airport {code}" }
+}
+
+fn route(known: [Frozen<Airport>], from: Str, to: Str) -> (Frozen<Airport>, Frozen<Airport>) {
+  if from == to { fail BadRow { message: "from and to are the same airport" } }
+  (airport_named(known, from), airport_named(known, to))
+}
+
+// A blank cell sets no limit.
+fn season(weekdays: Weekdays?, first_date: time.Date?, last_date: time.Date?) -> Season {
+  first = first_date.map(date => date.day_number()) else calendar.earliest
+  last = last_date.map(date => date.day_number()) else calendar.latest
+  if first > last { fail BadRow { message: "first_date is after last_date" } }
+
+  var runs = [weekdays is none; 7]
+  if weekdays is some(digits) {
+    for index in 0..7 { runs[index] = digits.contains("{index + 1}") }
+  }
+
+  Season { first, last, weekdays: runs }
+}
+
+data FlightRow is csv.Csv {
+  flight: Code,
+  from: Code,
+  to: Code,
+  departs: time.TimeOfDay,
+  minutes: FlightMinutes,
+  weekdays: Weekdays?,
+  first_date: time.Date?,
+  last_date: time.Date?,
+}
+
+pub fn services(text: Str, known: [Frozen<Airport>]) -> List<Service> {
+  var found = List<Service>(), seasons = Map<(Text, AirportId), List<Season>>()
+  rows.for_each<FlightRow>("flights.csv", text, row => {
+    (from, to) = route(known, row.from, row.to)
+    runs = season(row.weekdays, row.first_date, row.last_date)
+
+    // An agent books by number, airport and date, so those have to name just one flight.
+    edit earlier = seasons.get_or_insert((row.flight, from.id), [])
+    if earlier.any(other => other.overlaps(runs)) {
+      fail BadRow { message: "{row.flight} already leaves {row.from} on one of these days" }
+    }
+
+    earlier.push(runs)
+    found.push(Service {
+      number: row.flight,
+      from,
+      to,
+      departs: row.departs,
+      duration: 1m * row.minutes,
+      season: runs,
+    })
+  })
+
+  found
 }

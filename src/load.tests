@@ -1,3 +1,5 @@
+import ./fixtures
+
 const airport_columns = "code,city,time_zone,min_connection,max_connection\n"
 
 fn airport_mistake(text: Str) -> Text {
@@ -30,4 +32,26 @@ test airport_mistake {
   "code,city,time_zone,terminal" => "airports.csv, line 1: unknown column 'terminal'"
   "code,city,time_zone"          => "airports.csv, line 1: missing column 'min_connection'"
   ""                             => "airports.csv, line 1: missing column 'code'"
+}
+
+fn flight_mistake(row: Str) -> Text {
+  _ = fixtures.flights(["K1,BOS,ORD,08:00,150,135,2027-03-01,2027-03-31", row]) catch e {
+    return "{e}".trim_prefix("flights.csv, line 3: ")
+  }
+
+  "accepted"
+}
+
+test flight_mistake {
+  "K2,BOS,XXX,08:00,150,,,"                     => "unknown airport XXX"
+  "K2,BOS,BOS,08:00,150,,,"                     => "from and to are the same airport"
+  "K2,BOS,ORD,24:00,150,,,"                     => "departs must be a time of day, such as 09:30"
+  "K2,BOS,ORD,08:00,0,,,"                       => "minutes must be 1 to 65535"
+  "K2,BOS,ORD,08:00,150,8,,"                    => "weekdays must be digits from 1 for Monday to 7, as in 135"
+  "K2,BOS,ORD,08:00,150,,2027-02-30,"           => "first_date must be a date, such as 2026-01-02"
+  "K2,BOS,ORD,08:00,150,,2027-03-02,2027-03-01" => "first_date is after last_date"
+  "K1,BOS,DEN,09:00,150,,2027-03-31,"           => "K1 already leaves BOS on one of these days"
+  "K1,BOS,DEN,09:00,150,,2027-04-01,"           => "accepted"
+  "K1,BOS,DEN,09:00,150,246,,"                  => "accepted"
+  "K1,ORD,DEN,12:00,150,,,"                     => "accepted"
 }

@@ -1,0 +1,33 @@
+// Small airlines for tests, written as rows of the files that the program loads.
+import time
+import ./flight { Flight, Sale }
+import ./load
+
+const airports = """
+  code,city,time_zone,min_connection,max_connection
+  AKL,Auckland,Pacific/Auckland,60,360
+  BOS,Boston,America/New_York,40,300
+  DEL,Delhi,Asia/Kolkata,60,360
+  DEN,Denver,America/Denver,30,240
+  HNL,Honolulu,Pacific/Honolulu,60,360
+  LHR,London,Europe/London,90,360
+  ORD,Chicago,America/Chicago,50,300
+  SFO,San Francisco,America/Los_Angeles,45,360
+  """
+
+const flight_columns = "flight,from,to,departs,minutes,weekdays,first_date,last_date"
+
+// 2027-03-01 is a Monday.
+pub fn sale(now: Str = "2027-03-01T00:00:00Z", days: u16 = 365) -> Sale {
+  Sale { now: time.parse(now) else panic("that's a time"), days }
+}
+
+// A row for a flight that runs only on this day of March 2027.
+pub fn on_march(day: Int, service: Str) -> Text {
+  "{service},,2027-03-{day.zero_pad(2)},2027-03-{day.zero_pad(2)}"
+}
+
+pub fn flights(rows: [Text], on: Sale = sale()) -> List<Frozen<Flight>> {
+  services = load.services("{flight_columns}\n{rows.join("\n")}", load.airports(airports))
+  flight.on_sale(services, on)
+}

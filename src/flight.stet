@@ -1,0 +1,82 @@
+// The timetable, and the dated flights that it stands for.
+import time
+import zone
+import ./airport { Airport }
+import ./calendar { Day, Season }
+
+// A line of the timetable. `departs` is on the clock at `from`.
+pub data Service {
+  number: Text,
+  from: Frozen<Airport>,
+  to: Frozen<Airport>,
+  departs: time.TimeOfDay,
+  duration: Duration,
+  season: Season,
+}
+
+// An instant, with the date and time that an airport's clocks show then.
+pub data Stamp { at: Moment, day: Day, clock: time.TimeOfDay }
+
+// A flight's position among all of the flights on sale, which are in order of departure.
+pub type FlightId = distinct Int
+
+// A service on one day.
+pub data Flight {
+  id: FlightId,
+  number: Text,
+  from: Frozen<Airport>,
+  to: Frozen<Airport>,
+  departure: Stamp,
+  arrival: Stamp,
+  // How many days after the booking it leaves, by the calendar at `from`.
+  days_ahead: Int,
+}
+
+// What's on sale: the flights that leave after `now`, up to `days` days after today.
+pub data Sale { now: Moment, days: u16 }
+
+fn stamp(place: Airport, at: Moment) -> Stamp {
+  local = place.zone.to_local(at)
+  Stamp { at, day: local.date.day_number(), clock: local.time }
+}
+
+// A time that the clocks show twice is the first of the two. One that they skip is put off by the
+// length of the skip, so that 02:30 becomes 03:30.
+fn Service.leaves_at(self, day: Day) -> Moment {
+  scheduled = zone.LocalTime { date: time.Date.from_day_number(day), time: @departs }
+  match @from.zone.to_moment(scheduled) {
+    :unique(at) | :ambiguous(at, _) | :skipped(_, at) => at
+  }
+}
+
+fn Service.flight(self, id: FlightId, leaves: Moment, now: Moment) -> Flight {
+  departure = stamp(@from.value, leaves)
+  Flight {
+    id,
+    number: @number,
+    from: @from,
+    to: @to,
+    departure,
+    arrival: stamp(@to.value, leaves + @duration),
+    days_ahead: departure.day - stamp(@from.value, now).day,
+  }
+}
+
+// Returns the flights in order of departure.
+pub fn on_sale(services: [Service], sale: Sale) -> List<Frozen<Flight>> {
+  var departures = List<(Moment, Size)>()
+  for index, service in services {
+    today = stamp(service.from.value, sale.now).day
+    for day in today..=min(service.season.last, today + sale.days) {
+      if not service.season.has(day) { continue }
+      leaves = service.leaves_at(day)
+      if leaves > sale.now { departures.push((leaves, index)) }
+    }
+  }
+
+  departures.sort()
+  List.filled_by(departures.size, at => {
+    (leaves, index) = departures[at]
+    Frozen.of(services[index].flight(FlightId(at), leaves, sale.now))
+  })
+}
