@@ -1,0 +1,54 @@
+import ./fixtures { flights, on_march }
+
+// Lists the journeys that have a connection.
+fn connections(rows: [Text]) -> List<Text> {
+  var found = List<Text>()
+  for_each(flights(rows), each => {
+    if each.stops() > 0 { found.push(each.flights().map(leg => leg.number).join("+")) }
+  })
+
+  found
+}
+
+test "a connection is from the airport's minimum to its maximum, to the minute" {
+  // K1 lands at 09:30, and Chicago allows 50 minutes to 5 hours.
+  expect connections([
+    on_march(5, "K1,BOS,ORD,08:00,150"),
+    on_march(5, "GONE,ORD,DEN,09:00,150"),
+    on_march(5, "TIGHT,ORD,DEN,10:19,150"),
+    on_march(5, "MIN,ORD,DEN,10:20,150"),
+    on_march(5, "MAX,ORD,DEN,14:30,150"),
+    on_march(5, "LONG,ORD,DEN,14:31,150"),
+    on_march(5, "ELSEWHERE,SFO,HNL,10:00,300"),
+  ]) == ["K1+MIN", "K1+MAX"]
+}
+
+test "a connection can be after midnight" {
+  expect connections([on_march(5, "K1,BOS,ORD,22:00,150"), on_march(6, "K2,ORD,DEN,00:20,150")])
+    == ["K1+K2"]
+}
+
+test "an hour that the clocks skip is no time to change planes in" {
+  // From 01:45 to 03:15 is only half an hour on this night.
+  expect connections([on_march(14, "K1,BOS,ORD,00:15,150"), on_march(14, "K2,ORD,DEN,03:15,150")])
+    == []
+}
+
+test "a journey has two stops at most" {
+  expect connections([
+    on_march(5, "K1,BOS,ORD,06:00,150"),
+    on_march(5, "K2,ORD,DEN,09:00,150"),
+    on_march(5, "K3,DEN,SFO,11:30,150"),
+    on_march(5, "K4,SFO,HNL,14:00,330"),
+  ]) == ["K1+K2", "K1+K2+K3", "K2+K3", "K2+K3+K4", "K3+K4"]
+}
+
+test "a journey never comes back to an airport" {
+  expect connections([
+    on_march(5, "K1,BOS,ORD,06:00,150"),
+    on_march(5, "BACK1,ORD,BOS,09:00,150"),
+    on_march(5, "K2,ORD,DEN,09:00,150"),
+    on_march(5, "BACK2,DEN,ORD,11:30,150"),
+    on_march(5, "BACK3,DEN,BOS,11:30,240"),
+  ]) == ["K1+K2", "K2+BACK3"]
+}
