@@ -1,5 +1,6 @@
 // Small airlines for tests, written as rows of the files that the program loads.
 import time
+import ./fare { Fare }
 import ./flight { Flight, Sale }
 import ./load
 
@@ -30,4 +31,27 @@ pub fn on_march(day: Int, service: Str) -> Text {
 pub fn flights(rows: [Text], on: Sale = sale()) -> List<Frozen<Flight>> {
   services = load.services("{flight_columns}\n{rows.join("\n")}", load.airports(airports))
   flight.on_sale(services, on)
+}
+
+const fare_conditions = [
+  "weekdays", "first_date", "last_date", "advance_days", "max_stops", "via", "min_nights",
+  "max_nights", "saturday_night", "mixes",
+]
+
+// A fare is written as its first four cells and then just the conditions that it has, as in
+// "SAVER,BOS,ORD,99;min_nights=3;mixes=no".
+fn fare_row(short: Str) -> Text {
+  parts = short.split(';').list()
+  cells = fare_conditions.map(name => {
+    setting = parts.first_where(part => part.starts_with("{name}=")) else return ""
+    "{setting[name.size + 1..]}"
+  })
+
+  expect cells.count(cell => not cell.is_empty()) == parts.size - 1
+  "{parts[0]},{cells.join(",")}"
+}
+
+pub fn fares(rows: [Text]) -> List<Frozen<Fare>> {
+  header = "fare,from,to,price,{fare_conditions.join(",")}"
+  load.fares("{header}\n{rows.map(row => fare_row(row)).join("\n")}", load.airports(airports))
 }

@@ -4,6 +4,7 @@ import time
 import tzdata
 import ./airport { Airport, AirportId }
 import ./calendar { Day, Season }
+import ./fare { Fare, Price }
 import ./flight { Service }
 import ./rows { BadRow }
 
@@ -115,6 +116,61 @@ pub fn services(text: Str, known: [Frozen<Airport>]) -> List<Service> {
       duration: 1m * row.minutes,
       season: runs,
     })
+  })
+
+  found
+}
+
+type Answer = yes | no
+type Stops = u16 where it <= 2
+
+data FareRow is csv.Csv {
+  fare: Code,
+  from: Code,
+  to: Code,
+  price: Price,
+  weekdays: Weekdays?,
+  first_date: time.Date?,
+  last_date: time.Date?,
+  advance_days: u16?,
+  max_stops: Stops?,
+  via: Text?,
+  min_nights: u16?,
+  max_nights: u16?,
+  saturday_night: Answer?,
+  mixes: Answer?,
+}
+
+fn via_airports(known: [Frozen<Airport>], codes: Text?) -> List<AirportId>? {
+  listed = try codes
+  var places = List<AirportId>()
+  for code in listed.words() { places.push(airport_named(known, code).id) }
+  places
+}
+
+pub fn fares(text: Str, known: [Frozen<Airport>]) -> List<Frozen<Fare>> {
+  var found = List<Frozen<Fare>>()
+  rows.for_each<FareRow>("fares.csv", text, row => {
+    (from, to) = route(known, row.from, row.to)
+    min_nights = row.min_nights else 0
+    if row.max_nights is some(most) and min_nights > most {
+      fail BadRow { message: "min_nights is above max_nights" }
+    }
+
+    found.push(Frozen.of(Fare {
+      code: row.fare,
+      from: from.id,
+      to: to.id,
+      price: row.price,
+      season: season(row.weekdays, row.first_date, row.last_date),
+      advance_days: row.advance_days else 0,
+      max_stops: row.max_stops else 2,
+      via: via_airports(known, row.via),
+      min_nights,
+      max_nights: row.max_nights,
+      needs_saturday_night: row.saturday_night == :yes,
+      mixes: row.mixes != :no,
+    }))
   })
 
   found

@@ -55,3 +55,19 @@ test flight_mistake {
   "K1,BOS,DEN,09:00,150,246,,"                  => "accepted"
   "K1,ORD,DEN,12:00,150,,,"                     => "accepted"
 }
+
+fn fare_mistake(row: Str) -> Text {
+  _ = fixtures.fares([row]) catch e { return "{e}".trim_prefix("fares.csv, line 2: ") }
+  "accepted"
+}
+
+test fare_mistake {
+  "Y,BOS,ORD,0"                            => "accepted"
+  "Y,BOS,ORD,-1"                           => "price must be 0 to 1000000000000"
+  "Y,BOS,ORD,9.999"                        => "price must be a number with at most 2 decimal places"
+  "Y,BOS,XXX,99"                           => "unknown airport XXX"
+  "Y,BOS,SFO,99;via=ORD XXX"               => "unknown airport XXX"
+  "Y,BOS,ORD,99;max_stops=3"               => "max_stops must be at most 2"
+  "Y,BOS,ORD,99;min_nights=3;max_nights=2" => "min_nights is above max_nights"
+  "Y,BOS,ORD,99;saturday_night=maybe"      => "saturday_night must be one of the allowed values (yes, no)"
+}

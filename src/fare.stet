@@ -1,0 +1,59 @@
+// Fares, and their conditions. A fare pays for one journey, so a round trip takes two.
+import ./airport { AirportId }
+import ./calendar { Day, Season }
+import ./journey { Journey }
+
+pub type Money = Decimal(2)
+pub type Price = Money where 0 <= it <= 1_000_000_000_000
+
+pub data Fare {
+  code: Text,
+  from: AirportId,
+  to: AirportId,
+  price: Price,
+
+  // These are conditions on the journey that it pays for.
+  season: Season,
+  advance_days: u16,
+  max_stops: u16,
+  via: List<AirportId>?,  // The only airports where it may connect.
+
+  // These are conditions on the whole trip.
+  min_nights: u16,
+  max_nights: u16?,
+  needs_saturday_night: Bool,
+  mixes: Bool,  // If false, the other journey's fare has to have the same code.
+}
+
+// The local dates on which a traveler lands at the destination and leaves it.
+pub data Stay { arrives: Day, leaves: Day }
+
+pub fn Stay.nights(self) -> Int { @leaves - @arrives }
+
+fn Stay.has_saturday_night(self) -> Bool {
+  nights_before_saturday = (6 - calendar.weekday(@arrives)).floor_mod(7)
+  nights_before_saturday < @nights()
+}
+
+fn Fare.allows_stop(self, place: AirportId) -> Bool {
+  if @via is some(places) { places.has(place) } else { true }
+}
+
+pub fn Fare.allows_journey(self, route: Journey) -> Bool {
+  if route.second is some(second) and not @allows_stop(second.from.id) { return false }
+  if route.third is some(third) and not @allows_stop(third.from.id) { return false }
+  route.from().id == @from
+    and route.to().id == @to
+    and route.stops() <= @max_stops
+    and @season.has(route.departure().day)
+    and route.first.days_ahead >= @advance_days
+}
+
+pub fn Fare.allows_stay(self, stay: Stay) -> Bool {
+  if @max_nights is some(most) and stay.nights() > most { return false }
+  stay.nights() >= @min_nights and (stay.has_saturday_night() or not @needs_saturday_night)
+}
+
+pub fn Fare.combines_with(self, other: Fare) -> Bool {
+  @code == other.code or (@mixes and other.mixes)
+}

@@ -1,0 +1,49 @@
+// Round trips. Only this module can make one, so every Trip can really be flown at its price.
+import ./fare { Fare, Money, Stay }
+import ./journey { Journey }
+
+pub table Way | title: Str {
+  out         | "Out"
+  home        | "Home"
+}
+
+// Half of a round trip: a journey, and the fare that pays for it.
+pub data Half { journey: Journey, fare: Frozen<Fare> }
+
+pub type Trip { pub readonly out: Half, pub readonly home: Half }
+
+pub fn stay_between(out: Journey, home: Journey) -> Stay {
+  Stay { arrives: out.arrival().day, leaves: home.departure().day }
+}
+
+// Turning around at the destination takes as long as a connection there.
+fn is_round_trip(out: Journey, home: Journey) -> Bool {
+  out.to().id == home.from().id
+    and home.to().id == out.from().id
+    and home.departure().at - out.arrival().at >= out.to().min_connection
+}
+
+fn is_allowed(out: Half, home: Half) -> Bool {
+  stay = stay_between(out.journey, home.journey)
+  is_round_trip(out.journey, home.journey)
+    and out.fare.allows_stay(stay)
+    and home.fare.allows_stay(stay)
+    and out.fare.allows_journey(out.journey)
+    and home.fare.allows_journey(home.journey)
+    and out.fare.combines_with(home.fare.value)
+}
+
+pub fn Trip.of(take out: Half, take home: Half) -> Trip? {
+  if is_allowed(out, home) { Trip { out, home } } else { none }
+}
+
+pub fn Trip.half(self, way: Way) -> read Half {
+  match way {
+    :out => @out
+    :home => @home
+  }
+}
+
+pub fn Trip.price(self) -> Money { Money(@out.fare.price) + Money(@home.fare.price) }
+pub fn Trip.stay(self) -> Stay { stay_between(@out.journey, @home.journey) }
+pub fn Trip.travel_time(self) -> Duration { @out.journey.duration() + @home.journey.duration() }
