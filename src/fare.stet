@@ -49,8 +49,10 @@ pub fn Fare.allows_journey(self, route: Journey) -> Bool {
     and route.first.days_ahead >= @advance_days
 }
 
+pub fn Fare.is_too_long(self, nights: Int) -> Bool { @max_nights is some(most) and nights > most }
+
 pub fn Fare.allows_stay(self, stay: Stay) -> Bool {
-  if @max_nights is some(most) and stay.nights() > most { return false }
+  if @is_too_long(stay.nights()) { return false }
   stay.nights() >= @min_nights and (stay.has_saturday_night() or not @needs_saturday_night)
 }
 

@@ -1,5 +1,6 @@
 // Small airlines for tests, written as rows of the files that the program loads.
 import time
+import ./airline { Airline }
 import ./fare { Fare }
 import ./flight { Flight, Sale }
 import ./load
@@ -54,4 +55,8 @@ fn fare_row(short: Str) -> Text {
 pub fn fares(rows: [Text]) -> List<Frozen<Fare>> {
   header = "fare,from,to,price,{fare_conditions.join(",")}"
   load.fares("{header}\n{rows.map(row => fare_row(row)).join("\n")}", load.airports(airports))
+}
+
+pub fn airline_of(flight_rows: [Text], fare_rows: [Text], on: Sale = sale()) -> Airline {
+  Airline.new(load.airports(airports), flights(flight_rows, on), fares(fare_rows))
 }

@@ -7,6 +7,10 @@ pub table Way | title: Str {
   home        | "Home"
 }
 
+pub fn Way.other(self) -> Way {
+  if self == :out { :home } else { :out }
+}
+
 // Half of a round trip: a journey, and the fare that pays for it.
 pub data Half { journey: Journey, fare: Frozen<Fare> }
 

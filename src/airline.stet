@@ -1,0 +1,43 @@
+// All that the airline has on sale, arranged for searching.
+import ./airport { Airport, AirportId }
+import ./fare { Fare }
+import ./flight { Flight }
+import ./journey { Journey }
+
+// The journeys from one airport to another, and the fares for them.
+pub data Route { journeys: List<Journey> = [], fares: List<Frozen<Fare>> = [] }
+
+// The round trips from one airport to another pair a journey of `out` with one of `home`.
+pub data Market { out: Frozen<Route>, home: Frozen<Route> }
+
+// An AirportId or a FlightId is a position in one of these lists.
+pub data Airline {
+  airports: List<Frozen<Airport>>,
+  flights: List<Frozen<Flight>>,
+  markets: List<Market>,
+}
+
+pub fn Airline.new(
+  take airports: List<Frozen<Airport>>,
+  take flights: List<Frozen<Flight>>,
+  fares: [Frozen<Fare>],
+) -> Airline {
+  var routes = Map<(AirportId, AirportId), Route>()
+
+  // With the cheapest fares first, the search can skip most of the rest.
+  for each in fares.sorted_by(each => each.price) {
+    routes.get_or_insert((each.from, each.to), Route {}).fares.push(each)
+  }
+
+  journey.for_each(flights, each => {
+    if edit routes.get((each.from().id, each.to().id)) is some(route) { route.journeys.push(each) }
+  })
+
+  Airline { airports, flights, markets: pair_up(routes) }
+}
+
+fn pair_up(take routes: Map<(AirportId, AirportId), Route>) -> List<Market> {
+  var frozen = Map<(AirportId, AirportId), Frozen<Route>>()
+  for ends, route in take routes { frozen[ends] = Frozen.of(route) }
+  frozen.filter_map(((from, to), out) => Market { out, home: try frozen.get((to, from)) })
+}

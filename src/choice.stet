@@ -1,0 +1,61 @@
+// What an agent can choose. Each choice is a fact about one of a trip's two journeys, so they can
+// be made in any order.
+import ./airport { AirportId }
+import ./calendar { Day }
+import ./flight { FlightId }
+import ./journey { Journey }
+import ./trip { Trip, Way }
+
+pub type Choice =
+  | origin(AirportId)
+  | destination(AirportId)
+  | day(Way, Day)  // The local date on which the journey's first flight leaves.
+  | nonstop(Way)
+  | via(Way, AirportId)
+  | flight(Way, FlightId)
+
+// The journey that this choice is about.
+pub fn Choice.way(self) -> Way {
+  match self {
+    :origin(_) | :destination(_) => :out
+    :day(way, _) | :nonstop(way) | :via(way, _) | :flight(way, _) => way
+  }
+}
+
+pub fn Choice.describes(self, route: Journey) -> Bool {
+  match self {
+    :origin(place) => route.from().id == place
+    :destination(place) => route.to().id == place
+    :day(_, day) => route.departure().day == day
+    :nonstop(_) => route.second is none
+    :via(_, place) => route.second?.from.id == place or route.third?.from.id == place
+    :flight(_, id) => route.first.id == id or route.second?.id == id or route.third?.id == id
+  }
+}
+
+pub fn Choice.is_in(self, whole: Trip) -> Bool { @describes(whole.half(@way()).journey) }
+
+// Returns whether a trip with all of these choices could take `route` this way.
+pub fn all_allow(chosen: [Choice], way: Way, route: Journey) -> Bool {
+  chosen.all(each => each.way() != way or each.describes(route))
+}
+
+// Lists every choice that's about this way and describes `route`.
+pub fn describing(way: Way, route: Journey) -> List<Choice> {
+  var found: List<Choice> = [:day(way, route.departure().day), :flight(way, route.first.id)]
+  if way == :out {
+    found.extend([:origin(route.from().id), :destination(route.to().id)])
+  }
+
+  if route.second is some(second) {
+    found.extend([:via(way, second.from.id), :flight(way, second.id)])
+  } else {
+    found.push(:nonstop(way))
+  }
+
+  if route.third is some(third) {
+    found.extend([:via(way, third.from.id), :flight(way, third.id)])
+  }
+
+  found
+}

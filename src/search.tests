@@ -1,0 +1,68 @@
+import ./airline { Airline }
+import ./fixtures { airline_of, on_march }
+
+// The cheap fare needs three nights, so only the 2nd to the 5th has it. Nothing comes home after
+// the flight out on the 9th.
+fn shuttle() -> Airline {
+  airline_of(
+    [
+      on_march(2, "OUT2,BOS,ORD,08:00,150"),
+      on_march(3, "OUT3,BOS,ORD,08:00,150"),
+      on_march(4, "HOME4,ORD,BOS,18:00,150"),
+      on_march(5, "HOME5,ORD,BOS,18:00,150"),
+      on_march(9, "OUT9,BOS,ORD,08:00,150"),
+    ],
+    ["Y,BOS,ORD,300", "Y,ORD,BOS,310", "Q,BOS,ORD,100;min_nights=3", "Q,ORD,BOS,110;min_nights=3"],
+  )
+}
+
+fn flight_named(carrier: Airline, way: Way, number: Str) -> Choice {
+  found = carrier.flights.first_where(each => each.number == number) else panic("it's listed")
+  :flight(way, found.id)
+}
+
+fn flight_prices(carrier: Airline, chosen: [Choice], way: Way) -> List<Text> {
+  offers = offers_for(carrier.markets, chosen)
+  carrier.flights.filter_map(
+    each => "{each.number} {(try offers.get(:flight(way, each.id))).price()}"
+  )
+}
+
+test "a flight out with no way home isn't offered" {
+  carrier = shuttle()
+  boston = Choice.origin(carrier.flights[0].from.id)
+  expect flight_prices(carrier, [boston], :out) == ["OUT2 210.00", "OUT3 610.00"]
+  expect flight_prices(carrier, [boston], :home) == ["HOME4 610.00", "HOME5 210.00"]
+}
+
+test "choosing the flight home first reprices the flights out" {
+  carrier = shuttle()
+  expect flight_prices(carrier, [flight_named(carrier, :home, "HOME4")], :out)
+    == ["OUT2 610.00", "OUT3 610.00"]
+  expect flight_prices(carrier, [flight_named(carrier, :home, "HOME5")], :out)
+    == ["OUT2 210.00", "OUT3 610.00"]
+}
+
+test "a route with a fare only one way has no trips" {
+  carrier = airline_of(
+    [on_march(2, "K1,BOS,ORD,08:00,150"), on_march(4, "K2,ORD,BOS,18:00,150")],
+    ["Y,BOS,ORD,300"],
+  )
+  expect offers_for(carrier.markets, []).is_empty()
+}
+
+test "of trips at one price, the quicker is shown" {
+  carrier = airline_of(
+    [
+      on_march(2, "K1,BOS,ORD,06:00,150"),
+      on_march(2, "K2,ORD,DEN,09:00,150"),
+      on_march(2, "K3,BOS,DEN,15:00,270"),
+      on_march(4, "K4,DEN,ORD,06:00,150"),
+      on_march(4, "K5,ORD,BOS,11:00,150"),
+      on_march(4, "K6,DEN,BOS,15:00,240"),
+    ],
+    ["Y,BOS,DEN,300", "Y,DEN,BOS,300"],
+  )
+  shown = offers_for(carrier.markets, [])[:origin(carrier.flights[0].from.id)]
+  expect shown.out.journey.first.number == "K3" and shown.home.journey.first.number == "K6"
+}
