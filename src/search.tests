@@ -1,5 +1,8 @@
+import random
+import time
 import ./airline { Airline }
 import ./fixtures { airline_of, on_march }
+import ./model { RoundTrip, World }
 
 // The cheap fare needs three nights, so only the 2nd to the 5th has it. Nothing comes home after
 // the flight out on the 9th.
@@ -65,4 +68,56 @@ test "of trips at one price, the quicker is shown" {
   )
   shown = offers_for(carrier.markets, [])[:origin(carrier.flights[0].from.id)]
   expect shown.out.journey.first.number == "K3" and shown.home.journey.first.number == "K6"
+}
+
+fn in_words(carrier: Airline, option: Choice) -> Text {
+  match option {
+    :origin(place) => "from {carrier.airports[Int(place)].code}"
+    :destination(place) => "to {carrier.airports[Int(place)].code}"
+    :day(way, day) => "{way.name} {time.Date.from_day_number(day)}"
+    :nonstop(way) => "{way.name} nonstop"
+    :via(way, place) => "{way.name} via {carrier.airports[Int(place)].code}"
+    :flight(way, id) => "{way.name} {carrier.flights[Int(id)].number}"
+  }
+}
+
+fn as_model_trip(carrier: Airline, found: Trip) -> RoundTrip {
+  options = Way.all.flat_map(way => choice.describing(way, found.half(way).journey))
+  RoundTrip {
+    options: Set.of(options.map(option => in_words(carrier, option))),
+    price: found.price().units / 100,
+  }
+}
+
+// Makes random choices until there are none left, and compares every option with the model's after
+// each one. Returns the last trip.
+fn walk(seed: u64) -> Trip? {
+  world = World.new(seed)
+  carrier = airline_of(world.flight_rows(), world.fare_rows())
+  var trips = world.round_trips(), chosen = List<Choice>(), rng = random.new(seed)
+  loop {
+    offers = offers_for(carrier.markets, chosen)
+    prices = offers.map((option, found) => (in_words(carrier, option), found.price().units / 100))
+    expect Map.of_pairs(prices) == model.lowest_prices(trips)
+    for option, found in offers {
+      shown = as_model_trip(carrier, found)
+      expect trips.has(shown) and shown.options.has(in_words(carrier, option))
+    }
+
+    open = offers.keys().filter(option => not chosen.has(option))
+    if open.is_empty() { return offers[try chosen.last()] }
+
+    next = open[rng.below(open.size)]
+    chosen.push(next)
+    trips.retain(each => each.options.has(in_words(carrier, next)))
+  }
+}
+
+test "the options and prices are those of a list of every trip" (seed: u64) { _ = walk(seed) }
+
+test "the model's airlines have trips of every length, both ways" {
+  ends = List.filled_by(60, seed => walk(u64(seed))).filter_map(each => each)
+  for way in Way.all {
+    expect Set.of(ends.map(each => each.half(way).journey.stops())) == Set.of([0, 1, 2])
+  }
 }
