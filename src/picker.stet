@@ -1,0 +1,152 @@
+// What the agent has chosen and is looking at, and what they can do about it. This module knows
+// nothing about the screen.
+import ./airline { Airline }
+import ./choice { Choice }
+import ./search { Offers }
+import ./trip { Trip, Way }
+
+// The lists that an agent can open.
+pub table Field | title: Str {
+  origin        | "From"
+  destination   | "To"
+  out_day       | "Day out"
+  out_via       | "Out via"
+  out_flights   | "Flights out"
+  home_day      | "Day home"
+  home_via      | "Home via"
+  home_flights  | "Flights home"
+}
+
+// Returns an option's field, and its place in that field's usual order.
+fn position(option: Choice) -> (Field, Int) {
+  is_out = option.way() == :out
+  match option {
+    :origin(place) => (:origin, Int(place))
+    :destination(place) => (:destination, Int(place))
+    :day(_, day) => (if is_out { :out_day } else { :home_day }, day)
+    :nonstop(_) => (if is_out { :out_via } else { :home_via }, -1)
+    :via(_, place) => (if is_out { :out_via } else { :home_via }, Int(place))
+    :flight(_, id) => (if is_out { :out_flights } else { :home_flights }, Int(id))
+  }
+}
+
+pub fn field_of(option: Choice) -> Field { position(option).0 }
+
+// The screen copies its state at each key, so whatever is large is Frozen.
+pub type Picker {
+  pub readonly airline: Frozen<Airline>,
+  pub readonly chosen: List<Choice> = [],
+  offers: Frozen<Offers>,
+  // What `chosen` was before each change.
+  past: List<List<Choice>> = [],
+  menu: Menu,
+}
+
+// The options of every field, in the order that they're shown, and the one that's highlighted.
+type Menu {
+  lists: Frozen<List<List<Choice>>>,
+  is_by_price: Bool = false,
+  field: Field = :origin,
+  cursor: Size = 0,
+}
+
+fn arrange(offers: Offers, is_by_price: Bool) -> Frozen<List<List<Choice>>> {
+  var lists = List.filled(Field.all.size, List<Choice>())
+  for option, _ in offers { lists[Int(field_of(option))].push(option) }
+  for edit options in lists {
+    options.sort_by_int(option => position(option).1)
+    if is_by_price { options.sort_by_int(option => offers[option].price().units) }
+  }
+
+  Frozen.of(lists)
+}
+
+// Returns none if the airline has no round trip to sell.
+pub fn Picker.new(take airline: Airline) -> Picker? {
+  offers = search.offers_for(airline.markets, [])
+  if offers.is_empty() { return none }
+
+  menu = Menu { lists: arrange(offers, false) }
+  var picker = Picker { airline: Frozen.of(airline), offers: Frozen.of(offers), menu }
+  picker.open(:origin)
+  picker
+}
+
+// Every trip has an option in each field, and there's always a trip, so this is never empty.
+pub fn Picker.options(self, field: Field) -> [Choice] { @menu.lists.value[Int(field)] }
+
+pub fn Picker.field(self) -> Field { @menu.field }
+pub fn Picker.cursor(self) -> Size { @menu.cursor }
+pub fn Picker.is_by_price(self) -> Bool { @menu.is_by_price }
+pub fn Picker.highlighted(self) -> Choice { @options(@menu.field)[@menu.cursor] }
+
+// The cheapest trip that has this option and everything that's been chosen.
+pub fn Picker.trip_with(self, option: Choice) -> read Trip {
+  @offers.value.get(option) else panic("an option comes from the menu")
+}
+
+pub fn Picker.shown_trip(self) -> read Trip { @trip_with(@highlighted()) }
+
+// Returns true if the flights can't be narrowed any further.
+pub fn Picker.is_settled(self) -> Bool {
+  shown = @shown_trip()
+  @offers.value.size == Way.all.sum(way => choice.describing(way, shown.half(way).journey).size)
+}
+
+// Opens a field at its cheapest option.
+pub fn Picker.open(edit self, field: Field) {
+  options = @options(field)
+  var best: Size = 0
+  for at, option in options {
+    if search.is_better(@trip_with(option), @trip_with(options[best])) { best = at }
+  }
+
+  (@menu.field, @menu.cursor) = (field, best)
+}
+
+pub fn Picker.move_to(edit self, row: Size) {
+  require row < @options(@menu.field).size
+
+  @menu.cursor = row
+}
+
+// Lists the offers afresh, and keeps the cursor on the same option if that's still there.
+fn Picker.rearrange(edit self) {
+  was_on = @highlighted()
+  @menu.lists = arrange(@offers.value, @menu.is_by_price)
+  if @options(@menu.field).find(was_on) is some(row) {
+    @menu.cursor = row
+  } else {
+    @open(@menu.field)
+  }
+}
+
+pub fn Picker.switch_order(edit self) {
+  @menu.is_by_price = not @menu.is_by_price
+  @rearrange()
+}
+
+fn Picker.narrow_to(edit self, take chosen: List<Choice>) {
+  offers = Frozen.of(search.offers_for(@airline.markets, chosen))
+  (@chosen, @offers) = (chosen, offers)
+  @rearrange()
+}
+
+// Chooses the highlighted option, or lets it go if it's already chosen.
+pub fn Picker.toggle(edit self) {
+  option = @highlighted()
+  @past.push(@chosen)
+  @narrow_to(
+    if @chosen.has(option) { @chosen.filter(each => each != option) } else { @chosen + [option] }
+  )
+}
+
+pub fn Picker.start_over(edit self) {
+  if @chosen.is_empty() { return }
+  @past.push(@chosen)
+  @narrow_to([])
+}
+
+pub fn Picker.undo(edit self) {
+  if @past.pop() is some(earlier) { @narrow_to(earlier) }
+}

@@ -1,0 +1,94 @@
+import ./fixtures { airline_of, on_march }
+import ./itinerary
+import ./model { World }
+
+fn shuttle() -> Picker {
+  Picker.new(
+    airline_of(
+      [
+        on_march(2, "OUT2,BOS,ORD,08:00,150"),
+        on_march(3, "OUT3,BOS,ORD,08:00,150"),
+        on_march(4, "HOME4,ORD,BOS,18:00,150"),
+        on_march(5, "HOME5,ORD,BOS,18:00,150"),
+      ],
+      [
+        "Y,BOS,ORD,300", "Y,ORD,BOS,310", "Q,BOS,ORD,100;min_nights=3",
+        "Q,ORD,BOS,110;min_nights=3",
+      ],
+    )
+  ) else panic("it has trips")
+}
+
+fn prices(picker: Picker, field: Field) -> List<Int> {
+  picker.options(field).map(option => picker.trip_with(option).price().units / 100)
+}
+
+test "there's no picker without a round trip" {
+  expect Picker.new(airline_of([on_march(2, "K1,BOS,ORD,08:00,150")], ["Y,BOS,ORD,300"])) is none
+}
+
+test "a field opens at its cheapest option, which stays highlighted when it's sorted" {
+  var picker = shuttle()
+  picker.open(:home_flights)
+  expect prices(picker, :home_flights) == [610, 210] and picker.cursor() == 1
+  picker.switch_order()
+  expect prices(picker, :home_flights) == [210, 610] and picker.cursor() == 0
+}
+
+test "a choice can be let go, whatever was chosen after it" {
+  var picker = shuttle()
+  picker.open(:home_flights)
+  picker.move_to(0)
+  picker.toggle()
+  expect prices(picker, :out_day) == [610, 610] and not picker.is_settled()
+
+  picker.open(:out_day)
+  picker.toggle()
+  expect picker.is_settled()
+
+  picker.open(:home_flights)
+  picker.toggle()
+  expect prices(picker, :home_flights) == [610, 210] and prices(picker, :out_day) == [210]
+}
+
+test "starting over can be undone" {
+  var picker = shuttle()
+  picker.open(:out_day)
+  picker.toggle()
+  picker.start_over()
+  expect prices(picker, :out_day) == [210, 610]
+  picker.undo()
+  expect prices(picker, :out_day) == [210]
+  picker.undo()
+  picker.undo()
+  expect picker.chosen.is_empty()
+}
+
+type Step = choose(Field, u8) | undo | start_over | switch_order
+
+test "whatever is done, every field has options and a choice keeps its trip" (
+  seed: u64,
+  steps: List<Step>,
+) {
+  world = World.new(seed)
+  var picker = Picker.new(airline_of(world.flight_rows(), world.fare_rows())) else return
+  for step in steps {
+    match step {
+      :choose(field, row) => {
+        picker.open(field)
+        picker.move_to(row % picker.options(field).size)
+        (option, before) = (picker.highlighted(), itinerary.printed(picker.shown_trip()))
+        picker.toggle()
+        expect picker.highlighted() == option
+        if picker.chosen.has(option) { expect itinerary.printed(picker.shown_trip()) == before }
+      }
+      :undo => picker.undo()
+      :start_over => picker.start_over()
+      :switch_order => picker.switch_order()
+    }
+
+    expect Field.all.all(field => not picker.options(field).is_empty())
+    expect Field.all.sum(field => picker.options(field).size) == picker.offers.value.size
+    expect picker.chosen.all(option => option.is_in(picker.shown_trip()))
+  }
+}
