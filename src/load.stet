@@ -1,11 +1,13 @@
 // Turns the airline's files into values that have been checked. README.md describes the columns.
 import csv
+import io
 import time
 import tzdata
+import ./airline { Airline }
 import ./airport { Airport, AirportId }
 import ./calendar { Day, Season }
 import ./fare { Fare, Price }
-import ./flight { Service }
+import ./flight { Sale, Service }
 import ./rows { BadRow }
 
 type Code = Text where is_code(it), "must be capital letters and digits"
@@ -174,4 +176,11 @@ pub fn fares(text: Str, known: [Frozen<Airport>]) -> List<Frozen<Fare>> {
   })
 
   found
+}
+
+pub fn from_folder(folder: Path, sale: Sale) -> Airline {
+  known = airports(io.read_text("{folder}/airports.csv"))
+  timetable = services(io.read_text("{folder}/flights.csv"), known)
+  prices = fares(io.read_text("{folder}/fares.csv"), known)
+  Airline.new(known, flight.on_sale(timetable, sale), prices)
 }

@@ -2,6 +2,8 @@
 import sockets { FakeSignals }
 import system { FakeDisk, FakeEnv, FakeLog, FakeStdin, FakeStdout }
 import unix { FakeTerminal }
+import ./fixtures
+import ./search
 
 const sample = embed "../sample/"
 
@@ -55,4 +57,15 @@ test "it says where a mistake is" {
   Fs.files["sample/airports.csv"] = "code,town".bytes
   expect main() == 1
   expect Log.lines == ["roundtrip: airports.csv, line 1: unknown column 'town'"]
+}
+
+test "a booking time that's out of range is refused" {
+  Env.arguments = ["sample", "--now", "9999-12-31T00:00:00Z"]
+  expect main() == 2 and Log.lines.any(line => line.contains("must be in the years 1970 to 9000"))
+}
+
+test "every route of the sample airline has a round trip" {
+  airline = load.from_folder("sample", fixtures.sale(days: 21))
+  expect airline.markets.size == 32
+  expect airline.markets.all(market => not search.offers_for([market], []).is_empty())
 }
