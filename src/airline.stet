@@ -1,7 +1,7 @@
 // All that the airline has on sale, arranged for searching.
 import ./airport { Airport, AirportId }
 import ./fare { Fare }
-import ./flight { Flight }
+import ./flight { Flight, FlightId }
 import ./journey { Journey }
 
 // The journeys from one airport to another, and the fares for them.
@@ -35,6 +35,9 @@ pub fn Airline.new(
 
   Airline { airports, flights, markets: pair_up(routes) }
 }
+
+pub fn Airline.airport(self, id: AirportId) -> read Airport { @airports[Int(id)].value }
+pub fn Airline.flight(self, id: FlightId) -> read Flight { @flights[Int(id)].value }
 
 fn pair_up(take routes: Map<(AirportId, AirportId), Route>) -> List<Market> {
   var frozen = Map<(AirportId, AirportId), Frozen<Route>>()

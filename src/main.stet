@@ -1,6 +1,7 @@
 // roundtrip FOLDER
 //
-// Loads an airline from FOLDER, and shows it on the terminal until the user quits.
+// Loads an airline from FOLDER, lets an agent narrow its round trips on the terminal, and prints
+// the one that they accept.
 import cli
 import io
 import screen_io { ScreenIo }
@@ -8,9 +9,10 @@ import system
 import terminal
 import time
 import extra/term_ui as ui
-import ./airport { Airport }
 import ./flight { Sale }
+import ./itinerary
 import ./load
+import ./picker { Picker }
 import ./view
 
 // Picks a round trip from the airline whose files are in FOLDER.
@@ -31,11 +33,10 @@ Options is cli.Cli { folder as "FOLDER", now as "--now TIME" }
 const time_to_stop = 5s
 
 // Takes over the terminal, runs the view until it ends, and then puts the terminal back.
-fn run_on_screen(airports: [Frozen<Airport>]) -> ui.Ending {
-  var cursor: Size = 0
+fn run_on_screen(edit state: Picker) -> ui.Ending {
   (ending, received) = terminal.full_screen(time_to_stop, screen => with ScreenIo = screen.io() {
-    ui.run(edit cursor, (edit draft, edit provider) => with ui.View = edit provider {
-      view.show(airports, edit draft)
+    ui.run(edit state, (edit draft, edit provider) => with ui.View = edit provider {
+      view.show(edit draft)
     })
   })
 
@@ -51,12 +52,20 @@ fn main() -> u8 {
     return io.report(1, "roundtrip: {system.unquoted_line("{e}")}")
   }
 
-  ending = run_on_screen(airline.airports) catch e {
+  var state = Picker.new(airline)
+    else return io.report(1, "roundtrip: no round trip is on sale in the next {sale.days} days")
+
+  // The screen stays on the terminal even if the itinerary goes to a file or a printer.
+  ending = terminal.take_over_output(() => run_on_screen(edit state)) catch e {
     return io.report(1, "roundtrip: can't use the terminal: {e}")
   }
 
-  match ending {
-    :quit => 0
-    :interrupted => 130  // as a shell reports Ctrl-C
+  if ending is :interrupted { return 130 }  // as a shell reports Ctrl-C
+  if state.accepted is some(whole) {
+    io.write_stdout(itinerary.printed(whole)) catch e {
+      return io.report(1, "roundtrip: the itinerary wasn't printed: {e}")
+    }
   }
+
+  0
 }

@@ -13,7 +13,10 @@ fn disk_with_sample() -> FakeDisk {
   disk
 }
 
-with Env = FakeEnv { vars: Map(), arguments: ["sample"] },
+with Env = FakeEnv {
+  vars: Map(),
+  arguments: ["sample", "--now", "2027-03-01T12:00:00Z", "--days", "28"],
+},
   Fs, Disk = disk_with_sample(),
   Log = FakeLog.new(),
   Signals = FakeSignals.new(),
@@ -26,7 +29,48 @@ test "q quits, and the terminal is put back" {
   run_as_written()
   Stdin.after(2s, "q")
   expect main() == 0 and Terminal.mode is :normal
-  expect Stdout.out.contains("Boston")
+  expect Stdout.out.contains("Boston") and not Stdout.out.contains("Round trip from")
+}
+
+test "p prints the trip on show, even if the output is piped" {
+  run_as_written()
+  Terminal.has_piped_output = true
+
+  // From Boston to London, and home on the last day.
+  Stdin.after(1s, "\x1b[H\x1b[B\r2\x1b[H\x1b[B\x1b[B\x1b[B\r6\x1b[F\rp")
+  expect main() == 0 and Terminal.mode is :normal
+  expect Stdout.out.ends_with("""
+    Round trip from BOS Boston to LHR London, 3 nights
+    All dates and times are local.
+
+    Out: Boston to London, nonstop, 6h30
+      KE10   BOS Thu 25 Mar 2027 21:30 > LHR Fri 26 Mar 2027 08:00 +1
+
+    Home: London to Boston, nonstop, 7h30
+      KE11   LHR Mon 29 Mar 2027 11:00 > BOS Mon 29 Mar 2027 13:30
+
+    Fares
+      Out: SAVER                           289.00
+        stay at least 3 nights
+        stay at most 30 nights
+        stay over a Saturday night
+        book 14 days ahead
+        one stop at most
+        certain connecting airports only
+        fly on Mon, Tue, Wed, Thu
+        SAVER both ways
+      Home: SAVER                          289.00
+        stay at least 3 nights
+        stay at most 30 nights
+        stay over a Saturday night
+        book 14 days ahead
+        one stop at most
+        certain connecting airports only
+        fly on Mon, Tue, Wed, Thu
+        SAVER both ways
+      Total                                578.00
+
+    """)
 }
 
 test "Ctrl-C isn't a success" {
@@ -68,4 +112,9 @@ test "every route of the sample airline has a round trip" {
   airline = load.from_folder("sample", fixtures.sale(days: 21))
   expect airline.markets.size == 32
   expect airline.markets.all(market => not search.offers_for([market], []).is_empty())
+}
+
+test "it says so if nothing is on sale" {
+  Env.arguments = ["sample", "--days", "0", "--now", "2027-03-02T04:59:00Z"]
+  expect main() == 1 and Log.lines == ["roundtrip: no round trip is on sale in the next 0 days"]
 }

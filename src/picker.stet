@@ -2,19 +2,20 @@
 // nothing about the screen.
 import ./airline { Airline }
 import ./choice { Choice }
+import ./fare { Money }
 import ./search { Offers }
 import ./trip { Trip, Way }
 
 // The lists that an agent can open.
-pub table Field | title: Str {
-  origin        | "From"
-  destination   | "To"
-  out_day       | "Day out"
-  out_via       | "Out via"
-  out_flights   | "Flights out"
-  home_day      | "Day home"
-  home_via      | "Home via"
-  home_flights  | "Flights home"
+pub table Field | label: Str | title: Str {
+  origin        | "From"     | "Flying from"
+  destination   | "To"       | "Flying to"
+  out_day       | "Day"      | "Day out"
+  out_via       | "Via"      | "Connections out"
+  out_flights   | "Flights"  | "Flights out"
+  home_day      | "Day"      | "Day home"
+  home_via      | "Via"      | "Connections home"
+  home_flights  | "Flights"  | "Flights home"
 }
 
 // Returns an option's field, and its place in that field's usual order.
@@ -40,6 +41,8 @@ pub type Picker {
   // What `chosen` was before each change.
   past: List<List<Choice>> = [],
   menu: Menu,
+  // The trip to print, once the agent has accepted one.
+  pub readonly accepted: Trip? = none,
 }
 
 // The options of every field, in the order that they're shown, and the one that's highlighted.
@@ -86,6 +89,13 @@ pub fn Picker.trip_with(self, option: Choice) -> read Trip {
 }
 
 pub fn Picker.shown_trip(self) -> read Trip { @trip_with(@highlighted()) }
+
+// The price of the cheapest trip that's left. Every trip has an origin, so it's beside one of
+// those.
+pub fn Picker.lowest_price(self) -> Money {
+  @options(:origin).map(option => @trip_with(option).price()).min()
+    else panic("there's always a trip")
+}
 
 // Returns true if the flights can't be narrowed any further.
 pub fn Picker.is_settled(self) -> Bool {
@@ -150,3 +160,6 @@ pub fn Picker.start_over(edit self) {
 pub fn Picker.undo(edit self) {
   if @past.pop() is some(earlier) { @narrow_to(earlier) }
 }
+
+// A caller who is flexible about the rest can take the trip on show at any point.
+pub fn Picker.accept(edit self) { @accepted = @shown_trip() }

@@ -1,12 +1,170 @@
-// What the screen shows, and what each key does.
+// What the screen shows, and what each key does. From the top, it has the fields, the options of
+// the one that's open, and the cheapest trip with the option that's highlighted.
 import extra/term_ui as ui
-import ./airport { Airport }
+import extra/tui { Style }
+import ./airline { Airline }
+import ./choice { Choice }
+import ./itinerary
+import ./picker { Field, Picker }
+import ./trip { Way }
 
-pub fn show(airports: [Frozen<Airport>], edit cursor: Size) {
-  ui.panel("Airports", () => {
-    cursor = ui.list("airports", airports.size, cursor, row => ui.label(airports[row].title()))
+// Each way takes a heading and up to three flights. The height is fixed, so that the list above
+// stays still as the cursor moves.
+const trip_rows = 8
+
+const heading = Style { color: :cyan, bold: true }
+
+pub fn show(edit state: Picker) {
+  field_row(state, "Trip", [:origin, :destination])
+  field_row(state, "Out", [:out_day, :out_via, :out_flights])
+  field_row(state, "Home", [:home_day, :home_via, :home_flights])
+  option_list(edit state)
+  trip_preview(state)
+  handle_keys(edit state)
+  ui.label(help(state), style: Style { dim: true })
+}
+
+fn handle_keys(edit state: Picker) {
+  for field in Field.all {
+    if ui.is_pressed(:char(key_for(field))) { state.open(field) }
+  }
+
+  if ui.is_pressed(:right) { state.open(field_beside(state.field(), 1)) }
+  if ui.is_pressed(:left) { state.open(field_beside(state.field(), -1)) }
+  if ui.is_pressed(:enter) { state.toggle() }
+  if ui.is_pressed(:char('s')) { state.switch_order() }
+  if ui.is_pressed(:char('u')) { state.undo() }
+  if ui.is_pressed(:char('r')) { state.start_over() }
+  if ui.is_pressed(:char('q')) { ui.quit() }
+  if ui.is_pressed(:char('p')) {
+    state.accept()
+    ui.quit()
+  }
+}
+
+fn help(state: Picker) -> Text {
+  enter = if state.chosen.has(state.highlighted()) { "let go" } else { "choose" }
+  "1-8 open  ↑↓ move  Enter {enter}  s sort  u undo  r restart  p print  q quit"
+}
+
+fn key_for(field: Field) -> Char { Char(u8('1') + u8(Int(field))) }
+
+fn field_beside(field: Field, step: Int) -> Field {
+  Field.all[(Int(field) + step).floor_mod(Field.all.size)]
+}
+
+fn field_row(state: Picker, title: Str, fields: [Field]) {
+  ui.row(gap: 1, () => {
+    ui.label(title, style: heading, width: :fixed(4))
+    for column, field in fields {
+      width: ui.Length = if column == fields.size - 1 { :fill } else { :fixed([25, 16][column]) }
+      is_chosen = state.chosen.any(option => picker.field_of(option) == field)
+      style = Style {
+        bold: is_chosen,
+        color: if is_chosen { :yellow } else { :usual },
+        reverse: field == state.field(),
+      }
+
+      ui.label(
+        "{key_for(field)} {field.label}: {field_summary(state, field)}",
+        style: style,
+        width: width,
+      )
+    }
+  })
+}
+
+// What's chosen in this field, or else what's left to choose from.
+fn field_summary(state: Picker, field: Field) -> Text {
+  options = state.options(field)
+  if state.chosen.any(option => picker.field_of(option) == field) {
+    chosen = options.filter(option => state.chosen.has(option))
+    return chosen.map(option => short_name(state.airline.value, option)).join(" ")
+  }
+
+  if options is [only] {
+    "({short_name(state.airline.value, only)})"
+  } else {
+    "{Int(options.size).with_commas()} options"
+  }
+}
+
+fn short_name(carrier: Airline, option: Choice) -> Text {
+  match option {
+    :origin(place) | :destination(place) | :via(_, place) => carrier.airport(place).code
+    :day(_, day) => itinerary.date(day)
+    :nonstop(_) => "nonstop"
+    :flight(_, id) => carrier.flight(id).number
+  }
+}
+
+fn full_name(carrier: Airline, option: Choice) -> Text {
+  match option {
+    :origin(place) | :destination(place) | :via(_, place) => carrier.airport(place).title()
+    :day(_, day) => itinerary.date(day)
+    :nonstop(_) => "Nonstop"
+    :flight(_, id) => itinerary.flight_line(carrier.flight(id))
+  }
+}
+
+// A rule across the screen, with a title at each end.
+fn section(left: Str, right: Str) {
+  ui.with_size(height: :fixed(1), (columns, _) => {
+    rule = "─".repeat(max(columns - left.char_count() - right.char_count() - 2, 1))
+    ui.label("{left} {rule} {right}", style: heading)
+  })
+}
+
+fn option_list(edit state: Picker) {
+  field = state.field()
+  section(
+    field.title,
+    if state.is_by_price() {
+      "Lowest round-trip price, cheapest first"
+    } else {
+      "Lowest round-trip price"
+    },
+  )
+  row = ui.list(field.name, state.options(field).size, state.cursor(), at => {
+    option_row(state, state.options(field)[at])
   })
 
-  if ui.is_pressed(:char('q'), help: "quit") { ui.quit() }
-  ui.key_help()
+  state.move_to(row)
+}
+
+fn option_row(state: Picker, option: Choice) {
+  is_chosen = state.chosen.has(option)
+  price = state.trip_with(option).price()
+  ui.row(gap: 1, style: Style { bold: is_chosen }, () => {
+    ui.label(if is_chosen { "✓" } else { " " }, width: :fixed(1))
+    ui.label(full_name(state.airline.value, option), width: :fill)
+    is_lowest = price == state.lowest_price()
+    ui.label(itinerary.money(price), style: Style {
+      color: if is_lowest { :green } else { :usual },
+    })
+  })
+}
+
+fn trip_preview(state: Picker) {
+  shown = state.shown_trip()
+  title = if state.is_settled() { "Final itinerary" } else { "Cheapest trip with this option" }
+  section(
+    title,
+    "{itinerary.nights(shown.stay().nights())}, total {itinerary.money(shown.price())}",
+  )
+  ui.column(
+    height: :fixed(trip_rows),
+    () => for way in Way.all {
+      half = shown.half(way)
+      ui.row(gap: 1, style: Style { bold: true }, () => {
+        ui.label(itinerary.journey_line(way, half.journey), width: :fill)
+        ui.label("{half.fare.code} {itinerary.money(half.fare.price)}")
+      })
+
+      for leg in half.journey.flights() {
+        mark = if state.chosen.has(:flight(way, leg.id)) { "✓" } else { " " }
+        ui.label("{mark} {itinerary.flight_line(leg.value)}")
+      }
+    },
+  )
 }

@@ -1,10 +1,101 @@
 // A Session runs the view with no terminal.
-import ./load
+import ./fixtures { airline_of, on_march }
 
-test "the screen lists the airports" {
-  airports = load.airports("code,city,time_zone,min_connection,max_connection\nBOS,Boston,UTC,0,0")
-  var cursor: Size = 0, session = ui.Session.new((40, 10))
-  frame =
-    session.render((edit provider) => with ui.View = edit provider { show(airports, edit cursor) })
-  expect frame.text().contains("BOS Boston")
+const up = "\x1b[A"
+const right = "\x1b[C"
+const left = "\x1b[D"
+
+fn to_london() -> Picker {
+  Picker.new(
+    airline_of(
+      [
+        on_march(4, "K1,ORD,BOS,16:00,135"),
+        on_march(4, "K2,BOS,LHR,21:30,390"),
+        on_march(5, "K3,ORD,LHR,18:10,470"),
+        on_march(7, "K4,LHR,ORD,12:40,525"),
+        on_march(8, "K5,LHR,ORD,12:40,525"),
+      ],
+      [
+        "Y,ORD,LHR,900", "Y,LHR,ORD,800", "Q,ORD,LHR,300;min_nights=3",
+        "Q,LHR,ORD,250;min_nights=3",
+      ],
+    )
+  ) else panic("it has trips")
+}
+
+fn render(edit session: ui.Session, edit state: Picker) -> tui.Frame {
+  session.render((edit provider) => with ui.View = edit provider { show(edit state) })
+}
+
+fn screen_after(keys: Str) -> Text {
+  var state = to_london(), session = ui.Session.new((80, 18))
+  session.send_keys(keys)
+  render(edit session, edit state).text()
+}
+
+test "the flight home can be chosen first, and it narrows and reprices the rest" {
+  expect screen_after("8\r5").trim_end() == """
+    Trip 1 From: (ORD)             2 To: (LHR)
+    Out  3 Day: 2 options          4 Via: 2 options 5 Flights: 3 options
+    Home 6 Day: (Mon 08 Mar 2027)  7 Via: (nonstop) 8 Flights: K5
+    Flights out ──────────────────────────────────────────── Lowest round-trip price
+      K1     ORD Thu 04 Mar 2027 16:00 > BOS Thu 04 Mar 2027 19:15           550.00
+      K2     BOS Thu 04 Mar 2027 21:30 > LHR Fri 05 Mar 2027 09:00 +1        550.00
+      K3     ORD Fri 05 Mar 2027 18:10 > LHR Sat 06 Mar 2027 08:00 +1      1,700.00
+
+    Cheapest trip with this option ────────────────────────── 3 nights, total 550.00
+    Out: Chicago to London, 1 stop, 11h00                                   Q 300.00
+      K1     ORD Thu 04 Mar 2027 16:00 > BOS Thu 04 Mar 2027 19:15
+      K2     BOS Thu 04 Mar 2027 21:30 > LHR Fri 05 Mar 2027 09:00 +1
+    Home: London to Chicago, nonstop, 8h45                                  Q 250.00
+    ✓ K5     LHR Mon 08 Mar 2027 12:40 > ORD Mon 08 Mar 2027 15:25
+
+
+
+    1-8 open  ↑↓ move  Enter choose  s sort  u undo  r restart  p print  q quit
+    """
+  expect not screen_after("8{up}\r5").contains("550.00")
+}
+
+test "the itinerary is final once one set of flights is left" {
+  expect not screen_after("8\r").contains("Final itinerary")
+  expect screen_after("8\r4\r").contains("Final itinerary")
+}
+
+test "the arrows go round the fields" {
+  expect screen_after(right).contains("Flying to") and screen_after(left).contains("Flights home")
+}
+
+test "Enter lets a choice go, u undoes, r restarts and s sorts" {
+  expect screen_after("8\r").contains("Enter let go")
+  for keys in ["8\r\r", "8\ru", "8\r4\rr"] {
+    expect screen_after(keys).contains("8 Flights: 2 options")
+  }
+
+  expect screen_after("8").lines()[4].contains("K4")
+    and screen_after("8s").lines()[4].contains("K5")
+}
+
+test "any keys, at any size, leave a trip with every choice on show" (
+  picks: List<u8>,
+  columns: u8,
+  rows: u8,
+) {
+  var state = to_london(), session = ui.Session.new((columns, rows % 40))
+  _ = render(edit session, edit state)
+  for pick in picks.first_items(40) {
+    events = session.active_events()
+    session.send_event(events[pick % events.size])
+    _ = render(edit session, edit state)
+    expect state.chosen.all(option => option.is_in(state.shown_trip()))
+  }
+}
+
+test "p accepts the trip on show, and a key behind it changes nothing" {
+  var state = to_london(), session = ui.Session.new((80, 24))
+  session.send_keys("8{up}p8p")
+  _ = render(edit session, edit state)
+  accepted = state.accepted else panic("it was accepted")
+  expect session.has_quit() and accepted.home.journey.first.number == "K4"
+  expect accepted.price() == 1700
 }

@@ -23,7 +23,7 @@ fn main() {
   options = exec.Start {
     input: :terminal,
     output: :terminal,
-    rows: 24,
+    rows: 50,
     columns: 80,
     input_permit: exec.any_input(),
   }
@@ -33,9 +33,12 @@ fn main() {
 
   :started(child) = exec.start("{program} sample", options) else panic("it didn't start")
   terminal = Exec.stream(child, :input) else panic("it has no terminal")
-  var screen = tui.Pane.new(80, 24, 0)
+  var screen = tui.Pane.new(80, 50, 0)
   wait_for(terminal, edit screen, "BOS Boston")
-  terminal.add("q".bytes)
+  terminal.add("8\r".bytes)
+  wait_for(terminal, edit screen, "Enter let go")
+  terminal.add("p".bytes)
+  wait_for(terminal, edit screen, "All dates and times are local.")
 
   // Read to the end, since it can't end while the terminal's buffer is full.
   while tasks.limit_waits(10s, () => terminal.next()) is not none {}
