@@ -1,0 +1,83 @@
+#!/usr/bin/env python3
+"""Books a trip on a mid-sized airline, with a year of flights on sale, through the built program.
+
+The airline has 60 airports, 3 hubs, about 400 flights a day and 3 fares between any two airports.
+The script takes the last flight home first, and checks that the price that it saw is printed.
+"""
+import fcntl, os, pty, random, re, select, struct, subprocess, termios, time
+
+HUBS = ["H0", "H1", "H2"]
+SPOKES = [f"S{number}" for number in range(57)]
+ZONES = ["America/New_York", "America/Chicago", "America/Los_Angeles", "Europe/London"]
+rng = random.Random(1)
+
+
+def save(name, header, rows):
+    with open(f"large/{name}.csv", "w") as file:
+        file.write("\n".join([header, *rows]) + "\n")
+
+
+def write_airline():
+    os.makedirs("large", exist_ok=True)
+    places = HUBS + SPOKES
+    save("airports", "code,city,time_zone,min_connection,max_connection",
+         [f"{code},City {code},{rng.choice(ZONES)},45,240" for code in places])
+
+    hops = [(one, other) for one in HUBS for other in HUBS if one != other] * 10
+    for spoke in SPOKES:
+        for hub in rng.choices(HUBS, k=3):
+            hops += [(spoke, hub), (hub, spoke)]
+    save("flights", "flight,from,to,departs,minutes,weekdays,first_date,last_date",
+         [f"K{number},{start},{end},{rng.randrange(6, 23):02}:{rng.randrange(60):02},"
+          f"{rng.randrange(50, 300)},,," for number, (start, end) in enumerate(hops)])
+
+    fares = []
+    for start in places:
+        for end in places:
+            if start != end:
+                price = rng.randrange(80, 400)
+                fares += [f"SAVER,{start},{end},{price},1234,,,14,1,,3,30,yes,no",
+                          f"VALUE,{start},{end},{price + 90},,,,7,,,2,90,,",
+                          f"FLEX,{start},{end},{price * 3},,,,,,,,,,"]
+    save("fares", "fare,from,to,price,weekdays,first_date,last_date,advance_days,max_stops,via,"
+         "min_nights,max_nights,saturday_night,mixes", fares)
+
+
+def press(terminal, keys, expected):
+    """Types the keys, and returns the screen once it shows `expected`."""
+    start, drawn = time.monotonic(), b""
+    if keys:
+        os.write(terminal, keys.encode() + b"\x0c")  # Ctrl-L draws the whole screen again.
+    while True:
+        screen = re.sub(r"\x1b\[[0-9;?]*[A-Za-z]", " ", drawn.decode(errors="ignore"))
+        screen = " ".join(screen.split())
+        if re.search(f"{expected}.*q quit$", screen):
+            print(f"{keys!r}: {time.monotonic() - start:.2f} s")
+            return screen
+        assert select.select([terminal], [], [], 120)[0], f"no {expected} in {screen}"
+        drawn += os.read(terminal, 1 << 16)
+
+
+write_airline()
+terminal, other_end = pty.openpty()
+fcntl.ioctl(other_end, termios.TIOCSWINSZ, struct.pack("HHHH", 24, 80, 0, 0))
+program = subprocess.Popen(
+    [os.environ["PROGRAM"], "large", "--now", "2027-03-01T12:00:00Z"],
+    stdin=other_end, stdout=subprocess.PIPE, start_new_session=True,
+    preexec_fn=lambda: fcntl.ioctl(0, termios.TIOCSCTTY, 0))
+try:
+    press(terminal, "", "Flying from")
+    press(terminal, "6\r", "Day home.*Enter let go")
+    press(terminal, "u", "Day home.*Enter choose")
+    screen = press(terminal, "8\x1b[F", "Flights home.* 2028 ")
+    price = re.findall(r"total ([\d,.]+)", screen)[-1]
+    press(terminal, "\r", "Enter let go")
+    for key, title in [("1", "Flying from"), ("3", "Day out"), ("5", "Flights out")]:
+        press(terminal, key + "\r", f"{title}.*Enter let go")
+
+    os.write(terminal, b"p")
+    printed = program.communicate(timeout=120)[0].decode()
+    assert program.returncode == 0
+    assert printed.startswith("Round trip from") and printed.split()[-2:] == ["Total", price], printed
+finally:
+    program.kill()
