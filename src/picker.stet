@@ -38,6 +38,8 @@ pub type Picker {
   pub readonly airline: Frozen<Airline>,
   pub readonly chosen: List<Choice> = [],
   offers: Frozen<Offers>,
+  // The offers with nothing chosen, which take the longest to find.
+  all_offers: Frozen<Offers>,
   // What `chosen` was before each change.
   past: List<List<Choice>> = [],
   menu: Menu,
@@ -66,11 +68,11 @@ fn arrange(offers: Offers, is_by_price: Bool) -> Frozen<List<List<Choice>>> {
 
 // Returns none if the airline has no round trip to sell.
 pub fn Picker.new(take airline: Airline) -> Picker? {
-  offers = search.offers_for(airline.markets, [])
-  if offers.is_empty() { return none }
+  offers = Frozen.of(search.offers_for(airline.markets, []))
+  if offers.value.is_empty() { return none }
 
-  menu = Menu { lists: arrange(offers, false) }
-  var picker = Picker { airline: Frozen.of(airline), offers: Frozen.of(offers), menu }
+  menu = Menu { lists: arrange(offers.value, false) }
+  var picker = Picker { airline: Frozen.of(airline), offers, all_offers: offers, menu }
   picker.open(:origin)
   picker
 }
@@ -137,7 +139,12 @@ pub fn Picker.switch_order(edit self) {
 }
 
 fn Picker.narrow_to(edit self, take chosen: List<Choice>) {
-  offers = Frozen.of(search.offers_for(@airline.markets, chosen))
+  offers = if chosen.is_empty() {
+    @all_offers
+  } else {
+    Frozen.of(search.offers_for(@airline.markets, chosen))
+  }
+
   (@chosen, @offers) = (chosen, offers)
   @rearrange()
 }
