@@ -30,9 +30,39 @@ pub data Stay { arrives: Day, leaves: Day }
 
 pub fn Stay.nights(self) -> Int { @leaves - @arrives }
 
+// All of a fare's conditions, as README.md words them, apart from what it combines with.
+pub spec fn Fare.is_met(self, route: Journey, stay: Stay) -> Bool {
+  last = route.third else route.second else route.first
+  day = route.first.departure.day
+  route.first.from.id == @from
+    and last.to.id == @to
+    and @season.first <= day <= @season.last
+    and @season.weekdays[calendar.weekday(day) - 1]
+    and route.first.days_ahead >= @advance_days
+    and (route.second is not some(second) or @permits_stop(1, second.from.id))
+    and (route.third is not some(third) or @permits_stop(2, third.from.id))
+    and stay.leaves - stay.arrives >= @min_nights
+    and (@max_nights is not some(most) or stay.leaves - stay.arrives <= most)
+    and (not @needs_saturday_night or spans_saturday(stay))
+}
+
+spec fn Fare.permits_stop(self, number: Int, place: AirportId) -> Bool {
+  number <= @max_stops and (@via is not some(places) or places.has(place))
+}
+
+// Day 2 is Saturday 1970-01-03.
+spec fn is_saturday(day: Int) -> Bool { day.floor_mod(7) == 2 }
+
+spec fn spans_saturday(stay: Stay) -> Bool {
+  any night in stay.arrives..stay.leaves { is_saturday(night) }
+}
+
 fn Stay.has_saturday_night(self) -> Bool {
-  nights_before_saturday = (6 - calendar.weekday(@arrives)).floor_mod(7)
-  nights_before_saturday < @nights()
+  claim result == spans_saturday(self)
+
+  first_saturday = @arrives + (6 - calendar.weekday(@arrives)).floor_mod(7)
+  prove is_saturday(first_saturday)
+  first_saturday < @leaves
 }
 
 fn Fare.allows_stop(self, place: AirportId) -> Bool {

@@ -21,15 +21,22 @@ pub data Stamp { at: Moment, day: Day, clock: time.TimeOfDay }
 pub type FlightId = distinct Int
 
 // A service on one day.
-pub data Flight {
-  id: FlightId,
-  number: Text,
-  from: Frozen<Airport>,
-  to: Frozen<Airport>,
-  departure: Stamp,
-  arrival: Stamp,
+pub type Flight {
+  pub readonly id: FlightId,
+  pub readonly number: Text,
+  pub readonly from: Frozen<Airport>,
+  pub readonly to: Frozen<Airport>,
+  pub readonly departure: Stamp,
+  pub readonly arrival: Stamp,
   // How many days after the booking it leaves, by the calendar at `from`.
-  days_ahead: Int,
+  pub readonly days_ahead: Int,
+}
+  // Each end has the date and time of its own airport.
+  claim is_local(@departure, @from.value) and is_local(@arrival, @to.value)
+
+spec fn is_local(when: Stamp, place: Airport) -> Bool {
+  local = place.zone.to_local(when.at)
+  when.day == local.date.day_number() and when.clock == local.time
 }
 
 // What's on sale: the flights that leave after `now`, up to `days` days after today.
@@ -50,6 +57,8 @@ fn Service.leaves_at(self, day: Day) -> Moment {
 }
 
 fn Service.flight(self, id: FlightId, leaves: Moment, now: Moment) -> Flight {
+  claim result.departure.at == leaves and result.arrival.at == leaves + @duration
+
   departure = stamp(@from.value, leaves)
   Flight {
     id,

@@ -7,6 +7,17 @@ pub type Journey {
   pub readonly second: Frozen<Flight>? = none,
   pub readonly third: Frozen<Flight>? = none,
 }
+  // Every connection can be made.
+  claim if @second is some(second) { can_connect(@first.value, second.value) }
+  claim if @third is some(third) {
+    @second is some(second) and can_connect(second.value, third.value)
+  }
+
+spec fn can_connect(inbound: Flight, onward: Flight) -> Bool {
+  onward.from.id == inbound.to.id
+    and onward.departure.at - inbound.arrival.at >= inbound.to.min_connection
+    and onward.departure.at - inbound.arrival.at <= inbound.to.max_connection
+}
 
 pub fn Journey.nonstop(first: Frozen<Flight>) -> Journey { Journey { first } }
 

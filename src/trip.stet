@@ -15,6 +15,23 @@ pub fn Way.other(self) -> Way {
 pub data Half { journey: Journey, fare: Frozen<Fare> }
 
 pub type Trip { pub readonly out: Half, pub readonly home: Half }
+  claim is_valid(@out, @home)
+
+  // Nobody leaves for home before they've landed and had time to change planes.
+  claim @home.journey.departure().at - @out.journey.arrival().at >= @out.journey.to().min_connection
+
+// Returns whether the airline would sell these two halves as a round trip.
+pub spec fn is_valid(out: Half, home: Half) -> Bool {
+  there = out.journey.third else out.journey.second else out.journey.first
+  back = home.journey.first
+  stay = Stay { arrives: there.arrival.day, leaves: back.departure.day }
+  out.fare.is_met(out.journey, stay)
+    and home.fare.is_met(home.journey, stay)
+    and out.fare.to == home.fare.from
+    and home.fare.to == out.fare.from
+    and back.departure.at - there.arrival.at >= there.to.min_connection
+    and (out.fare.code == home.fare.code or (out.fare.mixes and home.fare.mixes))
+}
 
 pub fn stay_between(out: Journey, home: Journey) -> Stay {
   Stay { arrives: out.arrival().day, leaves: home.departure().day }
@@ -38,6 +55,11 @@ fn is_allowed(out: Half, home: Half) -> Bool {
 }
 
 pub fn Trip.of(take out: Half, take home: Half) -> Trip? {
+  claim (result is not none) == is_valid(old out, old home)
+  claim if result is some(made) {
+    identical(made.out, old out) and identical(made.home, old home)
+  }
+
   if is_allowed(out, home) { Trip { out, home } } else { none }
 }
 
