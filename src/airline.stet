@@ -3,12 +3,27 @@ import ./airport { Airport, AirportId }
 import ./fare { Fare }
 import ./flight { Flight, FlightId }
 import ./journey { Journey }
+import ./trip { Half, Trip }
 
 // The journeys from one airport to another, and the fares for them.
 pub data Route { journeys: List<Journey> = [], fares: List<Frozen<Fare>> = [] }
 
 // The round trips from one airport to another pair a journey of `out` with one of `home`.
 pub data Market { out: Frozen<Route>, home: Frozen<Route> }
+
+pub spec fn is_among<T: Exact>(item: T, items: [T]) -> Bool {
+  any each in items { identical(each, item) }
+}
+
+pub spec fn Route.sells(self, half: Half) -> Bool {
+  is_among(half.journey, @journeys) and is_among(half.fare, @fares)
+}
+
+pub spec fn sells(markets: [Market], whole: Trip) -> Bool {
+  any market in markets {
+    market.out.sells(whole.out) and market.home.sells(whole.home)
+  }
+}
 
 // An AirportId or a FlightId is a position in one of these lists.
 pub data Airline {

@@ -3,7 +3,7 @@
 // There are too many trips to list, since nearly any journey out goes with any later journey home.
 // But each option is about one journey. So it's enough to find the cheapest trip for each journey,
 // which takes a binary search for each pair of fares.
-import ./airline { Market, Route }
+import ./airline { Market, Route, is_among }
 import ./choice { Choice }
 import ./fare { Fare }
 import ./journey { Journey }
@@ -21,14 +21,44 @@ fn rank(way: Way, route: Journey) -> Int {
 }
 
 // The journeys that one fare can pay for, in order of rank, and the quickest first within a rank.
-type Shelf { fare: Frozen<Fare>, journeys: List<Journey> }
+type Shelf { way: Way, fare: Frozen<Fare>, journeys: List<Journey> }
+  claim is_ranked(@way, @journeys)
+
+spec fn is_ranked(way: Way, journeys: [Journey]) -> Bool {
+  every i in 0..journeys.size {
+    every j in i..journeys.size { rank(way, journeys[i]) <= rank(way, journeys[j]) }
+  }
+}
+
+spec fn Shelf.has(self, half: Half) -> Bool {
+  identical(half.fare, @fare) and is_among(half.journey, @journeys)
+}
+
+spec fn is_shelved(half: Half, all: [Shelf]) -> Bool {
+  any shelf in all { shelf.has(half) }
+}
+
+fn Shelf.new(way: Way, paid: Frozen<Fare>, ranked: [Journey]) -> Shelf {
+  proved require is_ranked(way, ranked)
+  claim result.way == way and identical(result.fare, paid)
+  claim every route: Journey {
+    is_among(route, result.journeys) == (is_among(route, ranked) and paid.allows_journey(route))
+  }
+
+  Shelf { way, fare: paid, journeys: ranked.filter(route => paid.allows_journey(route)) }
+}
 
 fn shelves(way: Way, journeys: [Journey], fares: [Frozen<Fare>]) -> List<Shelf> {
+  claim every shelf in result { shelf.way == way }
+  claim every half: Half {
+    is_shelved(half, result)
+      == (is_among(half.journey, journeys)
+        and is_among(half.fare, fares)
+        and half.fare.allows_journey(half.journey))
+  }
+
   ranked = journeys.sorted_by(each => (rank(way, each), each.duration()))
-  fares.map(each => Shelf {
-    fare: each,
-    journeys: ranked.filter(route => each.allows_journey(route)),
-  })
+  fares.map(paid => Shelf.new(way, paid, ranked))
 }
 
 fn join(way: Way, own: Half, other: Half) -> Trip? {
@@ -40,6 +70,15 @@ fn join(way: Way, own: Half, other: Half) -> Trip? {
 
 // Completes `own` with the journey on this shelf that makes the shortest stay that's allowed.
 fn Shelf.complete(self, way: Way, own: Half) -> Trip? {
+  proved require @way == way.other()
+  claim if result is some(found) {
+    identical(found.half(way), own) and @has(found.half(way.other()))
+  }
+
+  claim every rival: Trip {
+    if identical(rival.half(way), own) and @has(rival.half(way.other())) { result is not none }
+  }
+
   if not own.fare.combines_with(@fare.value) { return none }
 
   own_rank = rank(way, own.journey)
@@ -54,11 +93,51 @@ fn Shelf.complete(self, way: Way, own: Half) -> Trip? {
   none
 }
 
+// Returns whether `whole` takes `route` this way on one of these fares, and its other half is on a
+// shelf.
+spec fn is_made_from(
+  whole: Trip,
+  way: Way,
+  route: Journey,
+  fares: [Frozen<Fare>],
+  others: [Shelf],
+) -> Bool {
+  identical(whole.half(way).journey, route)
+    and is_among(whole.half(way).fare, fares)
+    and is_shelved(whole.half(way.other()), others)
+}
+
+spec fn costs_at_most(found: Trip?, rival: Trip) -> Bool {
+  found is some(whole) and whole.price() <= rival.price()
+}
+
 fn cheapest_with(way: Way, route: Journey, fares: [Frozen<Fare>], others: [Shelf]) -> Trip? {
+  proved require every shelf in others { shelf.way == way.other() }
+  claim if result is some(found) { is_made_from(found, way, route, fares, others) }
+  claim every rival: Trip {
+    if is_made_from(rival, way, route, fares, others) { costs_at_most(result, rival) }
+  }
+
   var best: Trip? = none
-  for own_fare in fares {
+  for fare_at, own_fare in fares {
+    invariant if best is some(found) { is_made_from(found, way, route, fares, others) }
+    invariant every rival: Trip {
+      if is_made_from(rival, way, route, fares[..fare_at], others) { costs_at_most(best, rival) }
+    }
+
     if not own_fare.allows_journey(route) { continue }
-    for shelf in others {
+    for shelf_at, shelf in others {
+      invariant if best is some(found) { is_made_from(found, way, route, fares, others) }
+      invariant every rival: Trip {
+        if is_made_from(rival, way, route, fares[..fare_at], others) { costs_at_most(best, rival) }
+      }
+
+      invariant every rival: Trip {
+        if is_made_from(rival, way, route, [own_fare], others[..shelf_at]) {
+          costs_at_most(best, rival)
+        }
+      }
+
       if best is some(found) and found.price() <= own_fare.price + shelf.fare.price { continue }
       if shelf.complete(way, Half { journey: route, fare: own_fare }) is some(cheaper) {
         best = cheaper
@@ -74,22 +153,82 @@ pub fn is_better(one: Trip, other: Trip) -> Bool {
   (one.price(), one.travel_time()) < (other.price(), other.travel_time())
 }
 
+// Returns whether each option about this way of `rival` is offered, at its price or less.
+spec fn covers(offers: Offers, way: Way, rival: Trip) -> Bool {
+  every option: Choice {
+    if option.way() == way and option.is_in(rival) { costs_at_most(offers.get(option), rival) }
+  }
+}
+
+// Returns whether every trip that was covered before still is.
+spec fn never_dearer(after: Offers, before: Offers) -> Bool {
+  every way: Way {
+    every rival: Trip {
+      if covers(before, way, rival) { covers(after, way, rival) }
+    }
+  }
+}
+
+// Offers `found` for each option about this way of it, unless there's a better trip for that one.
 fn record(edit offers: Offers, way: Way, found: Trip) {
+  claim every rival: Trip {
+    if identical(rival.half(way).journey, found.half(way).journey)
+        and found.price() <= rival.price() {
+      covers(offers, way, rival)
+    }
+  }
+
+  claim never_dearer(offers, old offers)
+  claim every option, whole in offers {
+    identical((old offers).get(option), some(whole))
+      or (identical(whole, found) and option.is_in(found))
+  }
+
   for option in choice.describing(way, found.half(way).journey) {
     if offers.get(option) is some(known) and not is_better(found, known) { continue }
     offers[option] = found
   }
 }
 
+spec fn is_candidate(whole: Trip, chosen: [Choice], way: Way, own: Route, other: Route) -> Bool {
+  choice.all_in(chosen, whole)
+    and own.sells(whole.half(way))
+    and other.sells(whole.half(way.other()))
+}
+
 // Adds the options that are about one way of one market.
 fn add_offers(edit offers: Offers, chosen: [Choice], way: Way, own: Route, other: Route) {
+  claim never_dearer(offers, old offers)
+  claim every option, whole in offers {
+    identical((old offers).get(option), some(whole))
+      or (option.is_in(whole) and is_candidate(whole, chosen, way, own, other))
+  }
+
+  claim every rival: Trip {
+    if is_candidate(rival, chosen, way, own, other) { covers(offers, way, rival) }
+  }
+
   if not own.journeys.any(route => choice.all_allow(chosen, way, route)) { return }
 
   partners = other.journeys.filter(route => choice.all_allow(chosen, way.other(), route))
   if partners.is_empty() { return }
 
   others = shelves(way.other(), partners, other.fares)
-  for route in own.journeys {
+  for at, route in own.journeys {
+    invariant every rival: Trip {
+      if is_candidate(rival, chosen, way, own, other)
+          and is_among(rival.half(way).journey, own.journeys[..at]) {
+        covers(offers, way, rival)
+      }
+    }
+
+    prove every rival: Trip {
+      if is_candidate(rival, chosen, way, own, other)
+          and identical(rival.half(way).journey, route) {
+        choice.all_allow(chosen, way, route) and is_made_from(rival, way, route, own.fares, others)
+      }
+    }
+
     if not choice.all_allow(chosen, way, route) { continue }
     if cheapest_with(way, route, own.fares, others) is some(found) {
       record(edit offers, way, found)
@@ -99,11 +238,42 @@ fn add_offers(edit offers: Offers, chosen: [Choice], way: Way, own: Route, other
 
 // Returns each option that can be added to `chosen`, with the cheapest trip that has them all.
 pub fn offers_for(markets: [Market], chosen: [Choice]) -> Offers {
+  // No option is a dead end: each comes with a trip that's on sale, and has it and every choice.
+  claim every option, whole in result {
+    airline.sells(markets, whole) and choice.all_in(chosen, whole) and option.is_in(whole)
+  }
+
+  // No trip is hidden, and none is cheaper than the price beside one of its options.
+  claim every rival: Trip {
+    if airline.sells(markets, rival) and choice.all_in(chosen, rival) {
+      covers(result, :out, rival) and covers(result, :home, rival)
+    }
+  }
+
   var offers = Offers()
-  for market in markets {
+  for at, market in markets {
+    invariant every rival: Trip {
+      if airline.sells(markets[..at], rival) and choice.all_in(chosen, rival) {
+        covers(offers, :out, rival) and covers(offers, :home, rival)
+      }
+    }
+
     add_offers(edit offers, chosen, :out, market.out.value, market.home.value)
     add_offers(edit offers, chosen, :home, market.home.value, market.out.value)
   }
 
   offers
+}
+
+// Choosing an option leaves its price as it was quoted.
+pub proof fn price_holds_when_chosen(
+  markets: [Market],
+  chosen: [Choice],
+  option: Choice,
+  narrower: [Choice],
+) {
+  require narrower == chosen + [option]
+  claim if offers_for(markets, chosen).get(option) is some(quoted) {
+    offers_for(markets, narrower).get(option) is some(kept) and kept.price() == quoted.price()
+  }
 }

@@ -70,6 +70,11 @@ pub fn Trip.half(self, way: Way) -> read Half {
   }
 }
 
-pub fn Trip.price(self) -> Money { Money(@out.fare.price) + Money(@home.fare.price) }
+pub fn Trip.price(self) -> Money {
+  claim result.units == @out.fare.price.units + @home.fare.price.units
+
+  Money(@out.fare.price) + Money(@home.fare.price)
+}
+
 pub fn Trip.stay(self) -> Stay { stay_between(@out.journey, @home.journey) }
 pub fn Trip.travel_time(self) -> Duration { @out.journey.duration() + @home.journey.duration() }
