@@ -46,6 +46,11 @@ pub type Picker {
   // The trip to print, once the agent has accepted one.
   pub readonly accepted: Trip? = none,
 }
+  // The offers are right for what's chosen now, whatever was done to get there.
+  claim search.has_no_dead_end(@offers.value, @airline.markets, @chosen)
+  claim search.hides_nothing(@offers.value, @airline.markets, @chosen)
+  claim search.has_no_dead_end(@all_offers.value, @airline.markets, [])
+  claim search.hides_nothing(@all_offers.value, @airline.markets, [])
 
 // The options of every field, in the order that they're shown, and the one that's highlighted.
 type Menu {
@@ -87,6 +92,8 @@ pub fn Picker.highlighted(self) -> Choice { @options(@menu.field)[@menu.cursor] 
 
 // The cheapest trip that has this option and everything that's been chosen.
 pub fn Picker.trip_with(self, option: Choice) -> read Trip {
+  claim option.is_in(result) and choice.all_in(@chosen, result)
+
   @offers.value.get(option) else panic("an option comes from the menu")
 }
 

@@ -160,31 +160,45 @@ spec fn covers(offers: Offers, way: Way, rival: Trip) -> Bool {
   }
 }
 
-// Returns whether every trip that was covered before still is.
 spec fn never_dearer(after: Offers, before: Offers) -> Bool {
-  every way: Way {
+  every option: Choice {
+    if before.get(option) is some(whole) { costs_at_most(after.get(option), whole) }
+  }
+}
+
+proof fn stays_covered(after: Offers, before: Offers) {
+  require never_dearer(after, before)
+  claim every way: Way {
     every rival: Trip {
       if covers(before, way, rival) { covers(after, way, rival) }
     }
   }
 }
 
-// Offers `found` for each option about this way of it, unless there's a better trip for that one.
-fn record(edit offers: Offers, way: Way, found: Trip) {
+// Trips that share a journey share the options about it.
+proof fn covers_dearer_trips(offers: Offers, way: Way, found: Trip) {
+  require covers(offers, way, found)
   claim every rival: Trip {
     if identical(rival.half(way).journey, found.half(way).journey)
         and found.price() <= rival.price() {
       covers(offers, way, rival)
     }
   }
+}
 
-  claim never_dearer(offers, old offers)
+// Offers `found` for each option about this way of it, unless there's a better trip for that one.
+fn record(edit offers: Offers, way: Way, found: Trip) {
+  claim covers(offers, way, found) and never_dearer(offers, old offers)
   claim every option, whole in offers {
     identical((old offers).get(option), some(whole))
       or (identical(whole, found) and option.is_in(found))
   }
 
-  for option in choice.describing(way, found.half(way).journey) {
+  options = choice.describing(way, found.half(way).journey)
+  for at, option in options {
+    invariant never_dearer(offers, old offers)
+    invariant every done in options[..at] { costs_at_most(offers.get(done), found) }
+
     if offers.get(option) is some(known) and not is_better(found, known) { continue }
     offers[option] = found
   }
@@ -231,35 +245,46 @@ fn add_offers(edit offers: Offers, chosen: [Choice], way: Way, own: Route, other
 
     if not choice.all_allow(chosen, way, route) { continue }
     if cheapest_with(way, route, own.fares, others) is some(found) {
+      spec before = offers
       record(edit offers, way, found)
+      proof stays_covered(offers, before)
+      proof covers_dearer_trips(offers, way, found)
+    }
+  }
+}
+
+// Each option comes with a trip that's on sale, and that has it and every choice.
+pub spec fn has_no_dead_end(offers: Offers, markets: [Market], chosen: [Choice]) -> Bool {
+  every option, whole in offers {
+    airline.sells(markets, whole) and choice.all_in(chosen, whole) and option.is_in(whole)
+  }
+}
+
+// Each trip that has every choice has all of its options offered, at its price or less.
+pub spec fn hides_nothing(offers: Offers, markets: [Market], chosen: [Choice]) -> Bool {
+  every rival: Trip {
+    if airline.sells(markets, rival) and choice.all_in(chosen, rival) {
+      covers(offers, :out, rival) and covers(offers, :home, rival)
     }
   }
 }
 
 // Returns each option that can be added to `chosen`, with the cheapest trip that has them all.
 pub fn offers_for(markets: [Market], chosen: [Choice]) -> Offers {
-  // No option is a dead end: each comes with a trip that's on sale, and has it and every choice.
-  claim every option, whole in result {
-    airline.sells(markets, whole) and choice.all_in(chosen, whole) and option.is_in(whole)
-  }
-
-  // No trip is hidden, and none is cheaper than the price beside one of its options.
-  claim every rival: Trip {
-    if airline.sells(markets, rival) and choice.all_in(chosen, rival) {
-      covers(result, :out, rival) and covers(result, :home, rival)
-    }
-  }
+  claim has_no_dead_end(result, markets, chosen)
+  claim hides_nothing(result, markets, chosen)
 
   var offers = Offers()
   for at, market in markets {
-    invariant every rival: Trip {
-      if airline.sells(markets[..at], rival) and choice.all_in(chosen, rival) {
-        covers(offers, :out, rival) and covers(offers, :home, rival)
-      }
-    }
+    invariant hides_nothing(offers, markets[..at], chosen)
 
+    spec before = offers
     add_offers(edit offers, chosen, :out, market.out.value, market.home.value)
+    proof stays_covered(offers, before)
+
+    spec between = offers
     add_offers(edit offers, chosen, :home, market.home.value, market.out.value)
+    proof stays_covered(offers, between)
   }
 
   offers
