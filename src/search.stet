@@ -175,17 +175,6 @@ proof fn stays_covered(after: Offers, before: Offers) {
   }
 }
 
-// Trips that share a journey share the options about it.
-proof fn covers_dearer_trips(offers: Offers, way: Way, found: Trip) {
-  require covers(offers, way, found)
-  claim every rival: Trip {
-    if identical(rival.half(way).journey, found.half(way).journey)
-        and found.price() <= rival.price() {
-      covers(offers, way, rival)
-    }
-  }
-}
-
 // Offers `found` for each option about this way of it, unless there's a better trip for that one.
 fn record(edit offers: Offers, way: Way, found: Trip) {
   claim covers(offers, way, found) and never_dearer(offers, old offers)
@@ -196,7 +185,6 @@ fn record(edit offers: Offers, way: Way, found: Trip) {
 
   options = choice.describing(way, found.half(way).journey)
   for at, option in options {
-    invariant never_dearer(offers, old offers)
     invariant every done in options[..at] { costs_at_most(offers.get(done), found) }
 
     if offers.get(option) is some(known) and not is_better(found, known) { continue }
@@ -248,7 +236,6 @@ fn add_offers(edit offers: Offers, chosen: [Choice], way: Way, own: Route, other
       spec before = offers
       record(edit offers, way, found)
       proof stays_covered(offers, before)
-      proof covers_dearer_trips(offers, way, found)
     }
   }
 }
