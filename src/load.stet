@@ -14,6 +14,7 @@ type Code = Text where is_code(it), "must be capital letters and digits"
 type Name = Text where is_printable(it), "must be one line of text"
 type Minutes = Int where 0 <= it <= 65_535
 type FlightMinutes = Int where 1 <= it <= 65_535
+type ClockTime = time.TimeOfDay where it.second == 0 and it.ms == 0, "must be on the minute"
 type Weekdays = Text where is_weekdays(it), "must be digits from 1 for Monday to 7, as in 135"
 
 fn is_code(text: Str) -> Bool {
@@ -90,7 +91,7 @@ data FlightRow is csv.Csv {
   flight: Code,
   from: Code,
   to: Code,
-  departs: time.TimeOfDay,
+  departs: ClockTime,
   minutes: FlightMinutes,
   weekdays: Weekdays?,
   first_date: time.Date?,

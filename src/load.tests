@@ -1,4 +1,5 @@
 import ./fixtures
+import ./search
 
 const airport_columns = "code,city,time_zone,min_connection,max_connection\n"
 
@@ -46,6 +47,7 @@ test flight_mistake {
   "K2,BOS,XXX,08:00,150,,,"                     => "unknown airport XXX"
   "K2,BOS,BOS,08:00,150,,,"                     => "from and to are the same airport"
   "K2,BOS,ORD,24:00,150,,,"                     => "departs must be a time of day, such as 09:30"
+  "K2,BOS,ORD,08:00:30,150,,,"                  => "departs must be on the minute"
   "K2,BOS,ORD,08:00,0,,,"                       => "minutes must be 1 to 65535"
   "K2,BOS,ORD,08:00,150,8,,"                    => "weekdays must be digits from 1 for Monday to 7, as in 135"
   "K2,BOS,ORD,08:00,150,,2027-02-30,"           => "first_date must be a date, such as 2026-01-02"
@@ -70,4 +72,20 @@ test fare_mistake {
   "Y,BOS,ORD,99;max_stops=3"               => "max_stops must be at most 2"
   "Y,BOS,ORD,99;min_nights=3;max_nights=2" => "min_nights is above max_nights"
   "Y,BOS,ORD,99;saturday_night=maybe"      => "saturday_night must be one of the allowed values (yes, no)"
+}
+
+test "a cell of spaces is blank" {
+  [loaded] =
+    fixtures.fares(["Y,BOS,SFO,99;via= ;weekdays= ;max_nights= "]) else panic("it has one row")
+  expect loaded.via is none and loaded.max_nights is none and not loaded.season.weekdays.has(false)
+}
+
+test "the largest numbers and dates make a trip like any other" {
+  carrier = fixtures.airline_of(
+    ["K1,HNL,AKL,23:59,65535,,0000-01-01,9999-12-31", "K2,AKL,HNL,00:00,65535,,,"],
+    ["Y,HNL,AKL,1000000000000;max_nights=65535", "Y,AKL,HNL,1000000000000;last_date=9999-12-31"],
+    fixtures.sale("9000-12-31T23:59:59Z", 65_535),
+  )
+  offers = search.offers_for(carrier.markets, [])
+  expect offers.size > 65_535 and offers.all((_, whole) => whole.price() == 2_000_000_000_000)
 }
