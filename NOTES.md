@@ -22,3 +22,20 @@ The spec is silent on these, so each has a decision that the owner may want to c
 5. No trip is hidden from me, whatever order I choose things in.
 6. Every date and time is the one on the clock at that airport, even after a night in the air.
 7. The itinerary that prints is the trip I was looking at, and its fares add up to the price I saw.
+
+## Other rules
+- A journey never passes through an airport twice. Any other detour is allowed unless the fare's
+  `via` or `max_stops` rules it out.
+- Turning around at the destination takes that airport's minimum connection time. A flight that
+  keeps its number through a stop needs that time too.
+- Prices are for one traveler, in one currency that isn't named. Seats aren't counted.
+- Among trips at one price, each journey is shown with the shortest stay that its fares allow, and
+  an option shows the quickest of those trips.
+- A flight that has left isn't offered. The booking time is read once, when the program starts.
+- `--days` limits every flight of a trip, including the last one home.
+- A departure in an hour that the clocks skip is put off by that hour. One in an hour that they
+  repeat flies the first time.
+- Time zones come from a copy of the IANA database in the program, so it needs rebuilding when a
+  country changes its clocks.
+- Two lines of the timetable can't have one flight number leave one airport on the same date.
+- If the files have a mistake, or no round trip is on sale, the program says so and exits with 1.

@@ -1,2 +1,87 @@
 # Round trip flight picker
-A full-screen terminal program that narrows an airline's round trips one choice at a time.
+A full-screen terminal program for a booking agent. It narrows one airline's round trips a choice at
+a time, in any order, and shows beside each option the cheapest whole trip that still includes it.
+
+    stet build -o tmp/roundtrip
+    tmp/roundtrip sample
+    tmp/roundtrip sample --now 2027-03-01T12:00:00Z --days 28 > tmp/itinerary.txt
+
+`sample` is a folder with a small made-up airline. `--now` books as if it were another time, and
+`--days` says how far ahead to offer flights (365 by default). The screen suits 80 by 24 or more.
+
+```
+Trip 1 From: BOS               2 To: AKL
+Out  3 Day: 155 options        4 Via: 2 options 5 Flights: 620 options
+Home 6 Day: 104 options        7 Via: 2 options 8 Flights: 312 options
+Flights home ─────────────────────────────────────────── Lowest round-trip price
+  KE53   HNL Fri 23 Apr 2027 22:20 > SFO Sat 24 Apr 2027 06:25 +1      2,067.00
+  KE403  SFO Sat 24 Apr 2027 08:20 > BOS Sat 24 Apr 2027 16:55         2,067.00
+  KE41   AKL Tue 27 Apr 2027 10:10 > HNL Mon 26 Apr 2027 21:00 -1      2,067.00
+Cheapest trip with this option ──────────────────────── 3 nights, total 2,067.00
+Out: Boston to Auckland, 1 stop, 22h55                            VALUE 1,033.50
+  KE400  BOS Thu 22 Apr 2027 15:30 > SFO Thu 22 Apr 2027 19:05
+  KE30   SFO Thu 22 Apr 2027 22:15 > AKL Sat 24 Apr 2027 06:25 +2
+Home: Auckland to Boston, 2 stops, 22h45                          VALUE 1,033.50
+  KE41   AKL Tue 27 Apr 2027 10:10 > HNL Mon 26 Apr 2027 21:00 -1
+  KE53   HNL Mon 26 Apr 2027 22:20 > SFO Tue 27 Apr 2027 06:25 +1
+  KE403  SFO Tue 27 Apr 2027 08:20 > BOS Tue 27 Apr 2027 16:55
+```
+
+| Key | What it does |
+|-|-|
+| 1 to 8, Left, Right | Opens a field, at its cheapest option |
+| Up, Down, Page Up, Page Down, Home, End | Moves through the options. The lowest prices are green |
+| Enter | Chooses the option, or lets it go if it's already chosen |
+| s | Sorts by price, or back to the usual order |
+| u, r | Undoes the last change, or starts over |
+| p | Quits, and prints the trip at the bottom of the screen with its fares |
+| q | Quits without printing |
+
+A field's value is in parentheses if it wasn't chosen but is the only one left.
+
+## The airline's files
+The folder has three CSV files, each with exactly these columns, in any order. A mistake is reported
+with its file and line. A blank cell in a column marked * sets no condition.
+
+| airports.csv | |
+|-|-|
+| code, city | As in `BOS,Boston` |
+| time_zone | An IANA name, as in `America/New_York` |
+| min_connection, max_connection | The shortest and longest wait between two flights, in minutes |
+
+| flights.csv | |
+|-|-|
+| flight, from, to | The flight's number, and two airports' codes |
+| departs, minutes | The local time that it leaves, and how long it takes |
+| weekdays*, first_date*, last_date* | The local dates that it leaves on. `135` is Monday, Wednesday and Friday |
+
+| fares.csv | |
+|-|-|
+| fare, from, to, price | The fare's code, and the price of one journey in that direction |
+| weekdays*, first_date*, last_date* | The local dates on which that journey may start |
+| advance_days* | The fewest calendar days from booking to the start of that journey |
+| max_stops*, via* | The most stops, and the only airports that they may be at, as in `ORD DEN` |
+| min_nights*, max_nights* | The shortest and longest stay at the destination |
+| saturday_night* | `yes` if the stay has to include a Saturday night |
+| mixes* | `no` if the journey the other way needs a fare with the same code |
+
+## What's proved
+These hold for any journeys and fares that have been loaded, after any choices, undos and restarts.
+
+- Every option comes with a whole trip that has that option and everything that's been chosen.
+- Every connection is within its airport's times, and the flight home leaves at least the minimum
+  connection time after landing.
+- Every trip meets all the conditions of both its fares, and its price is their sum.
+- No trip that fits the choices is left out of the options, or is cheaper than the price that one of
+  its options has. Choosing an option doesn't change that price.
+- Each end of a flight has the date and time that its own airport's time zone gives for that instant.
+
+## What's only tested
+- Reading the files, working out which flights run and when they leave, finding every journey that
+  they make up, and what it means for a trip to have an option. The tests compare all of that, and
+  the search, with a plain list of every round trip on generated airlines. Clock changes, midnight
+  and the date line have examples of their own.
+- Putting the options in their fields, the screen, the keys and the printed itinerary.
+- Speed. With 60 airports and 400 flights a day for a year, it starts in about 5 seconds and 200 MB.
+  A first choice of a day takes about 2 seconds, and choices after a flight about a tenth of one.
+  The time goes down in proportion to `--days`.
