@@ -77,10 +77,10 @@ These hold for any journeys and fares that have been loaded, after any choices, 
 - Each end of a flight has the date and time that its own airport's time zone gives for that instant.
 
 ## What's only tested
-- Reading the files, working out which flights run and when they leave, finding every journey that
-  they make up, and what it means for a trip to have an option. The tests compare all of that, and
-  the search, with a plain list of every round trip on generated airlines. Clock changes, midnight
-  and the date line have examples of their own.
+- Reading the files, a date's weekday, which flights run and how far ahead they leave, finding every
+  journey that they make up, and what it means for a trip to have an option. The tests compare these,
+  and the search, with a plain list of every round trip on generated airlines. The timetable's
+  weekdays, clock changes, midnight and the date line have examples of their own.
 - Putting the options in their fields, the screen, the keys and the printed itinerary.
 - Speed. With 60 airports and 400 flights a day for a year, it starts in about 5 seconds and 200 MB.
   A first choice of a day takes about 2 seconds, and choices after a flight about a tenth of one.
