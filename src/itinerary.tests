@@ -56,3 +56,19 @@ test "an itinerary has its flights, connections, fares and total" {
 
     """
 }
+
+test "each stop has its own time to connect" {
+  carrier = airline_of(
+    [
+      on_march(5, "K1,BOS,ORD,06:00,150"),
+      on_march(5, "K2,ORD,DEN,09:00,150"),
+      on_march(5, "K3,DEN,SFO,11:05,150"),
+      on_march(9, "K4,SFO,BOS,08:00,330"),
+    ],
+    ["Y,BOS,SFO,300", "Y,SFO,BOS,300"],
+  )
+  [whole, ..] = search.offers_for(carrier.markets, []).values() else panic("there's a trip")
+  page = printed(whole)
+  expect page.lines().filter(line => line.contains("to connect")).map(line => line.trim())
+    == ["1h30 to connect in Chicago", "0h35 to connect in Denver"]
+}

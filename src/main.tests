@@ -118,3 +118,16 @@ test "it says so if nothing is on sale" {
   Env.arguments = ["sample", "--days", "0", "--now", "2027-03-02T04:59:00Z"]
   expect main() == 1 and Log.lines == ["roundtrip: no round trip is on sale in the next 0 days"]
 }
+
+test "flights are offered 365 days ahead, unless --days says otherwise" {
+  run_as_written()
+  (home_date, exit_code) = each(("2028-02-29", 0), ("2028-03-01", 1))
+  Env.arguments = ["sample", "--now", "2027-03-01T12:00:00Z"]
+  Fs.files["sample/flights.csv"] = """
+    flight,from,to,departs,minutes,weekdays,first_date,last_date
+    K1,BOS,ORD,08:00,150,,2027-03-02,2027-03-02
+    K2,ORD,BOS,18:00,150,,{home_date},{home_date}
+    """.bytes
+  Stdin.after(1s, "q")
+  expect main() == exit_code
+}

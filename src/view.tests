@@ -57,6 +57,19 @@ test "the flight home can be chosen first, and it narrows and reprices the rest"
   expect not screen_after("8{up}\r5").contains("550.00")
 }
 
+fn green_after(keys: Str) -> List<Text> {
+  var state = to_london(), session = ui.Session.new((80, 18))
+  session.send_keys(keys)
+  runs = render(edit session, edit state).runs().flat_map(row => row)
+  runs.filter(run => run.style.color == :green).map(run => run.text)
+}
+
+test "the lowest prices that are left are green, and no others" {
+  expect green_after("8") == ["550.00"]
+  expect green_after("8\r5") == ["550.00", "550.00"]
+  expect green_after("8{up}\r3") == ["1,700.00", "1,700.00"]
+}
+
 test "the itinerary is final once one set of flights is left" {
   expect not screen_after("8\r").contains("Final itinerary")
   expect screen_after("8\r4\r").contains("Final itinerary")
