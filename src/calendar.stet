@@ -17,10 +17,22 @@ pub data Season { first: Day, last: Day, weekdays: [Bool; 7] }
 
 pub fn Season.has(self, day: Day) -> Bool { @first <= day <= @last and @weekdays[weekday(day) - 1] }
 
+spec fn Season.shares(self, other: Season, day: Int) -> Bool {
+  earliest <= day <= latest and @has(day) and other.has(day)
+}
+
 pub fn Season.overlaps(self, other: Season) -> Bool {
+  claim result == any day: Day { @shares(other, day) }
+
   // Weekdays repeat, so the first week that they have in common settles it.
   start = max(@first, other.first)
+  prove every later: Day {
+    if @shares(other, later) { @shares(other, start + (later - start) % 7) }
+  }
+
   for day in start..=min(start + 6, @last) {
+    invariant every earlier in start..day { not @shares(other, earlier) }
+
     if @has(day) and other.has(day) { return true }
   }
 

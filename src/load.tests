@@ -53,6 +53,7 @@ test flight_mistake {
   "K2,BOS,ORD,08:00,150,,2027-02-30,"           => "first_date must be a date, such as 2026-01-02"
   "K2,BOS,ORD,08:00,150,,2027-03-02,2027-03-01" => "first_date is after last_date"
   "K1,BOS,DEN,09:00,150,,2027-03-31,"           => "K1 already leaves BOS on one of these days"
+  "K1,BOS,DEN,09:00,150,1,2027-03-02,"          => "K1 already leaves BOS on one of these days"
   "K1,BOS,DEN,09:00,150,,2027-04-01,"           => "accepted"
   "K1,BOS,DEN,09:00,150,246,,"                  => "accepted"
   "K1,ORD,DEN,12:00,150,,,"                     => "accepted"
