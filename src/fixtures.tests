@@ -4,6 +4,7 @@ import ./airline { Airline }
 import ./fare { Fare }
 import ./flight { Flight, Sale }
 import ./load
+import ./model { World }
 
 const airports = """
   code,city,time_zone,min_connection,max_connection
@@ -60,3 +61,10 @@ pub fn fares(rows: [Text]) -> List<Frozen<Fare>> {
 pub fn airline_of(flight_rows: [Text], fare_rows: [Text], on: Sale = sale()) -> Airline {
   Airline.new(load.airports(airports), flights(flight_rows, on), fares(fare_rows))
 }
+
+pub fn airline_in(world: World) -> Airline {
+  airline_of(world.flight_rows(), world.fare_rows(), sale(world.booking_time(), world.days))
+}
+
+// The model doesn't line up its columns.
+pub fn single_spaced(line: Str) -> Text { line.words().list().join(" ") }

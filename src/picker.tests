@@ -1,4 +1,4 @@
-import ./fixtures { airline_of, on_march }
+import ./fixtures { airline_in, airline_of, on_march }
 import ./itinerary
 import ./model { World }
 
@@ -71,7 +71,7 @@ test "whatever is done, every field has options and a choice keeps its trip" (
   steps: List<Step>,
 ) {
   world = World.new(seed)
-  var picker = Picker.new(airline_of(world.flight_rows(), world.fare_rows())) else return
+  var picker = Picker.new(airline_in(world)) else return
   for step in steps {
     match step {
       :choose(field, row) => {

@@ -1,8 +1,8 @@
 import random
-import time
 import ./airline { Airline }
-import ./fixtures { airline_of, on_march }
-import ./model { RoundTrip, World }
+import ./fixtures { airline_in, airline_of, on_march, single_spaced }
+import ./itinerary
+import ./model { World }
 
 // The cheap fare needs three nights, so only the 2nd to the 5th has it. Nothing comes home after
 // the flight out on the 9th.
@@ -72,36 +72,35 @@ test "of trips at one price, the quicker is shown" {
 
 fn in_words(carrier: Airline, option: Choice) -> Text {
   match option {
-    :origin(place) => "from {carrier.airports[Int(place)].code}"
-    :destination(place) => "to {carrier.airports[Int(place)].code}"
-    :day(way, day) => "{way.name} {time.Date.from_day_number(day)}"
-    :nonstop(way) => "{way.name} nonstop"
-    :via(way, place) => "{way.name} via {carrier.airports[Int(place)].code}"
-    :flight(way, id) => "{way.name} {carrier.flights[Int(id)].number}"
+    :origin(place) => "from {carrier.airport(place).title()}"
+    :destination(place) => "to {carrier.airport(place).title()}"
+    :day(way, day) => "{way.name} day {itinerary.date(day)}"
+    :nonstop(way) => "{way.name} via Nonstop"
+    :via(way, place) => "{way.name} via {carrier.airport(place).title()}"
+    :flight(way, id) =>
+      "{way.name} flight {single_spaced(itinerary.flight_line(carrier.flight(id)))}"
   }
 }
 
-fn as_model_trip(carrier: Airline, found: Trip) -> RoundTrip {
+fn options_of(carrier: Airline, found: Trip) -> Set<Text> {
   options = Way.all.flat_map(way => choice.describing(way, found.half(way).journey))
-  RoundTrip {
-    options: Set.of(options.map(option => in_words(carrier, option))),
-    price: found.price().units / 100,
-  }
+  Set.of(options.map(option => in_words(carrier, option)))
 }
 
 // Makes random choices until there are none left, and compares every option with the model's after
 // each one. Returns the last trip.
 fn walk(seed: u64) -> Trip? {
   world = World.new(seed)
-  carrier = airline_of(world.flight_rows(), world.fare_rows())
+  carrier = airline_in(world)
   var trips = world.round_trips(), chosen = List<Choice>(), rng = random.new(seed)
   loop {
     offers = offers_for(carrier.markets, chosen)
-    prices = offers.map((option, found) => (in_words(carrier, option), found.price().units / 100))
+    prices = offers.map((option, found) => (in_words(carrier, option), found.price().units))
     expect Map.of_pairs(prices) == model.lowest_prices(trips)
     for option, found in offers {
-      shown = as_model_trip(carrier, found)
-      expect trips.has(shown) and shown.options.has(in_words(carrier, option))
+      shown = options_of(carrier, found)
+      expect trips.any(each => each.price == found.price().units and each.options == shown)
+      expect shown.has(in_words(carrier, option))
     }
 
     open = offers.keys().filter(option => not chosen.has(option))
