@@ -1,0 +1,207 @@
+// An agent presses keys on the model's airlines. All that they then see, on the screen and on the
+// printout, is compared with the model's list of every trip.
+import random
+import extra/term_ui as ui
+import extra/tui
+import ./fixtures { airline_in, single_spaced }
+import ./itinerary
+import ./model { Hop, RoundTrip, Tariff, World }
+import ./picker { Picker }
+import ./view
+
+fn money(cents: Int) -> Text { "{(cents / 100).with_commas()}.{(cents % 100).zero_pad(2)}" }
+fn hours(minutes: Int) -> Text { "{minutes / 60}h{(minutes % 60).zero_pad(2)}" }
+fn nights(count: Int) -> Text { count.with_noun("night", "nights") }
+
+fn heading(way: Str, path: [Hop]) -> Text {
+  (first, last) = (path[0], path[path.size - 1])
+  stops = ["nonstop", "1 stop", "2 stops"][path.size - 1]
+  "{way}: {first.from.city} to {last.to.city}, {stops}, {hours(last.lands - first.leaves)}"
+}
+
+fn halves(whole: RoundTrip) -> List<(Text, List<Hop>, Tariff)> {
+  [("Out", whole.out, whole.out_fare), ("Home", whole.home, whole.home_fare)]
+}
+
+fn preview(whole: RoundTrip, chosen: [Text], is_final: Bool) -> List<Text> {
+  title = if is_final { "Final itinerary" } else { "Cheapest trip with this option" }
+  var lines: List<Text> = ["{title} {nights(whole.nights)}, total {money(whole.price)}"]
+  for (way, path, fare) in halves(whole) {
+    lines.push("{heading(way, path)} {fare.code} {money(fare.price)}")
+    for hop in path {
+      mark = if chosen.has("{way.lower_ascii()} flight {hop.in_words()}") { "✓ " } else { "" }
+      lines.push("{mark}{hop.in_words()}")
+    }
+  }
+
+  lines
+}
+
+fn conditions(fare: Tariff) -> List<Text> {
+  var lines = List<Text>()
+  if fare.min_nights is some(count) and count > 0 { lines.push("stay at least {nights(count)}") }
+  if fare.max_nights is some(count) { lines.push("stay at most {nights(count)}") }
+  if fare.saturday { lines.push("stay over a Saturday night") }
+  if fare.advance is some(days) and days > 0 {
+    lines.push("book {days.with_noun("day", "days")} ahead")
+  }
+
+  if fare.max_stops == 0 { lines.push("nonstop only") }
+  if fare.max_stops == 1 { lines.push("one stop at most") }
+  if fare.via is not none { lines.push("certain connecting airports only") }
+  if not fare.dates.days_off.is_empty() {
+    days = [0, 1, 2, 3, 4, 5, 6].filter(day => not fare.dates.days_off.has(day))
+    lines.push("fly on {days.map(day => model.weekday_name(day)).join(", ")}")
+  }
+
+  if fare.dates.first is some(day) { lines.push("fly from {model.date(day)}") }
+  if fare.dates.last is some(day) { lines.push("fly by {model.date(day)}") }
+  if not fare.mixes { lines.push("{fare.code} both ways") }
+  lines
+}
+
+fn printout(whole: RoundTrip) -> List<Text> {
+  (from, to) = (whole.out[0].from, whole.home[0].from)
+  var lines: List<Text> = [
+    "Round trip from {from.code} {from.city} to {to.code} {to.city}, {nights(whole.nights)}",
+    "All dates and times are local.",
+  ]
+  for (way, path, _) in halves(whole) {
+    lines.push(heading(way, path))
+    for at, hop in path {
+      lines.push(hop.in_words())
+      if path.get(at + 1) is some(next) {
+        lines.push("{hours(next.leaves - hop.lands)} to connect in {hop.to.city}")
+      }
+    }
+  }
+
+  lines.push("Fares")
+  for (way, _, fare) in halves(whole) {
+    lines.push("{way}: {fare.code} {money(fare.price)}")
+    lines.append(conditions(fare))
+  }
+
+  lines + ["Total {money(whole.price)}"]
+}
+
+// Leaves out blank lines, rules and the spaces that line up columns.
+fn plain_lines(page: Str) -> List<Text> {
+  page.lines().map(line => single_spaced(line.replace("─", ""))).filter(line => line != "")
+}
+
+// How the model's words begin, for the options that keys 1 to 8 open.
+const fields = [
+  "from ", "to ", "out day ", "out via ", "out flight ", "home day ", "home via ", "home flight ",
+]
+
+// What README.md says that the keys have done so far.
+type Agent {
+  field: Size = 0,
+  chosen: List<Text> = [],
+  past: List<List<Text>> = [],
+  is_by_price: Bool = false,
+}
+
+fn Agent.change_to(edit self, take chosen: List<Text>) {
+  if chosen != @chosen { @past.push(replace(edit @chosen, chosen)) }
+}
+
+// Does something at random, and returns the keys for it.
+fn Agent.act(edit self, edit rng: random.Rng, highlighted: Text) -> Text {
+  match rng.below(12) {
+    0..=2 => {
+      @field = rng.below(8)
+      "{@field + 1}"
+    }
+    3..=5 => {
+      others = @chosen.filter(option => option != highlighted)
+      @change_to(if @chosen.has(highlighted) { others } else { others + [highlighted] })
+      "\r"
+    }
+    6 => {
+      @chosen = @past.pop() else @chosen
+      "u"
+    }
+    7 => {
+      @change_to([])
+      "r"
+    }
+    8 => {
+      @is_by_price = not @is_by_price
+      "s"
+    }
+    else => "\x1b[H" + "\x1b[B".repeat(rng.below(12))
+  }
+}
+
+// The fields and a title are above the options.
+const first_row = 4
+
+// Returns the option that's highlighted.
+fn Agent.check_options(self, frame: tui.Frame, lowest: Map<Text, Int>) -> Text {
+  (lines, runs) = (plain_lines(frame.text()), frame.runs())
+  var unseen = Map<Text, Text>(), prices = List<Int>(), highlighted = List<Text>()
+  for option, price in lowest {
+    label = option.strip_prefix(fields[@field]) else continue
+    mark = if @chosen.has(option) { "✓ " } else { "" }
+    unseen["{mark}{label} {money(price)}"] = option
+  }
+
+  for row in first_row..first_row + unseen.size {
+    option = unseen.swap_remove(lines[row]) else panic("{lines[row]} isn't one of {unseen.keys()}")
+    prices.push(lowest[option])
+    is_green = runs[row].any(run => run.style.color == :green)
+    expect is_green == (lowest[option] == lowest.values().min())
+    if runs[row].any(run => run.style.reverse) { highlighted.push(option) }
+  }
+
+  if @is_by_price { expect prices.is_sorted() }
+  expect highlighted.size == 1
+  highlighted[0]
+}
+
+// Returns the highlighted option, and the trips that look like the one on show. There can be more
+// than one, since two fares may have the same code and price.
+fn Agent.check_screen(self, frame: tui.Frame, all: [RoundTrip]) -> (Text, List<RoundTrip>) {
+  left = all.filter(each => @chosen.all(option => each.options.has(option)))
+  lowest = model.lowest_prices(left)
+  option = @check_options(frame, lowest)
+
+  lines = plain_lines(frame.text())
+  shown =
+    lines[first_row + lowest.count((each, _) => each.starts_with(fields[@field]))..lines.size - 1]
+  is_final = left.all(each => each.out == left[0].out and each.home == left[0].home)
+  cheapest = left.filter(each => each.options.has(option) and each.price == lowest[option])
+  alike = cheapest.filter(each => preview(each, @chosen, is_final) == shown)
+  if alike.is_empty() { panic("{shown} isn't a cheapest trip with {option}") }
+  (option, alike)
+}
+
+fn press(edit session: ui.Session, edit state: Picker, keys: Str) -> tui.Frame {
+  session.send_keys(keys)
+  session.render((edit provider) => with ui.View = edit provider { view.show(edit state) })
+}
+
+test "each screen, and the printout, agree with a list of every trip" (seed: u64) {
+  world = World.new(seed)
+  all = world.round_trips()
+  var state = Picker.new(airline_in(world)) else {
+    expect all.is_empty()
+    return
+  }
+
+  // The screen is tall enough that no list scrolls.
+  var session = ui.Session.new((80, 24 + state.airline.flights.size))
+  var agent = Agent {}, rng = random.new(seed), keys = "", on_show = List<RoundTrip>()
+  for _ in 0..20 {
+    (highlighted, alike) = agent.check_screen(press(edit session, edit state, keys), all)
+    on_show = alike
+    keys = agent.act(edit rng, highlighted)
+  }
+
+  expect state.accepted is none
+  _ = press(edit session, edit state, "p")
+  page = plain_lines(itinerary.printed(state.accepted else panic("p accepts a trip")))
+  expect on_show.map(each => printout(each)).has(page)
+}
