@@ -1,6 +1,6 @@
 // What the agent has chosen and is looking at, and what they can do about it. This module knows
 // nothing about the screen.
-import ./airline { Airline }
+import ./airline { Airline, sells }
 import ./choice { Choice }
 import ./fare { Money }
 import ./search { Offers }
@@ -73,7 +73,16 @@ fn arrange(offers: Offers, is_by_price: Bool) -> Frozen<List<List<Choice>>> {
 
 // Returns none if the airline has no round trip to sell.
 pub fn Picker.new(take airline: Airline) -> Picker? {
+  claim (result is not none) == any whole: Trip { sells((old airline).markets, whole) }
+  claim if result is some(made) {
+    identical(made.airline.value, old airline) and made.chosen.is_empty() and made.accepted is none
+  }
+
   offers = Frozen.of(search.offers_for(airline.markets, []))
+  prove every whole: Trip {
+    if sells(airline.markets, whole) { offers.value.has(:origin(whole.out.journey.from().id)) }
+  }
+
   if offers.value.is_empty() { return none }
 
   menu = Menu { lists: arrange(offers.value, false) }
@@ -90,9 +99,19 @@ pub fn Picker.cursor(self) -> Size { @menu.cursor }
 pub fn Picker.is_by_price(self) -> Bool { @menu.is_by_price }
 pub fn Picker.highlighted(self) -> Choice { @options(@menu.field)[@menu.cursor] }
 
-// The cheapest trip that has this option and everything that's been chosen.
+// Returns whether this trip is on sale, and has everything that's been chosen.
+pub spec fn Picker.is_left(self, whole: Trip) -> Bool {
+  sells(@airline.markets, whole) and choice.all_in(@chosen, whole)
+}
+
+pub spec fn Picker.is_cheapest_with(self, option: Choice, whole: Trip) -> Bool {
+  @is_left(whole) and option.is_in(whole) and every rival: Trip {
+    if @is_left(rival) and option.is_in(rival) { whole.price() <= rival.price() }
+  }
+}
+
 pub fn Picker.trip_with(self, option: Choice) -> read Trip {
-  claim option.is_in(result) and choice.all_in(@chosen, result)
+  claim @is_cheapest_with(option, result)
 
   @offers.value.get(option) else panic("an option comes from the menu")
 }
@@ -114,6 +133,8 @@ pub fn Picker.is_settled(self) -> Bool {
 
 // Opens a field at its cheapest option.
 pub fn Picker.open(edit self, field: Field) {
+  claim identical(self, Picker { ..old self, menu: @menu })
+
   options = @options(field)
   var best: Size = 0
   for at, option in options {
@@ -125,6 +146,7 @@ pub fn Picker.open(edit self, field: Field) {
 
 pub fn Picker.move_to(edit self, row: Size) {
   require row < @options(@menu.field).size
+  claim identical(self, Picker { ..old self, menu: @menu })
 
   @menu.cursor = row
 }
@@ -141,11 +163,15 @@ fn Picker.rearrange(edit self) {
 }
 
 pub fn Picker.switch_order(edit self) {
+  claim identical(self, Picker { ..old self, menu: @menu })
+
   @menu.is_by_price = not @menu.is_by_price
   @rearrange()
 }
 
 fn Picker.narrow_to(edit self, take chosen: List<Choice>) {
+  claim identical(@chosen, old chosen) and identical(@airline, old @airline) and @past == old @past
+
   offers = if chosen.is_empty() {
     @all_offers
   } else {
@@ -156,24 +182,54 @@ fn Picker.narrow_to(edit self, take chosen: List<Choice>) {
   @rearrange()
 }
 
+spec fn Picker.price_of(self, option: Choice) -> Money? { (try @offers.value.get(option)).price() }
+
 // Chooses the highlighted option, or lets it go if it's already chosen.
 pub fn Picker.toggle(edit self) {
+  claim every each: Choice {
+    (@chosen.has(each) != (old @chosen).has(each)) == (each == old @highlighted())
+  }
+
+  claim @past == old @past + [old @chosen]
+
+  // Choosing an option leaves its price as it was quoted.
+  claim if @chosen.has(old @highlighted()) {
+    @price_of(old @highlighted()) == old @price_of(@highlighted())
+  }
+
   option = @highlighted()
+  spec quoted = @offers.value.get(option)
+  prove if quoted is some(whole) { @is_left(whole) and option.is_in(whole) }
   @past.push(@chosen)
   @narrow_to(
     if @chosen.has(option) { @chosen.filter(each => each != option) } else { @chosen + [option] }
   )
+  prove if quoted is some(whole) { @is_left(whole) and @offers.value.has(option) }
 }
 
 pub fn Picker.start_over(edit self) {
+  claim @chosen.is_empty()
+  claim @past == if (old @chosen).is_empty() { old @past } else { old @past + [old @chosen] }
+
   if @chosen.is_empty() { return }
   @past.push(@chosen)
   @narrow_to([])
 }
 
 pub fn Picker.undo(edit self) {
+  claim if (old @past).is_empty() {
+    identical(self, old self)
+  } else {
+    old @past == @past + [@chosen]
+  }
+
   if @past.pop() is some(earlier) { @narrow_to(earlier) }
 }
 
 // A caller who is flexible about the rest can take the trip on show at any point.
-pub fn Picker.accept(edit self) { @accepted = @shown_trip() }
+pub fn Picker.accept(edit self) {
+  claim @accepted is some(whole) and identical(whole, old @shown_trip())
+  claim @accepted is some(whole) and (old self).is_cheapest_with(old @highlighted(), whole)
+
+  @accepted = @shown_trip()
+}
