@@ -52,6 +52,9 @@ pub type Picker {
   claim search.has_no_dead_end(@all_offers.value, @airline.markets, [])
   claim search.hides_nothing(@all_offers.value, @airline.markets, [])
 
+  // The menu is never out of date.
+  claim is_arranged(@menu.lists.value, @offers.value)
+
 // The options of every field, in the order that they're shown, and the one that's highlighted.
 type Menu {
   lists: Frozen<List<List<Choice>>>,
@@ -60,15 +63,61 @@ type Menu {
   cursor: Size = 0,
 }
 
+// Each field lists all of its own options that are offered, and nothing else.
+spec fn is_arranged(lists: [List<Choice>], offers: Offers) -> Bool {
+  lists.size == Field.all.size and every at in 0..lists.size {
+    every option: Choice {
+      lists[at].has(option) == (offers.has(option) and Int(field_of(option)) == at)
+    }
+  }
+}
+
 fn arrange(offers: Offers, is_by_price: Bool) -> Frozen<List<List<Choice>>> {
+  claim is_arranged(result.value, offers)
+
   var lists = List.filled(Field.all.size, List<Choice>())
-  for option, _ in offers { lists[Int(field_of(option))].push(option) }
+  for option, _ in offers {
+    invariant lists.size == Field.all.size
+    invariant every at in 0..lists.size {
+      every each: Choice {
+        lists[at].has(each)
+          == (offers.has(each) and not _rest.has(each) and Int(field_of(each)) == at)
+      }
+    }
+
+    lists[Int(field_of(option))].push(option)
+  }
+
   for edit options in lists {
+    invariant is_arranged(lists, offers)
+
     options.sort_by_int(option => position(option).1)
     if is_by_price { options.sort_by_int(option => offers[option].price().units) }
   }
 
   Frozen.of(lists)
+}
+
+fn Menu.options(self, field: Field) -> [Choice] { @lists.value[Int(field)] }
+fn Menu.highlighted(self) -> Choice { @options(@field)[@cursor] }
+
+fn Menu.open(edit self, field: Field, offers: Offers) {
+  options = @options(field)
+  var best: Size = 0
+  for at, option in options {
+    if search.is_better(offers[option], offers[options[best]]) { best = at }
+  }
+
+  (@field, @cursor) = (field, best)
+}
+
+// Lists the offers afresh, and keeps the cursor on the same option if that's still there.
+fn Menu.rearrange(edit self, offers: Offers) {
+  claim is_arranged(@lists.value, offers)
+
+  was_on = @highlighted()
+  @lists = arrange(offers, @is_by_price)
+  if @options(@field).find(was_on) is some(row) { @cursor = row } else { @open(@field, offers) }
 }
 
 // Returns none if the airline has no round trip to sell.
@@ -92,12 +141,27 @@ pub fn Picker.new(take airline: Airline) -> Picker? {
 }
 
 // Every trip has an option in each field, and there's always a trip, so this is never empty.
-pub fn Picker.options(self, field: Field) -> [Choice] { @menu.lists.value[Int(field)] }
+pub fn Picker.options(self, field: Field) -> [Choice] {
+  // No option is a dead end, and none is hidden.
+  claim every option in result {
+    field_of(option) == field and any whole: Trip { @is_left(whole) and option.is_in(whole) }
+  }
+
+  claim every whole: Trip {
+    every option: Choice {
+      if @is_left(whole) and option.is_in(whole) and field_of(option) == field {
+        result.has(option)
+      }
+    }
+  }
+
+  @menu.options(field)
+}
 
 pub fn Picker.field(self) -> Field { @menu.field }
 pub fn Picker.cursor(self) -> Size { @menu.cursor }
 pub fn Picker.is_by_price(self) -> Bool { @menu.is_by_price }
-pub fn Picker.highlighted(self) -> Choice { @options(@menu.field)[@menu.cursor] }
+pub fn Picker.highlighted(self) -> Choice { @menu.highlighted() }
 
 // Returns whether this trip is on sale, and has everything that's been chosen.
 pub spec fn Picker.is_left(self, whole: Trip) -> Bool {
@@ -121,6 +185,15 @@ pub fn Picker.shown_trip(self) -> read Trip { @trip_with(@highlighted()) }
 // The price of the cheapest trip that's left. Every trip has an origin, so it's beside one of
 // those.
 pub fn Picker.lowest_price(self) -> Money {
+  claim any whole: Trip { @is_left(whole) and whole.price() == result }
+  claim every whole: Trip {
+    if @is_left(whole) { result <= whole.price() }
+  }
+
+  prove every whole: Trip {
+    if @is_left(whole) { @options(:origin).has(:origin(whole.out.journey.from().id)) }
+  }
+
   @options(:origin).map(option => @trip_with(option).price()).min()
     else panic("there's always a trip")
 }
@@ -135,13 +208,7 @@ pub fn Picker.is_settled(self) -> Bool {
 pub fn Picker.open(edit self, field: Field) {
   claim identical(self, Picker { ..old self, menu: @menu })
 
-  options = @options(field)
-  var best: Size = 0
-  for at, option in options {
-    if search.is_better(@trip_with(option), @trip_with(options[best])) { best = at }
-  }
-
-  (@menu.field, @menu.cursor) = (field, best)
+  @menu.open(field, @offers.value)
 }
 
 pub fn Picker.move_to(edit self, row: Size) {
@@ -151,22 +218,11 @@ pub fn Picker.move_to(edit self, row: Size) {
   @menu.cursor = row
 }
 
-// Lists the offers afresh, and keeps the cursor on the same option if that's still there.
-fn Picker.rearrange(edit self) {
-  was_on = @highlighted()
-  @menu.lists = arrange(@offers.value, @menu.is_by_price)
-  if @options(@menu.field).find(was_on) is some(row) {
-    @menu.cursor = row
-  } else {
-    @open(@menu.field)
-  }
-}
-
 pub fn Picker.switch_order(edit self) {
   claim identical(self, Picker { ..old self, menu: @menu })
 
   @menu.is_by_price = not @menu.is_by_price
-  @rearrange()
+  @menu.rearrange(@offers.value)
 }
 
 fn Picker.narrow_to(edit self, take chosen: List<Choice>) {
@@ -179,7 +235,7 @@ fn Picker.narrow_to(edit self, take chosen: List<Choice>) {
   }
 
   (@chosen, @offers) = (chosen, offers)
-  @rearrange()
+  @menu.rearrange(@offers.value)
 }
 
 spec fn Picker.price_of(self, option: Choice) -> Money? { (try @offers.value.get(option)).price() }
