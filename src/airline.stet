@@ -1,8 +1,9 @@
 // All that the airline has on sale, arranged for searching.
 import ./airport { Airport, AirportId }
+import ./among { is_among }
 import ./fare { Fare }
 import ./flight { Flight, FlightId }
-import ./journey { Journey }
+import ./journey { Departures, Journey }
 import ./trip { Half, Trip }
 
 // The journeys from one airport to another, and the fares for them.
@@ -10,10 +11,6 @@ pub data Route { journeys: List<Journey> = [], fares: List<Frozen<Fare>> = [] }
 
 // The round trips from one airport to another pair a journey of `out` with one of `home`.
 pub data Market { out: Frozen<Route>, home: Frozen<Route> }
-
-pub spec fn is_among<T: Exact>(item: T, items: [T]) -> Bool {
-  any each in items { identical(each, item) }
-}
 
 pub spec fn Route.sells(self, half: Half) -> Bool {
   is_among(half.journey, @journeys) and is_among(half.fare, @fares)
@@ -37,6 +34,8 @@ pub fn Airline.new(
   take flights: List<Frozen<Flight>>,
   fares: [Frozen<Fare>],
 ) -> Airline {
+  proved require flight.is_by_departure(flights)
+
   var routes = Map<(AirportId, AirportId), Route>()
 
   // With the cheapest fares first, the search can skip most of the rest.
@@ -44,9 +43,14 @@ pub fn Airline.new(
     routes.get_or_insert((each.from, each.to), Route {}).fares.push(each)
   }
 
-  journey.for_each(flights, each => {
-    if edit routes.get((each.from().id, each.to().id)) is some(route) { route.journeys.push(each) }
-  })
+  departures = Departures.new(flights)
+  for first in flights {
+    for each in departures.journeys_from(first) {
+      if edit routes.get((each.from().id, each.to().id)) is some(route) {
+        route.journeys.push(each)
+      }
+    }
+  }
 
   Airline { airports, flights, markets: pair_up(routes) }
 }

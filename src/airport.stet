@@ -11,6 +11,6 @@ pub data Airport {
   zone: Zone,
   min_connection: Duration,
   max_connection: Duration,
-}
+} where min_connection >= 0s
 
 pub fn Airport.title(self) -> Text { "{@code} {@city}" }

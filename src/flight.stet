@@ -71,8 +71,15 @@ fn Service.flight(self, id: FlightId, leaves: Moment, now: Moment) -> Flight {
   }
 }
 
-// Returns the flights in order of departure.
+pub spec fn is_by_departure(flights: [Frozen<Flight>]) -> Bool {
+  every i in 0..flights.size {
+    every j in i..flights.size { flights[i].departure.at <= flights[j].departure.at }
+  }
+}
+
 pub fn on_sale(services: [Service], sale: Sale) -> List<Frozen<Flight>> {
+  claim is_by_departure(result)
+
   var departures = List<(Moment, Size)>()
   for index, service in services {
     today = stamp(service.from.value, sale.now).day

@@ -1,5 +1,6 @@
 // Journeys: one to three flights that take a traveler one way.
 import ./airport { Airport, AirportId }
+import ./among { is_among }
 import ./flight { Flight, Stamp }
 
 pub type Journey {
@@ -12,6 +13,16 @@ pub type Journey {
   claim if @third is some(third) {
     @second is some(second) and can_connect(second.value, third.value)
   }
+
+  // No connection leads back to an airport that the traveler has been to.
+  claim if @second is some(second) { lands_elsewhere(second.value, @first.value) }
+  claim if @second is some(second) and @third is some(third) {
+    lands_elsewhere(third.value, @first.value) and lands_elsewhere(third.value, second.value)
+  }
+
+spec fn lands_elsewhere(later: Flight, earlier: Flight) -> Bool {
+  later.to.id != earlier.from.id and later.to.id != earlier.to.id
+}
 
 spec fn can_connect(inbound: Flight, onward: Flight) -> Bool {
   onward.from.id == inbound.to.id
@@ -59,27 +70,90 @@ pub fn Journey.then(self, onward: Frozen<Flight>) -> Journey? {
   }
 }
 
-// Each airport's flights, in order of departure.
-type Departures { by_airport: Map<AirportId, List<Frozen<Flight>>> }
-
-fn Departures.extend(self, start: Journey, visit: fn(Journey)) {
-  board = @by_airport.get(start.to().id) else return
-  landed = start.arrival().at
-  for onward in board[board.partition_point(each => each.departure.at < landed)..] {
-    if onward.departure.at > landed + start.to().max_connection { break }
-    if start.then(onward) is some(longer) { visit(longer) }
-  }
+pub spec fn Journey.is_made_of(self, flights: [Frozen<Flight>]) -> Bool {
+  is_among(@first, flights)
+    and (@second is not some(second) or is_among(second, flights))
+    and (@third is not some(third) or is_among(third, flights))
 }
 
-// Visits every journey that these flights make up. They have to be in order of departure.
-pub fn for_each(flights: [Frozen<Flight>], visit: fn(Journey)) {
-  departures = Departures { by_airport: flights.group_by(each => each.from.id) }
-  for first in flights {
-    nonstop = Journey.nonstop(first)
-    visit(nonstop)
-    departures.extend(nonstop, one_stop => {
-      visit(one_stop)
-      departures.extend(one_stop, visit)
-    })
+// Each airport's flights.
+pub type Departures { by_airport: Map<AirportId, List<Frozen<Flight>>> }
+  claim every _, board in @by_airport { flight.is_by_departure(board) }
+
+spec fn Departures.has(self, leg: Frozen<Flight>) -> Bool {
+  @by_airport.get(leg.from.id) is some(board) and is_among(leg, board)
+}
+
+pub spec fn Departures.has_connections(self, route: Journey) -> Bool {
+  (route.second is not some(second) or @has(second))
+    and (route.third is not some(third) or @has(third))
+}
+
+pub fn Departures.new(flights: [Frozen<Flight>]) -> Departures {
+  proved require flight.is_by_departure(flights)
+  claim every route: Journey {
+    route.is_made_of(flights) == (is_among(route.first, flights) and result.has_connections(route))
   }
+
+  departures = Departures { by_airport: flights.group_by(each => each.from.id) }
+  prove every leg: Frozen<Flight> { departures.has(leg) == is_among(leg, flights) }
+  departures
+}
+
+// Returns whether this journey is `start` with one more flight.
+spec fn Journey.extends(self, start: Journey) -> Bool {
+  identical(@first, start.first)
+    and @stops() == start.stops() + 1
+    and (start.second is none or identical(@second, start.second))
+}
+
+fn Departures.extend(self, start: Journey) -> List<Journey> {
+  proved require @has_connections(start)
+  claim every route: Journey {
+    is_among(route, result) == (route.extends(start) and @has_connections(route))
+  }
+
+  var found = List<Journey>()
+  board = @by_airport.get(start.to().id) else return found
+  landed = start.arrival().at
+  later = board[board.partition_point(each => each.departure.at < landed)..]
+  for at, onward in later {
+    invariant every route in found { route.extends(start) and @has_connections(route) }
+    invariant every route: Journey {
+      if route.extends(start)
+          and is_among(route.third else route.second else route.first, later[..at]) {
+        is_among(route, found)
+      }
+    }
+
+    if onward.departure.at > landed + start.to().max_connection { break }
+    if start.then(onward) is some(longer) { found.push(longer) }
+  }
+
+  found
+}
+
+// Lists every journey that starts with this flight.
+pub fn Departures.journeys_from(self, first: Frozen<Flight>) -> List<Journey> {
+  claim every route: Journey {
+    is_among(route, result) == (identical(route.first, first) and @has_connections(route))
+  }
+
+  nonstop = Journey.nonstop(first)
+  one_stops = @extend(nonstop)
+  var found: List<Journey> = [nonstop]
+  for at, one_stop in one_stops {
+    invariant is_among(Journey.nonstop(first), found)
+    invariant every route in found { identical(route.first, first) and @has_connections(route) }
+    invariant every route: Journey {
+      if @has_connections(route) and is_among(Journey { ..route, third: none }, one_stops[..at]) {
+        is_among(route, found)
+      }
+    }
+
+    found.push(one_stop)
+    found.append(@extend(one_stop))
+  }
+
+  found
 }

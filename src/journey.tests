@@ -2,12 +2,10 @@ import ./fixtures { flights, on_march }
 
 // Lists the journeys that have a connection.
 fn connections(rows: [Text]) -> List<Text> {
-  var found = List<Text>()
-  for_each(flights(rows), each => {
-    if each.stops() > 0 { found.push(each.flights().map(leg => leg.number).join("+")) }
-  })
-
-  found
+  legs = flights(rows)
+  departures = Departures.new(legs)
+  found = legs.flat_map(first => departures.journeys_from(first)).filter(each => each.stops() > 0)
+  found.map(each => each.flights().map(leg => leg.number).join("+"))
 }
 
 test "a connection is from the airport's minimum to its maximum, to the minute" {

@@ -3,7 +3,8 @@
 // There are too many trips to list, since nearly any journey out goes with any later journey home.
 // But each option is about one journey. So it's enough to find the cheapest trip for each journey,
 // which takes a binary search for each pair of fares.
-import ./airline { Market, Route, is_among }
+import ./airline { Market, Route }
+import ./among { is_among }
 import ./choice { Choice }
 import ./fare { Fare }
 import ./journey { Journey }
