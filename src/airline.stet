@@ -29,26 +29,30 @@ pub data Airline {
   markets: List<Market>,
 }
 
+spec fn is_made_of(half: Half, flights: [Frozen<Flight>], fares: [Frozen<Fare>]) -> Bool {
+  half.journey.is_made_of(flights) and is_among(half.fare, fares)
+}
+
 pub fn Airline.new(
   take airports: List<Frozen<Airport>>,
   take flights: List<Frozen<Flight>>,
   fares: [Frozen<Fare>],
 ) -> Airline {
   proved require flight.is_by_departure(flights)
+  claim identical(result.flights, old flights) and identical(result.airports, old airports)
 
-  var routes = Map<(AirportId, AirportId), Route>()
-
-  // With the cheapest fares first, the search can skip most of the rest.
-  for each in fares.sorted_by(each => each.price) {
-    routes.get_or_insert((each.from, each.to), Route {}).fares.push(each)
+  // It sells every trip that these flights and fares make up, and no other.
+  claim every whole: Trip {
+    sells(result.markets, whole)
+      == (is_made_of(whole.out, result.flights, fares)
+        and is_made_of(whole.home, result.flights, fares))
   }
 
-  departures = Departures.new(flights)
-  for first in flights {
-    for each in departures.journeys_from(first) {
-      if edit routes.get((each.from().id, each.to().id)) is some(route) {
-        route.journeys.push(each)
-      }
+  var routes = routes_for(fares)
+  add_journeys(edit routes, flights)
+  prove every half: Half {
+    if ends(half.journey) == (half.fare.from, half.fare.to) {
+      is_filed(half, routes) == is_made_of(half, flights, fares)
     }
   }
 
@@ -58,8 +62,136 @@ pub fn Airline.new(
 pub fn Airline.airport(self, id: AirportId) -> read Airport { @airports[Int(id)].value }
 pub fn Airline.flight(self, id: FlightId) -> read Flight { @flights[Int(id)].value }
 
-fn pair_up(take routes: Map<(AirportId, AirportId), Route>) -> List<Market> {
-  var frozen = Map<(AirportId, AirportId), Frozen<Route>>()
-  for ends, route in take routes { frozen[ends] = Frozen.of(route) }
+type Ends = (AirportId, AirportId)
+type Routes = Map<Ends, Route>
+
+fn ends(path: Journey) -> Ends { (path.from().id, path.to().id) }
+
+spec fn has_fare(routes: Routes, key: Ends, paid: Frozen<Fare>) -> Bool {
+  routes.get(key) is some(route) and is_among(paid, route.fares)
+}
+
+spec fn has_journey(routes: Routes, key: Ends, path: Journey) -> Bool {
+  routes.get(key) is some(route) and is_among(path, route.journeys)
+}
+
+spec fn is_filed(half: Half, routes: Routes) -> Bool {
+  has_fare(routes, ends(half.journey), half.fare)
+    and has_journey(routes, ends(half.journey), half.journey)
+}
+
+// The routes that have a fare, with no journeys yet.
+fn routes_for(fares: [Frozen<Fare>]) -> Routes {
+  claim every _, route in result { route.journeys.is_empty() }
+  claim every key: Ends {
+    every paid: Frozen<Fare> {
+      has_fare(result, key, paid) == (key == (paid.from, paid.to) and is_among(paid, fares))
+    }
+  }
+
+  // With the cheapest fares first, the search can skip most of the rest.
+  by_price = fares.sorted_by(each => each.price)
+  var routes = Routes()
+  for at, each in by_price {
+    invariant every _, route in routes { route.journeys.is_empty() }
+    invariant every key: Ends {
+      every paid: Frozen<Fare> {
+        has_fare(routes, key, paid)
+          == (key == (paid.from, paid.to) and is_among(paid, by_price[..at]))
+      }
+    }
+
+    routes.get_or_insert((each.from, each.to), Route {}).fares.push(each)
+  }
+
+  routes
+}
+
+spec fn same_fares(after: Routes, before: Routes) -> Bool {
+  every key: Ends { identical(after.get(key)?.fares, before.get(key)?.fares) }
+}
+
+// A journey between airports that have no fare is left out.
+fn file(edit routes: Routes, paths: [Journey]) {
+  claim same_fares(routes, old routes)
+  claim every key: Ends {
+    every path: Journey {
+      has_journey(routes, key, path)
+        == (has_journey(old routes, key, path)
+          or (routes.has(key) and key == ends(path) and is_among(path, paths)))
+    }
+  }
+
+  for at, each in paths {
+    invariant same_fares(routes, old routes)
+    invariant every key: Ends {
+      every path: Journey {
+        has_journey(routes, key, path)
+          == (has_journey(old routes, key, path)
+            or (routes.has(key) and key == ends(path) and is_among(path, paths[..at])))
+      }
+    }
+
+    if edit routes.get(ends(each)) is some(route) { route.journeys.push(each) }
+  }
+}
+
+fn add_journeys(edit routes: Routes, flights: [Frozen<Flight>]) {
+  proved require flight.is_by_departure(flights)
+  proved require every _, route in routes { route.journeys.is_empty() }
+  claim same_fares(routes, old routes)
+  claim every key: Ends {
+    every path: Journey {
+      has_journey(routes, key, path)
+        == (routes.has(key) and key == ends(path) and path.is_made_of(flights))
+    }
+  }
+
+  departures = Departures.new(flights)
+  for at, first in flights {
+    invariant same_fares(routes, old routes)
+    invariant every key: Ends {
+      every path: Journey {
+        has_journey(routes, key, path)
+          == (routes.has(key)
+            and key == ends(path)
+            and path.is_made_of(flights)
+            and is_among(path.first, flights[..at]))
+      }
+    }
+
+    file(edit routes, departures.journeys_from(first))
+  }
+}
+
+fn freeze(take routes: Routes) -> Map<Ends, Frozen<Route>> {
+  claim every key: Ends { identical(result.get(key)?.value, (old routes).get(key)) }
+
+  var frozen = Map<Ends, Frozen<Route>>()
+  spec var done = 0
+  for key, route in take routes {
+    invariant done == frozen.size and done <= (old routes).size
+    invariant frozen.keys() == (old routes).keys()[..done]
+    invariant every each, kept in frozen { identical((old routes).get(each), some(kept.value)) }
+
+    frozen[key] = Frozen.of(route)
+    spec done += 1
+  }
+
+  frozen
+}
+
+fn pair_up(take routes: Routes) -> List<Market> {
+  proved require every key: Ends {
+    every path: Journey {
+      if has_journey(routes, key, path) { key == ends(path) }
+    }
+  }
+
+  claim every whole: Trip {
+    sells(result, whole) == (is_filed(whole.out, old routes) and is_filed(whole.home, old routes))
+  }
+
+  frozen = freeze(routes)
   frozen.filter_map(((from, to), out) => Market { out, home: try frozen.get((to, from)) })
 }
