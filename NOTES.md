@@ -35,6 +35,8 @@ The spec is silent on these, so each has a decision that the owner may want to c
 - `--days` limits every flight of a trip, including the last one home.
 - A departure in an hour that the clocks skip is put off by that hour. One in an hour that they
   repeat flies the first time.
+- A departure that's put off past midnight shows its new date, and fares go by that. `--days` and the
+  rule on flight numbers below go by its date in the timetable.
 - Time zones come from a copy of the IANA database in the program, so it needs rebuilding when a
   country changes its clocks.
 - Two lines of the timetable can't have one flight number leave one airport on the same date.

@@ -12,6 +12,7 @@ const airports = """
   BOS,Boston,America/New_York,40,300
   DEL,Delhi,Asia/Kolkata,60,360
   DEN,Denver,America/Denver,30,240
+  GOH,Nuuk,America/Nuuk,30,240
   HNL,Honolulu,Pacific/Honolulu,60,360
   LHR,London,Europe/London,90,360
   ORD,Chicago,America/Chicago,50,300

@@ -83,7 +83,9 @@ pub fn on_sale(services: [Service], sale: Sale) -> List<Frozen<Flight>> {
   var departures = List<(Moment, Size)>()
   for index, service in services {
     today = stamp(service.from.value, sale.now).day
-    for day in today..=min(service.season.last, today + sale.days) {
+
+    // A clock change can put off yesterday's flight until today.
+    for day in today - 1..=min(service.season.last, today + sale.days) {
       if not service.season.has(day) { continue }
       leaves = service.leaves_at(day)
       if leaves > sale.now { departures.push((leaves, index)) }

@@ -36,6 +36,14 @@ test "a departure in a skipped hour is put off, and one in a repeated hour flies
     == "2027-11-07 01:30 to 2027-11-07 06:30"
 }
 
+test "a departure that's put off past midnight is on sale until it leaves" {
+  // Nuuk's clocks go from 23:00 to midnight on March 27, which is at 01:00 UTC.
+  late = [on_march(27, "K1,GOH,BOS,23:30,240")]
+  found = flights(late, sale(each("2027-03-28T00:59:00Z", "2027-03-28T01:29:00Z")))
+  expect found.map(leg => local(leg.departure)) == ["2027-03-28 00:30"]
+  expect flights(late, sale("2027-03-28T01:30:00Z")).is_empty()
+}
+
 test "a service runs on its weekdays, between its dates" {
   found = flights(["K1,BOS,ORD,23:00,150,1.3...7,2027-03-03,2027-03-10"])
   expect found.map(each => time.Date.from_day_number(each.departure.day).day) == [3, 7, 8, 10]
