@@ -2,7 +2,7 @@
 // be made in any order.
 import ./airport { AirportId }
 import ./calendar { Day }
-import ./flight { FlightId }
+import ./flight { Flight, FlightId }
 import ./journey { Journey }
 import ./trip { Trip, Way }
 
@@ -22,7 +22,22 @@ pub fn Choice.way(self) -> Way {
   }
 }
 
+// What a choice says about a list of flights, however long.
+spec fn Choice.is_true_of(self, legs: [Frozen<Flight>]) -> Bool {
+  if legs.is_empty() { return false }
+  match self {
+    :origin(place) => legs[0].from.id == place
+    :destination(place) => legs[legs.size - 1].to.id == place
+    :day(_, day) => legs[0].departure.day == day
+    :nonstop(_) => legs.size == 1
+    :via(_, place) => any at in 0..legs.size - 1 { legs[at].to.id == place }
+    :flight(_, id) => any leg in legs { leg.id == id }
+  }
+}
+
 pub fn Choice.describes(self, route: Journey) -> Bool {
+  claim result == @is_true_of(route.flights())
+
   match self {
     :origin(place) => route.from().id == place
     :destination(place) => route.to().id == place

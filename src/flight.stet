@@ -77,21 +77,95 @@ pub spec fn is_by_departure(flights: [Frozen<Flight>]) -> Bool {
   }
 }
 
-pub fn on_sale(services: [Service], sale: Sale) -> List<Frozen<Flight>> {
-  claim is_by_departure(result)
+spec fn Service.today(self, sale: Sale) -> Int { @from.zone.to_local(sale.now).date.day_number() }
+
+// `day` is a date in the timetable.
+spec fn Service.is_on_sale(self, day: Day, sale: Sale) -> Bool {
+  @season.has(day) and -1 <= day - @today(sale) <= sale.days and @leaves_at(day) > sale.now
+}
+
+spec fn Flight.is_run_of(self, service: Service, leaves: Moment, sale: Sale) -> Bool {
+  @number == service.number
+    and identical(@from, service.from)
+    and identical(@to, service.to)
+    and @departure.at == leaves
+    and @arrival.at == leaves + service.duration
+    and @days_ahead == @departure.day - service.today(sale)
+}
+
+// When each flight on sale leaves, and the position of its service.
+fn departures_on_sale(services: [Service], sale: Sale) -> List<(Moment, Size)> {
+  claim every each in result { is_timetabled(each, services, sale) }
+  claim has_every_departure(result, services, sale)
 
   var departures = List<(Moment, Size)>()
   for index, service in services {
+    invariant every each in departures { is_timetabled(each, services, sale) }
+    invariant has_every_departure(departures, services[..index], sale)
+
     today = stamp(service.from.value, sale.now).day
 
     // A clock change can put off yesterday's flight until today.
-    for day in today - 1..=min(service.season.last, today + sale.days) {
+    for day in today - 1..min(service.season.last, today + sale.days) + 1 {
+      invariant every each in departures { is_timetabled(each, services, sale) }
+      invariant has_every_departure(departures, services[..index], sale)
+      invariant every earlier: Day {
+        if earlier < day and service.is_on_sale(earlier, sale) {
+          departures.has((service.leaves_at(earlier), index))
+        }
+      }
+
       if not service.season.has(day) { continue }
       leaves = service.leaves_at(day)
       if leaves > sale.now { departures.push((leaves, index)) }
     }
   }
 
+  departures
+}
+
+spec fn is_timetabled(departure: (Moment, Size), services: [Service], sale: Sale) -> Bool {
+  services.get(departure.1) is some(service) and service.sells_departure(departure.0, sale)
+}
+
+spec fn Service.sells_departure(self, leaves: Moment, sale: Sale) -> Bool {
+  any day: Day { @is_on_sale(day, sale) and @leaves_at(day) == leaves }
+}
+
+spec fn has_every_departure(departures: [(Moment, Size)], services: [Service], sale: Sale) -> Bool {
+  every index in 0..services.size {
+    every day: Day {
+      if services[index].is_on_sale(day, sale) {
+        any each in departures { each.0 == services[index].leaves_at(day) and each.1 == index }
+      }
+    }
+  }
+}
+
+pub fn on_sale(services: [Service], sale: Sale) -> List<Frozen<Flight>> {
+  claim is_by_departure(result)
+  claim every at in 0..result.size { Int(result[at].id) == at }
+
+  // Nobody is offered a flight that has left.
+  claim every leg in result { leg.departure.at > sale.now }
+
+  // No flight is made up, and none is left out.
+  claim every leg in result {
+    any service in services {
+      service.sells_departure(leg.departure.at, sale)
+        and leg.is_run_of(service, leg.departure.at, sale)
+    }
+  }
+
+  claim every service in services {
+    every day: Day {
+      if service.is_on_sale(day, sale) {
+        any leg in result { leg.is_run_of(service, service.leaves_at(day), sale) }
+      }
+    }
+  }
+
+  var departures = departures_on_sale(services, sale)
   departures.sort()
   List.filled_by(departures.size, at => {
     (leaves, index) = departures[at]

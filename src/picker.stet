@@ -55,6 +55,9 @@ pub type Picker {
   // The menu is never out of date.
   claim is_arranged(@menu.lists.value, @offers.value)
 
+  // Nothing that the agent does changes what's on sale.
+  claim every method { identical(@airline, old @airline) }
+
 // The options of every field, in the order that they're shown, and the one that's highlighted.
 type Menu {
   lists: Frozen<List<List<Choice>>>,
