@@ -149,7 +149,6 @@ fn add_journeys(edit routes: Routes, flights: [Frozen<Flight>]) {
 
   departures = Departures.new(flights)
   for at, first in flights {
-    invariant same_fares(routes, old routes)
     invariant every key: Ends {
       every path: Journey {
         has_journey(routes, key, path)

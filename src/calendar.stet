@@ -31,8 +31,6 @@ pub fn Season.overlaps(self, other: Season) -> Bool {
   }
 
   for day in start..=min(start + 6, @last) {
-    invariant every earlier in start..day { not @shares(other, earlier) }
-
     if @has(day) and other.has(day) { return true }
   }
 

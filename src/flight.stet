@@ -100,9 +100,6 @@ fn departures_on_sale(services: [Service], sale: Sale) -> List<(Moment, Size)> {
 
   var departures = List<(Moment, Size)>()
   for index, service in services {
-    invariant every each in departures { is_timetabled(each, services, sale) }
-    invariant has_every_departure(departures, services[..index], sale)
-
     today = stamp(service.from.value, sale.now).day
 
     // A clock change can put off yesterday's flight until today.

@@ -236,7 +236,7 @@ fn add_offers(edit offers: Offers, chosen: [Choice], way: Way, own: Route, other
     if cheapest_with(way, route, own.fares, others) is some(found) {
       spec before = offers
       record(edit offers, way, found)
-      proof stays_covered(offers, before)
+      proof stays_covered(offers, before)  // No price went up, so earlier journeys still count.
     }
   }
 }
