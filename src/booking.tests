@@ -101,6 +101,7 @@ type Agent {
   chosen: List<Text> = [],
   past: List<List<Text>> = [],
   is_by_price: Bool = false,
+  has_just_opened: Bool = true,
 }
 
 fn Agent.change_to(edit self, take chosen: List<Text>) {
@@ -109,9 +110,10 @@ fn Agent.change_to(edit self, take chosen: List<Text>) {
 
 // Does something at random, and returns the keys for it.
 fn Agent.act(edit self, edit rng: random.Rng, highlighted: Text) -> Text {
+  @has_just_opened = false
   match rng.below(12) {
     0..=2 => {
-      @field = rng.below(8)
+      (@field, @has_just_opened) = (rng.below(8), true)
       "{@field + 1}"
     }
     3..=5 => {
@@ -133,6 +135,26 @@ fn Agent.act(edit self, edit rng: random.Rng, highlighted: Text) -> Text {
     }
     else => "\x1b[H" + "\x1b[B".repeat(rng.below(12))
   }
+}
+
+const field_labels = [
+  "Trip 1 From", "2 To", "Out 3 Day", "4 Via", "5 Flights", "Home 6 Day", "7 Via", "8 Flights",
+]
+
+fn short_name(field: Str, option: Str) -> Text {
+  name = option.trim_prefix(field)
+  if field.contains("day") { name } else { name.cut(' ').0.replace("Nonstop", "nonstop") }
+}
+
+// `left` has the options that are left, with each trip's flights in the order that they're flown.
+fn Agent.summary(self, field: Str, left: [Text]) -> Text {
+  options = left.filter(option => option.starts_with(field))
+  names = options.filter(option => @chosen.has(option)).map(option => short_name(field, option))
+  if not names.is_empty() {
+    return (if field.contains("via") { names.sorted() } else { names }).join(" ")
+  }
+
+  if options is [only] { "({short_name(field, only)})" } else { "{options.size} options" }
 }
 
 // The fields and a title are above the options.
@@ -158,6 +180,7 @@ fn Agent.check_options(self, frame: tui.Frame, lowest: Map<Text, Int>) -> Text {
 
   if @is_by_price { expect prices.is_sorted() }
   expect highlighted.size == 1
+  if @has_just_opened { expect lowest[highlighted[0]] == prices.min() }
   highlighted[0]
 }
 
@@ -169,6 +192,9 @@ fn Agent.check_screen(self, frame: tui.Frame, all: [RoundTrip]) -> (Text, List<R
   option = @check_options(frame, lowest)
 
   lines = plain_lines(frame.text())
+  summaries = List.filled_by(8, at => "{field_labels[at]}: {@summary(fields[at], lowest.keys())}")
+  expect lines[..3].join(" ") == summaries.join(" ")
+
   shown =
     lines[first_row + lowest.count((each, _) => each.starts_with(fields[@field]))..lines.size - 1]
   is_final = left.all(each => each.out == left[0].out and each.home == left[0].home)

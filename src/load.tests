@@ -59,6 +59,11 @@ test flight_mistake {
   "K1,ORD,DEN,12:00,150,,,"                     => "accepted"
 }
 
+test "a flight's number is checked against all of its earlier lines" {
+  expect flight_mistake("K1,BOS,DEN,09:00,150,2,,\nK1,BOS,SFO,10:00,150,3,,")
+    == "flights.csv, line 4: K1 already leaves BOS on one of these days"
+}
+
 fn fare_mistake(row: Str) -> Text {
   _ = fixtures.fares([row]) catch e { return "{e}".trim_prefix("fares.csv, line 2: ") }
   "accepted"

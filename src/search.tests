@@ -70,6 +70,20 @@ test "of trips at one price, the quicker is shown" {
   expect shown.out.journey.first.number == "K3" and shown.home.journey.first.number == "K6"
 }
 
+test "at one price, each journey gets its shortest stay, and both ways count as travel time" {
+  carrier = airline_of(
+    [
+      on_march(2, "OUT2,BOS,ORD,08:00,140"),
+      on_march(3, "HOME3,ORD,BOS,18:00,200"),
+      on_march(4, "OUT4,BOS,ORD,08:00,150"),
+      on_march(5, "HOME5,ORD,BOS,18:00,150"),
+    ],
+    ["Y,BOS,ORD,300", "Y,ORD,BOS,300"],
+  )
+  shown = offers_for(carrier.markets, [])[:origin(carrier.flights[0].from.id)]
+  expect shown.out.journey.first.number == "OUT4" and shown.home.journey.first.number == "HOME5"
+}
+
 fn in_words(carrier: Airline, option: Choice) -> Text {
   match option {
     :origin(place) => "from {carrier.airport(place).title()}"

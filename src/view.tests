@@ -75,6 +75,11 @@ test "the itinerary is final once one set of flights is left" {
   expect screen_after("8\r4\r").contains("Final itinerary")
 }
 
+test "a field names all that's chosen in it, and Nonstop is the first way to go" {
+  expect screen_after("5\r\x1b[B\r").contains("5 Flights: K1 K2")
+  expect screen_after("4").lines()[4].contains("Nonstop")
+}
+
 test "the arrows go round the fields" {
   expect screen_after(right).contains("Flying to") and screen_after(left).contains("Flights home")
 }
