@@ -66,22 +66,44 @@ with its file and line. A blank cell in a column marked * sets no condition.
 | mixes* | `no` if the journey the other way needs a fare with the same code |
 
 ## What's proved
-These hold for any journeys and fares that have been loaded, after any choices, undos and restarts.
+These hold for any timetable and fares that have been read, after any choices, undos and restarts.
 
-- Every option comes with a whole trip that has that option and everything that's been chosen.
-- Every connection is within its airport's times, and the flight home leaves at least the minimum
-  connection time after landing.
+- The flights on sale are exactly the timetable's that haven't left, from yesterday's date to `--days`
+  ahead. Each end of one has the date and time that its own airport's time zone gives for that instant.
+- Every connection is within its airport's times, and none leads back to an airport of the same
+  journey. The flight home leaves at least the minimum connection time after landing.
 - Every trip meets all the conditions of both its fares, and its price is their sum.
-- No trip that fits the choices is left out of the options, or is cheaper than the price that one of
-  its options has. Choosing an option doesn't change that price.
-- Each end of a flight has the date and time that its own airport's time zone gives for that instant.
+- The trips on sale are exactly those that the flights and fares make up under these rules, with up
+  to two stops each way.
+- The fields list exactly the options of the trips on sale that have everything that's been chosen.
+  So no option is a dead end, and no trip is hidden.
+- Each option comes with the cheapest such trip that has it, and choosing the option doesn't change
+  that price. The lowest price is that of the cheapest trip that's left.
+- Choosing or letting go changes just the highlighted option, undoing brings back the choices from
+  before the last change, and starting over leaves none. Opening, moving and sorting choose nothing.
+- The trip that's accepted for printing is the highlighted option's.
+- The test for whether two lines of the timetable share a date is exact.
+
+The proofs start after the files are read, and stop before anything is put into words. They take three
+things from the code as given: the dates that a timetable line's weekdays stand for (and any date's
+weekday), the instant that a local departure time stands for, and which field an option belongs in.
+They also trust the time zone library and its data.
+
+They don't say that the program can't panic. That the cursor is on an option, and that indexes and sums
+are in range, is checked as it runs.
 
 ## What's only tested
-- Reading the files, a date's weekday, which flights run and how far ahead they leave, finding every
-  journey that they make up, and what it means for a trip to have an option. The tests compare these,
-  and the search, with a plain list of every round trip on generated airlines. The timetable's
-  weekdays, clock changes, midnight and the date line have examples of their own.
-- Putting the options in their fields, the screen, the keys and the printed itinerary.
+src/model.tests lists every round trip of small generated airlines, and shares no code with the program.
+Those have clock changes, the date line, long flights, lines that run on several dates and every kind of
+fare condition. src/booking.tests presses random keys on them, and compares each screen and the printout
+with that list. Between them, that and fixed examples cover:
+
+- Reading the files and the command line, refusing mistakes, and passing on what was read.
+- The three things that the proofs take as given.
+- Which key does what, the words and prices on the screen, which prices are green, and
+  the printed itinerary.
+- Where a field opens, and sorting by price. The usual order, and which trip is shown among several at
+  one price, have only examples.
 - Speed. With 60 airports and 400 flights a day for a year, it starts in about 5 seconds and 200 MB.
   A first choice of a day takes about 2 seconds, and choices after a flight about a tenth of one.
   The time goes down in proportion to `--days`.
