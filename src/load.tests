@@ -64,6 +64,12 @@ test "a flight's number is checked against all of its earlier lines" {
     == "flights.csv, line 4: K1 already leaves BOS on one of these days"
 }
 
+test "a range of weekdays isn't taken for just its two ends" {
+  message = "weekdays must be digits from 1 for Monday to 7, as in 135"
+  expect flight_mistake("K2,BOS,ORD,08:00,150,1-5,,").starts_with(message)
+  expect fare_mistake("Y,BOS,ORD,99;weekdays=1-5").starts_with(message)
+}
+
 fn fare_mistake(row: Str) -> Text {
   _ = fixtures.fares([row]) catch e { return "{e}".trim_prefix("fares.csv, line 2: ") }
   "accepted"
