@@ -86,6 +86,55 @@ test fare_mistake {
   "Y,BOS,ORD,99;saturday_night=maybe"      => "saturday_night must be one of the allowed values (yes, no)"
 }
 
+// A place for each day of the week, as in 1.3.5.. or 1010100.
+fn in_places(days: [Int], on: Str?, off: Str) -> Text {
+  List.filled_by(7, at => if days.has(at + 1) { "{on else "{at + 1}"}" } else { "{off}" }).join("")
+}
+
+// Each run of days by its two ends, as in 1-35.
+fn in_ranges(days: [Int], through: Str) -> Text {
+  var cell = ""
+  for day in days {
+    if not days.has(day - 1) {
+      cell.add("{day}")
+    } else if not days.has(day + 1) {
+      cell.add("{through}{day}")
+    }
+  }
+
+  cell
+}
+
+fn days_read(cell: Str) -> List<Int>? {
+  loaded = fixtures.fares(["Y,BOS,ORD,99;weekdays={cell}"]) catch _ { return none }
+  [1, 2, 3, 4, 5, 6, 7].filter(day => loaded[0].season.weekdays[day - 1])
+}
+
+test "however weekdays are written, they're read as the days that were meant, or refused" {
+  for set in 1..128 {
+    days = [1, 2, 3, 4, 5, 6, 7].filter(day => (set >> (day - 1)) & 1 == 1)
+    digits = days.map(day => "{day}")
+    for cell in [
+      digits.join(""),
+      digits.reversed().join(""),
+      in_places(days, none, "."),
+      in_places(days, none, "-"),
+    ] {
+      expect (cell, days_read(cell)) == (cell, some(days))
+    }
+
+    for cell in [
+      in_ranges(days, "-"),
+      in_ranges(days, ".."),
+      in_places(days, "1", "0"),
+      in_places(days, "1", "."),
+      in_places(days, "1", "-"),
+    ] {
+      if days_read(cell) is some(found) { expect (cell, found) == (cell, days) }
+    }
+  }
+}
+
 test "a cell of spaces is blank" {
   [loaded] =
     fixtures.fares(["Y,BOS,SFO,99;via= ;weekdays= ;max_nights= "]) else panic("it has one row")
