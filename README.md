@@ -53,7 +53,7 @@ with its file and line. A blank cell in a column marked * sets no condition.
 |-|-|
 | flight, from, to | The flight's number, and two airports' codes |
 | departs, minutes | The local time that it leaves, and how long it takes |
-| weekdays*, first_date*, last_date* | The local dates that it leaves on. `135` is Monday, Wednesday and Friday |
+| weekdays*, first_date*, last_date* | The local dates that it leaves on. `135`, `1.3.5..` or `1-3-5--` is Monday, Wednesday and Friday. A range such as `1-5` is refused |
 
 | fares.csv | |
 |-|-|

@@ -15,15 +15,21 @@ type Name = Text where is_printable(it), "must be one line of text"
 type Minutes = Int where 0 <= it <= 65_535
 type FlightMinutes = Int where 1 <= it <= 65_535
 type ClockTime = time.TimeOfDay where it.second == 0 and it.ms == 0, "must be on the minute"
-type Weekdays = Text where is_weekdays(it), "must be digits from 1 for Monday to 7, as in 135"
+
+type Weekdays = Text
+  where is_weekdays(it), "must list each day once, from 1 for Monday to 7, as in 135 or 1.3.5.."
 
 fn is_code(text: Str) -> Bool {
   not text.is_empty() and text.bytes.all(byte => byte is 'A'..='Z' | '0'..='9')
 }
 
-// Timetables often have a dot or a dash for each day off, as in 1.3.5..
+// Timetables often have a dot or a dash for each day off, as in 1.3.5.., and then each of the seven
+// days has its own place. Anything else, such as 1-5 or 1111111, means more than its digits say.
 fn is_weekdays(text: Str) -> Bool {
-  text.bytes.all(byte => byte is '1'..='7' | '.' | '-') and text.bytes.any(byte => byte.is_digit())
+  days = text.bytes.filter(byte => byte is not '.' | '-')
+  if days.is_empty() or not days.all(day => day is '1'..='7') { return false }
+  if Set.of(days).size < days.size { return false }
+  days.size == text.size or (text.size == 7 and days.all(day => text[day - '1'] == day))
 }
 
 fn is_printable(text: Str) -> Bool {

@@ -49,7 +49,7 @@ test flight_mistake {
   "K2,BOS,ORD,24:00,150,,,"                     => "departs must be a time of day, such as 09:30"
   "K2,BOS,ORD,08:00:30,150,,,"                  => "departs must be on the minute"
   "K2,BOS,ORD,08:00,0,,,"                       => "minutes must be 1 to 65535"
-  "K2,BOS,ORD,08:00,150,8,,"                    => "weekdays must be digits from 1 for Monday to 7, as in 135"
+  "K2,BOS,ORD,08:00,150,8,,"                    => "weekdays must list each day once, from 1 for Monday to 7, as in 135 or 1.3.5.."
   "K2,BOS,ORD,08:00,150,,2027-02-30,"           => "first_date must be a date, such as 2026-01-02"
   "K2,BOS,ORD,08:00,150,,2027-03-02,2027-03-01" => "first_date is after last_date"
   "K1,BOS,DEN,09:00,150,,2027-03-31,"           => "K1 already leaves BOS on one of these days"
@@ -65,9 +65,9 @@ test "a flight's number is checked against all of its earlier lines" {
 }
 
 test "a range of weekdays isn't taken for just its two ends" {
-  message = "weekdays must be digits from 1 for Monday to 7, as in 135"
-  expect flight_mistake("K2,BOS,ORD,08:00,150,1-5,,").starts_with(message)
-  expect fare_mistake("Y,BOS,ORD,99;weekdays=1-5").starts_with(message)
+  message = "weekdays must list each day once, from 1 for Monday to 7, as in 135 or 1.3.5.."
+  expect flight_mistake("K2,BOS,ORD,08:00,150,1-5,,") == message
+  expect fare_mistake("Y,BOS,ORD,99;weekdays=1-5") == message
 }
 
 fn fare_mistake(row: Str) -> Text {
