@@ -60,7 +60,18 @@ write_timetable()
 usual = seconds_to_start(min_nights=3)
 too_slow = []
 for conditions in [
+    {},
+    {"weekdays": "6"},
+    {"first_date": "2027-03-20"},
+    {"last_date": "2027-03-20"},
+    {"advance_days": 14},
+    {"max_stops": 1},
+    {"via": "A0 A1 A2"},
+    {"min_nights": 21},
+    {"max_nights": 0},
     {"saturday_night": "yes"},
+    {"saturday_night": "yes", "max_nights": 3},
+    {"mixes": "no"},
 ]:
     seconds = seconds_to_start(**conditions)
     report = f"{conditions}: {seconds:.2f} s, against {usual:.2f} s"
