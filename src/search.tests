@@ -84,6 +84,34 @@ test "at one price, each journey gets its shortest stay, and both ways count as 
   expect shown.out.journey.first.number == "OUT4" and shown.home.journey.first.number == "HOME5"
 }
 
+fn stay_and_time(whole: Trip) -> (Int, Duration) { (whole.stay().nights(), whole.travel_time()) }
+
+fn check_completions(way: Way, own: Route, other: Route) {
+  for shelf in shelves(way.other(), other.journeys, other.fares) {
+    for paid in own.fares {
+      for route in own.journeys {
+        half = Half { journey: route, fare: paid }
+        all = other.journeys.filter_map(each => join(way, half, Half {
+          journey: each,
+          fare: shelf.fare,
+        }))
+
+        expect shelf.complete(way, half).map(found => stay_and_time(found))
+          == all.map(each => stay_and_time(each)).min()
+      }
+    }
+  }
+}
+
+test "a journey is shown with its fares' shortest stay, and then the quickest other way" (
+  seed: u64,
+) {
+  for market in airline_in(World.new(seed)).markets {
+    check_completions(:out, market.out.value, market.home.value)
+    check_completions(:home, market.home.value, market.out.value)
+  }
+}
+
 fn in_words(carrier: Airline, option: Choice) -> Text {
   match option {
     :origin(place) => "from {carrier.airport(place).title()}"
