@@ -2,7 +2,7 @@
 //
 // There are too many trips to list, since nearly any journey out goes with any later journey home.
 // But each option is about one journey. So it's enough to find the cheapest trip for each journey,
-// which takes a binary search for each pair of fares.
+// which takes a binary search and a few steps for each pair of fares.
 import ./airline { Market, Route }
 import ./among { is_among }
 import ./choice { Choice }
@@ -21,9 +21,26 @@ fn rank(way: Way, route: Journey) -> Int {
   }
 }
 
-// The journeys that one fare can pay for, in order of rank, and the quickest first within a rank.
-type Shelf { way: Way, fare: Frozen<Fare>, journeys: List<Journey> }
-  claim is_ranked(@way, @journeys)
+// Returns whether `one` makes as many nights as `other`, and leaves no less time to turn around.
+fn can_replace(way: Way, one: Journey, other: Journey) -> Bool {
+  rank(way, one) == rank(way, other) and match way {
+    :out =>
+      one.arrival().at - other.arrival().at <= other.to().min_connection - one.to().min_connection
+    :home => one.departure().at >= other.departure().at
+  }
+}
+
+// The journeys that one fare can pay for. `kept` has them in order of rank, and the quickest first
+// within a rank, but leaves out any that a quicker one can replace. That's just a few for each day,
+// so a search can step through the days to a Saturday night, however busy the route is.
+type Shelf { way: Way, fare: Frozen<Fare>, journeys: ProofOnly<List<Journey>>, kept: List<Journey> }
+  claim is_ranked(@way, @kept)
+  claim every route in @kept { is_among(route, @journeys) and @fare.allows_journey(route) }
+  claim every route in @journeys { has_replacement(@way, @kept, route) }
+
+spec fn has_replacement(way: Way, kept: [Journey], route: Journey) -> Bool {
+  any each in kept { can_replace(way, each, route) }
+}
 
 spec fn is_ranked(way: Way, journeys: [Journey]) -> Bool {
   every i in 0..journeys.size {
@@ -46,7 +63,18 @@ fn Shelf.new(way: Way, paid: Frozen<Fare>, ranked: [Journey]) -> Shelf {
     is_among(route, result.journeys) == (is_among(route, ranked) and paid.allows_journey(route))
   }
 
-  Shelf { way, fare: paid, journeys: ranked.filter(route => paid.allows_journey(route)) }
+  allowed = ranked.filter(route => paid.allows_journey(route))
+  var kept = List<Journey>()
+  for at, route in allowed {
+    invariant is_ranked(way, kept)
+    invariant every each in kept { is_among(each, allowed[..at]) }
+    invariant every each in allowed[..at] { has_replacement(way, kept, each) }
+
+    if kept.last() is some(quicker) and can_replace(way, quicker, route) { continue }
+    kept.push(route)
+  }
+
+  Shelf { way, fare: paid, journeys: proof_only(allowed), kept }
 }
 
 fn shelves(way: Way, journeys: [Journey], fares: [Frozen<Fare>]) -> List<Shelf> {
@@ -84,8 +112,8 @@ fn Shelf.complete(self, way: Way, own: Half) -> Trip? {
 
   own_rank = rank(way, own.journey)
   fewest_nights = max(own.fare.min_nights, @fare.min_nights)
-  start = @journeys.partition_point(other => own_rank + rank(way.other(), other) < fewest_nights)
-  for other in @journeys[start..] {
+  start = @kept.partition_point(other => own_rank + rank(way.other(), other) < fewest_nights)
+  for other in @kept[start..] {
     nights = own_rank + rank(way.other(), other)
     if own.fare.is_too_long(nights) or @fare.is_too_long(nights) { break }
     if join(way, own, Half { journey: other, fare: @fare }) is some(found) { return found }
