@@ -54,9 +54,10 @@ fn fare_row(short: Str) -> Text {
   "{parts[0]},{cells.join(",")}"
 }
 
+pub const fare_columns: Text = "fare,from,to,price,{fare_conditions.join(",")}"
+
 pub fn fares(rows: [Text]) -> List<Frozen<Fare>> {
-  header = "fare,from,to,price,{fare_conditions.join(",")}"
-  load.fares("{header}\n{rows.map(row => fare_row(row)).join("\n")}", load.airports(airports))
+  load.fares("{fare_columns}\n{rows.map(row => fare_row(row)).join("\n")}", load.airports(airports))
 }
 
 pub fn airline_of(flight_rows: [Text], fare_rows: [Text], on: Sale = sale()) -> Airline {

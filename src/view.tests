@@ -1,5 +1,7 @@
 // A Session runs the view with no terminal.
 import ./fixtures { airline_of, on_march }
+import ./flight
+import ./load
 
 const up = "\x1b[A"
 const right = "\x1b[C"
@@ -78,6 +80,31 @@ test "the itinerary is final once one set of flights is left" {
 test "a field names all that's chosen in it, and Nonstop is the first way to go" {
   expect screen_after("5\r\x1b[B\r").contains("5 Flights: K1 K2")
   expect screen_after("4").lines()[4].contains("Nonstop")
+}
+
+// A trip from Boston to London and back can connect at any of this many hubs.
+fn with_hubs(count: Int) -> Picker {
+  hubs = List.filled_by(count, at => "H{at.zero_pad(2)}")
+  var airports = "code,city,time_zone,min_connection,max_connection\n"
+  var flights = "flight,from,to,departs,minutes,weekdays,first_date,last_date\n"
+  for code in hubs + ["BOS", "LHR"] { airports.add("{code},City,UTC,30,120\n") }
+  for hub in hubs {
+    for code in ["BOS", "LHR"] {
+      flights.add("K{hub},{code},{hub},08:00,60,,,\n")
+      flights.add("K{code},{hub},{code},10:00,60,,,\n")
+    }
+  }
+
+  known = load.airports(airports)
+  fares =
+    load.fares("{fixtures.fare_columns}\nY,BOS,LHR,900,,,,,,,,,,\nY,LHR,BOS,900,,,,,,,,,,", known)
+  on_sale = flight.on_sale(load.services(flights, known), fixtures.sale(days: 1))
+  Picker.new(Airline.new(known, on_sale, fares)) else panic("it has trips")
+}
+
+test "ten or more connections are counted in full at 80 columns" {
+  var state = with_hubs(12), session = ui.Session.new((80, 24))
+  expect render(edit session, edit state).text().contains("4 Via: 12 options")
 }
 
 test "the arrows go round the fields" {
