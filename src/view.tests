@@ -107,6 +107,30 @@ test "ten or more connections are counted in full at 80 columns" {
   expect render(edit session, edit state).text().contains("4 Via: 12 options")
 }
 
+// Each journey has three flights, with numbers as long as an airline's get.
+fn with_two_stops() -> Picker {
+  rows = [
+    on_march(5, "KE1001,BOS,ORD,06:00,150"),
+    on_march(5, "KE1002,ORD,DEN,09:00,150"),
+    on_march(5, "KE1003,DEN,SFO,11:05,150"),
+    on_march(9, "KE1004,SFO,DEN,06:00,150"),
+    on_march(9, "KE1005,DEN,ORD,11:00,150"),
+    on_march(9, "KE1006,ORD,BOS,16:00,150"),
+  ]
+  Picker.new(airline_of(rows, ["Y,BOS,SFO,30000", "Y,SFO,BOS,30000"])) else panic("it has trips")
+}
+
+test "nothing is cut off at 80 columns, from the first screen until everything is chosen" {
+  var state = if each(true, false) { with_hubs(each(1, 10, 100)) } else { with_two_stops() }
+  var session = ui.Session.new((80, 24))
+  for field in 1..=8 {
+    for keys in ["{field}", "\r", "\x1b[B\r", "\x1b[B\r"] {
+      session.send_keys(keys)
+      expect not render(edit session, edit state).text().contains("…")
+    }
+  }
+}
+
 test "the arrows go round the fields" {
   expect screen_after(right).contains("Flying to") and screen_after(left).contains("Flights home")
 }
