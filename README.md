@@ -10,9 +10,9 @@ a time, in any order, and shows beside each option the cheapest whole trip that 
 `--days` says how far ahead to offer flights (365 by default). The screen suits 80 by 24 or more.
 
 ```
-Trip 1 From: BOS               2 To: AKL
-Out  3 Day: 155 options        4 Via: 2 options 5 Flights: 620 options
-Home 6 Day: 104 options        7 Via: 2 options 8 Flights: 312 options
+Trip 1 From: BOS              2 To: AKL
+Out  3 Day: 155 options       4 Via: 2 options   5 Flights: 620 options
+Home 6 Day: 104 options       7 Via: 2 options   8 Flights: 312 options
 Flights home ─────────────────────────────────────────── Lowest round-trip price
   KE53   HNL Fri 23 Apr 2027 22:20 > SFO Sat 24 Apr 2027 06:25 +1      2,067.00
   KE403  SFO Sat 24 Apr 2027 08:20 > BOS Sat 24 Apr 2027 16:55         2,067.00

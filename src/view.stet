@@ -57,7 +57,7 @@ fn field_row(state: Picker, title: Str, fields: [Field]) {
   ui.row(gap: 1, () => {
     ui.label(title, style: heading, width: :fixed(4))
     for column, field in fields {
-      width: ui.Length = if column == fields.size - 1 { :fill } else { :fixed([25, 16][column]) }
+      width: ui.Length = if column == fields.size - 1 { :fill } else { :fixed([24, 18][column]) }
       is_chosen = state.chosen.any(option => picker.field_of(option) == field)
       style = Style {
         bold: is_chosen,

@@ -37,9 +37,9 @@ fn screen_after(keys: Str) -> Text {
 
 test "the flight home can be chosen first, and it narrows and reprices the rest" {
   expect screen_after("8\r5").trim_end() == """
-    Trip 1 From: (ORD)             2 To: (LHR)
-    Out  3 Day: 2 options          4 Via: 2 options 5 Flights: 3 options
-    Home 6 Day: (Mon 08 Mar 2027)  7 Via: (nonstop) 8 Flights: K5
+    Trip 1 From: (ORD)            2 To: (LHR)
+    Out  3 Day: 2 options         4 Via: 2 options   5 Flights: 3 options
+    Home 6 Day: (Mon 08 Mar 2027) 7 Via: (nonstop)   8 Flights: K5
     Flights out ──────────────────────────────────────────── Lowest round-trip price
       K1     ORD Thu 04 Mar 2027 16:00 > BOS Thu 04 Mar 2027 19:15           550.00
       K2     BOS Thu 04 Mar 2027 21:30 > LHR Fri 05 Mar 2027 09:00 +1        550.00
