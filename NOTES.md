@@ -10,7 +10,15 @@ The spec is silent on these, so each has a decision that the owner may want to c
   takes two fares, and the stay has to satisfy both. Fares for single flights aren't added up to
   price a connection.
 - **How long may a connection be?** The spec has only a minimum, but without a maximum next week's
-  flight would be a connection. The airline's data gives one for each airport.
+  flight would be a connection. The airline's data gives one for each airport. Long ones are costly:
+  with 400 flights a day, 8 hours triples the time to start, and 24 hours takes minutes and gigabytes.
+- **What if the picker is left open?** The booking time is read once, when the program starts. So it
+  goes on offering, and will print, a flight that has left since then, or after midnight a fare that
+  had to be booked by yesterday. It could instead refuse to print such a trip, or search again as time
+  passes, which would take away choices in the middle of a call.
+- **Should a time zone such as `EST` or `GMT` be refused?** Any IANA name is accepted. Those two have no
+  summer time, so with `EST` for Boston a July flight lands in London an hour late, with no warning.
+  Accepting only names of places, such as `America/New_York`, would prevent that.
 
 ## What must always hold
 1. I'm never offered a dead end. Every option is part of a whole round trip that has everything
@@ -31,7 +39,8 @@ The spec is silent on these, so each has a decision that the owner may want to c
 - Prices are for one traveler, in one currency that isn't named. Seats aren't counted.
 - Among trips at one price, each journey is shown with the shortest stay that its fares allow, and
   an option shows the quickest of those trips.
-- A flight that has left isn't offered. The booking time is read once, when the program starts.
+- A flight that had left when the program started isn't offered.
+- A fare's `advance_days` count from the date of booking at the airport where its journey starts.
 - `--days` limits every flight of a trip, including the last one home.
 - A departure in an hour that the clocks skip is put off by that hour. One in an hour that they
   repeat flies the first time.

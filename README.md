@@ -46,7 +46,7 @@ with its file and line. A blank cell in a column marked * sets no condition.
 | airports.csv | |
 |-|-|
 | code, city | As in `BOS,Boston` |
-| time_zone | An IANA name, as in `America/New_York` |
+| time_zone | An IANA name, as in `America/New_York`. Avoid `EST` and `GMT`, which have no summer time |
 | min_connection, max_connection | The shortest and longest wait between two flights, in minutes |
 
 | flights.csv | |
@@ -68,11 +68,13 @@ with its file and line. A blank cell in a column marked * sets no condition.
 ## What's proved
 These hold for any timetable and fares that have been read, after any choices, undos and restarts.
 
-- The flights on sale are exactly the timetable's that haven't left, from yesterday's date to `--days`
-  ahead. Each end of one has the date and time that its own airport's time zone gives for that instant.
+- The flights on sale are exactly the timetable's that hadn't left when the program started, from
+  yesterday's date to `--days` ahead. Each end of one has the date and time that its own airport's time
+  zone gives for that instant.
 - Every connection is within its airport's times, and none leads back to an airport of the same
   journey. The flight home leaves at least the minimum connection time after landing.
-- Every trip meets all the conditions of both its fares, and its price is their sum.
+- Every trip meets all the conditions of both its fares, if it's booked at the time that the program
+  started. Its price is their sum.
 - The trips on sale are exactly those that the flights and fares make up under these rules, with up
   to two stops each way.
 - The fields list exactly the options of the trips on sale that have everything that's been chosen.
@@ -84,10 +86,10 @@ These hold for any timetable and fares that have been read, after any choices, u
 - The trip that's accepted for printing is the highlighted option's.
 - The test for whether two lines of the timetable share a date is exact.
 
-The proofs start after the files are read, and stop before anything is put into words. They take three
+The proofs start after the files are read, and stop before anything is put into words. They take four
 things from the code as given: the dates that a timetable line's weekdays stand for (and any date's
-weekday), the instant that a local departure time stands for, and which field an option belongs in.
-They also trust the time zone library and its data.
+weekday), the instant that a local departure time stands for, which field an option belongs in, and
+which option is highlighted. They also trust the time zone library and its data.
 
 They don't say that the program can't panic. That the cursor is on an option, and that indexes and sums
 are in range, is checked as it runs.
@@ -99,11 +101,12 @@ fare condition. src/booking.tests presses random keys on them, and compares each
 with that list. Between them, that and fixed examples cover:
 
 - Reading the files and the command line, refusing mistakes, and passing on what was read.
-- The three things that the proofs take as given.
+- The four things that the proofs take as given, and that no flight is listed twice.
 - Which key does what, the words and prices on the screen, which prices are green, and
   the printed itinerary.
 - Where a field opens, and sorting by price. The usual order, and which trip is shown among several at
-  one price, have only examples.
+  one price, have examples. src/search.tests also checks ties on one pair of fares against a plain search.
 - Speed. With 60 airports and 400 flights a day for a year, it starts in about 5 seconds and 200 MB.
   A first choice of a day takes about 2 seconds, and choices after a flight about a tenth of one.
-  The time goes down in proportion to `--days`.
+  The time goes down in proportion to `--days`, and up steeply with `max_connection`, which is 4 hours
+  there. test/busy.py checks that no fare condition makes the start much slower.
