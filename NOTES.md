@@ -3,15 +3,6 @@
 ## Open questions
 The spec is silent on these, so each has a decision that the owner may want to change.
 
-- **How is a stay counted?** In nights at the destination, from the local date of landing to the
-  local date of the flight home. A night in the air doesn't count. Some airlines count from the day
-  of departure, which would open cheap fares a day sooner after an overnight flight.
-- **What does a fare cover?** One whole journey in one direction, however it's routed. A round trip
-  takes two fares, and the stay has to satisfy both. Fares for single flights aren't added up to
-  price a connection.
-- **How long may a connection be?** The spec has only a minimum, but without a maximum next week's
-  flight would be a connection. The airline's data gives one for each airport. Long ones are costly:
-  with 400 flights a day, 8 hours triples the time to start, and 24 hours takes minutes and gigabytes.
 - **What if the picker is left open?** The booking time is read once, when the program starts. So it
   goes on offering, and will print, a flight that has left since then, or after midnight a fare that
   had to be booked by yesterday. It could instead refuse to print such a trip, or search again as time
@@ -32,6 +23,11 @@ The spec is silent on these, so each has a decision that the owner may want to c
 7. The itinerary that prints is the trip I was looking at, and its fares add up to the price I saw.
 
 ## Other rules
+- A stay is counted in nights at the destination, from the local date of landing to the local date of
+  the flight home. A night in the air doesn't count.
+- A fare covers one whole journey in one direction, however it's routed. A round trip takes two fares,
+  and the stay has to satisfy both. Fares for single flights aren't added up to price a connection.
+- The longest connection comes from the airline's data, for each airport. Long ones may be slow.
 - A journey never passes through an airport twice. Any other detour is allowed unless the fare's
   `via` or `max_stops` rules it out.
 - Turning around at the destination takes that airport's minimum connection time. A flight that

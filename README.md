@@ -65,6 +65,10 @@ with its file and line. A blank cell in a column marked * sets no condition.
 | saturday_night* | `yes` if the stay has to include a Saturday night |
 | mixes* | `no` if the journey the other way needs a fare with the same code |
 
+Long connections are slow, since every journey is listed. With 400 flights a day for a year, a
+`max_connection` of 8 hours takes three times as long to start as one of 4 hours, and 24 hours takes
+minutes and gigabytes. The way round that is a smaller `--days`, which cuts both in proportion.
+
 ## What's proved
 These hold for any timetable and fares that have been read, after any choices, undos and restarts.
 
@@ -108,5 +112,5 @@ with that list. Between them, that and fixed examples cover:
   one price, have examples. src/search.tests also checks ties on one pair of fares against a plain search.
 - Speed. With 60 airports and 400 flights a day for a year, it starts in about 5 seconds and 200 MB.
   A first choice of a day takes about 2 seconds, and choices after a flight about a tenth of one.
-  The time goes down in proportion to `--days`, and up steeply with `max_connection`, which is 4 hours
-  there. test/busy.py checks that no fare condition makes the start much slower.
+  That's with a `max_connection` of 4 hours. test/busy.py checks that no fare condition makes the start
+  much slower.
