@@ -19,7 +19,7 @@ const airports = """
   SFO,San Francisco,America/Los_Angeles,45,360
   """
 
-const flight_columns = "flight,from,to,departs,minutes,weekdays,first_date,last_date"
+pub const flight_columns = "flight,from,to,departs,minutes,weekdays,first_date,last_date"
 
 // 2027-03-01 is a Monday.
 pub fn sale(now: Str = "2027-03-01T00:00:00Z", days: u16 = 365) -> Sale {
