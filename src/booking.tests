@@ -204,9 +204,12 @@ fn Agent.check_screen(self, frame: tui.Frame, all: [RoundTrip]) -> (Text, List<R
   (option, alike)
 }
 
-fn press(edit session: ui.Session, edit state: Picker, keys: Str) -> tui.Frame {
+fn press(edit session: ui.Session, edit state: Picker, keys: Str, world: World) -> tui.Frame {
+  now = fixtures.sale(world.booking_time()).now
   session.send_keys(keys)
-  session.render((edit provider) => with ui.View = edit provider { view.show(edit state) })
+  session.render((edit provider) => with ui.View = edit provider {
+    view.show(edit state, () => now)
+  })
 }
 
 test "each screen, and the printout, agree with a list of every trip" (seed: u64) {
@@ -221,13 +224,26 @@ test "each screen, and the printout, agree with a list of every trip" (seed: u64
   var session = ui.Session.new((80, 24 + state.airline.flights.size))
   var agent = Agent {}, rng = random.new(seed), keys = "", on_show = List<RoundTrip>()
   for _ in 0..20 {
-    (highlighted, alike) = agent.check_screen(press(edit session, edit state, keys), all)
+    (highlighted, alike) = agent.check_screen(press(edit session, edit state, keys, world), all)
     on_show = alike
     keys = agent.act(edit rng, highlighted)
   }
 
   expect state.accepted is none
-  _ = press(edit session, edit state, "p")
+  _ = press(edit session, edit state, "p", world)
   page = plain_lines(itinerary.printed(state.accepted else panic("p accepts a trip")))
   expect on_show.map(each => printout(each)).has(page)
+}
+
+test "however long the agent waits, what prints is a trip that's still on sale" (
+  seed: u64,
+  half_hours: u8,
+) {
+  world = World.new(seed)
+  var state = Picker.new(airline_in(world)) else return
+  var session = ui.Session.new((80, 24))
+  later = world.after(30 * Int(half_hours))
+  shown = plain_lines(itinerary.printed(state.shown_trip()))
+  _ = press(edit session, edit state, "p", later)
+  expect (state.accepted is not none) == later.round_trips().any(each => printout(each) == shown)
 }

@@ -19,7 +19,7 @@ import ./view
 data Options {
   folder: cli.File,
   days: u16 = 365,    // offer flights up to N days ahead
-  now: BookingTime?,  // book as if it were this time, such as 2027-03-01T09:00:00Z
+  now: BookingTime?,  // start the clock at this time, such as 2027-03-01T09:00:00Z
 }
 
 // Dates end with the year 9999, and --days can reach 180 years ahead.
@@ -33,10 +33,10 @@ Options is cli.Cli { folder as "FOLDER", now as "--now TIME" }
 const time_to_stop = 5s
 
 // Takes over the terminal, runs the view until it ends, and then puts the terminal back.
-fn run_on_screen(edit state: Picker) -> ui.Ending {
+fn run_on_screen(edit state: Picker, clock_offset: Duration) -> ui.Ending {
   (ending, received) = terminal.full_screen(time_to_stop, screen => with ScreenIo = screen.io() {
     ui.run(edit state, (edit draft, edit provider) => with ui.View = edit provider {
-      view.show(edit draft)
+      view.show(edit draft, () => Clock.now() + clock_offset)
     })
   })
 
@@ -47,7 +47,12 @@ fn run_on_screen(edit state: Picker) -> ui.Ending {
 
 fn main() -> u8 {
   options = cli.read<Options>("roundtrip") catch e { return cli.report(e) }
-  sale = Sale { now: options.now.map(when => when.moment()) else Clock.now(), days: options.days }
+
+  // --now shifts the wall clock, which unlike the monotonic one runs on while the computer sleeps.
+  started = Clock.now()
+  sale = Sale { now: options.now.map(when => when.moment()) else started, days: options.days }
+  clock_offset = sale.now - started
+
   airline = load.from_folder(options.folder.path(), sale) catch e {
     return io.report(1, "roundtrip: {system.unquoted_line("{e}")}")
   }
@@ -56,7 +61,7 @@ fn main() -> u8 {
     else return io.report(1, "roundtrip: no round trip is on sale in the next {sale.days} days")
 
   // The screen stays on the terminal even if the itinerary goes to a file or a printer.
-  ending = terminal.take_over_output(() => run_on_screen(edit state)) catch e {
+  ending = terminal.take_over_output(() => run_on_screen(edit state, clock_offset)) catch e {
     return io.report(1, "roundtrip: can't use the terminal: {e}")
   }
 

@@ -171,6 +171,8 @@ pub fn World.new(seed: u64) -> World {
   World { now, days: u16(6 + rng.below(4)), lines, tariffs }
 }
 
+pub fn World.after(self, minutes: Int) -> World { World { ..self, now: @now + minutes } }
+
 pub fn World.booking_time(self) -> Text { "{iso_date(@now / 1440)}T{clock(@now)}:00Z" }
 
 // The cells for weekdays, first_date and last_date.

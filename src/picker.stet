@@ -286,9 +286,12 @@ pub fn Picker.undo(edit self) {
 }
 
 // A caller who is flexible about the rest can take the trip on show at any point.
-pub fn Picker.accept(edit self) {
+pub fn Picker.accept(edit self, now: Moment) {
   claim @accepted is some(whole) and identical(whole, old @shown_trip())
   claim @accepted is some(whole) and (old self).is_cheapest_with(old @highlighted(), whole)
+
+  // The caller never gets an itinerary that can't be sold.
+  claim if @accepted is some(whole) { whole.can_be_booked(now) }
 
   @accepted = @shown_trip()
 }

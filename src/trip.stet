@@ -78,3 +78,15 @@ pub fn Trip.price(self) -> Money {
 
 pub fn Trip.stay(self) -> Stay { stay_between(@out.journey, @home.journey) }
 pub fn Trip.travel_time(self) -> Duration { @out.journey.duration() + @home.journey.duration() }
+
+// No flight has left, and each fare is booked far enough ahead by the date where its journey
+// starts.
+pub spec fn Trip.can_be_booked(self, now: Moment) -> Bool {
+  @out.can_be_booked(now) and @home.can_be_booked(now)
+}
+
+spec fn Half.can_be_booked(self, now: Moment) -> Bool {
+  today = @journey.first.from.zone.to_local(now).date.day_number()
+  @journey.first.departure.day - today >= @fare.advance_days
+    and every leg in @journey.flights() { leg.departure.at > now }
+}

@@ -14,17 +14,18 @@ const trip_rows = 8
 
 const heading = Style { color: :cyan, bold: true }
 
-pub fn show(edit state: Picker) {
+// Only a key's handler may read `clock`, so that the screen never changes by itself.
+pub fn show(edit state: Picker, clock: fn() -> Moment) {
   field_row(state, "Trip", [:origin, :destination])
   field_row(state, "Out", [:out_day, :out_via, :out_flights])
   field_row(state, "Home", [:home_day, :home_via, :home_flights])
   option_list(edit state)
   trip_preview(state)
-  handle_keys(edit state)
+  handle_keys(edit state, clock)
   ui.label(help(state), style: Style { dim: true })
 }
 
-fn handle_keys(edit state: Picker) {
+fn handle_keys(edit state: Picker, clock: fn() -> Moment) {
   for field in Field.all {
     if ui.is_pressed(:char(key_for(field))) { state.open(field) }
   }
@@ -37,7 +38,7 @@ fn handle_keys(edit state: Picker) {
   if ui.is_pressed(:char('r')) { state.start_over() }
   if ui.is_pressed(:char('q')) { ui.quit() }
   if ui.is_pressed(:char('p')) {
-    state.accept()
+    state.accept(clock())
     ui.quit()
   }
 }

@@ -26,7 +26,8 @@ fn to_london() -> Picker {
 }
 
 fn render(edit session: ui.Session, edit state: Picker) -> tui.Frame {
-  session.render((edit provider) => with ui.View = edit provider { show(edit state) })
+  now = fixtures.sale().now
+  session.render((edit provider) => with ui.View = edit provider { show(edit state, () => now) })
 }
 
 fn screen_after(keys: Str) -> Text {
