@@ -3,10 +3,6 @@
 ## Open questions
 The spec is silent on these, so each has a decision that the owner may want to change.
 
-- **What if the picker is left open?** The booking time is read once, when the program starts. So it
-  goes on offering, and will print, a flight that has left since then, or after midnight a fare that
-  had to be booked by yesterday. It could instead refuse to print such a trip, or search again as time
-  passes, which would take away choices in the middle of a call.
 - **Should a time zone such as `EST` or `GMT` be refused?** Any IANA name is accepted. Those two have no
   summer time, so with `EST` for Boston a July flight lands in London an hour late, with no warning.
   Accepting only names of places, such as `America/New_York`, would prevent that.
@@ -21,6 +17,8 @@ The spec is silent on these, so each has a decision that the owner may want to c
 5. No trip is hidden from me, whatever order I choose things in.
 6. Every date and time is the one on the clock at that airport, even after a night in the air.
 7. The itinerary that prints is the trip I was looking at, and its fares add up to the price I saw.
+8. No itinerary prints whose first flight has left, or whose fares can't be booked, at the moment that
+   I press p.
 
 ## Other rules
 - A stay is counted in nights at the destination, from the local date of landing to the local date of

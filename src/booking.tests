@@ -229,9 +229,10 @@ test "each screen, and the printout, agree with a list of every trip" (seed: u64
     keys = agent.act(edit rng, highlighted)
   }
 
-  expect state.accepted is none
+  expect state.status is :choosing
   _ = press(edit session, edit state, "p", world)
-  page = plain_lines(itinerary.printed(state.accepted else panic("p accepts a trip")))
+  :accepted(whole) = state.status else panic("p accepts a trip")
+  page = plain_lines(itinerary.printed(whole))
   expect on_show.map(each => printout(each)).has(page)
 }
 
@@ -245,5 +246,5 @@ test "however long the agent waits, what prints is a trip that's still on sale" 
   later = world.after(30 * Int(half_hours))
   shown = plain_lines(itinerary.printed(state.shown_trip()))
   _ = press(edit session, edit state, "p", later)
-  expect (state.accepted is not none) == later.round_trips().any(each => printout(each) == shown)
+  expect (state.status is :accepted(_)) == later.round_trips().any(each => printout(each) == shown)
 }

@@ -47,6 +47,11 @@ fn stamp(place: Airport, at: Moment) -> Stamp {
   Stamp { at, day: local.date.day_number(), clock: local.time }
 }
 
+// What `days_ahead` would be for a booking at another time.
+pub fn Flight.days_ahead_of(self, now: Moment) -> Int {
+  @departure.day - stamp(@from.value, now).day
+}
+
 // A time that the clocks show twice is the first of the two. One that they skip is put off by the
 // length of the skip, so that 02:30 becomes 03:30.
 fn Service.leaves_at(self, day: Day) -> Moment {

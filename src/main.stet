@@ -66,7 +66,7 @@ fn main() -> u8 {
   }
 
   if ending is :interrupted { return 130 }  // as a shell reports Ctrl-C
-  if state.accepted is some(whole) {
+  if state.status is :accepted(whole) {
     io.write_stdout(itinerary.printed(whole)) catch e {
       return io.report(1, "roundtrip: the itinerary wasn't printed: {e}")
     }

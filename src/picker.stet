@@ -4,7 +4,7 @@ import ./airline { Airline, sells }
 import ./choice { Choice }
 import ./fare { Money }
 import ./search { Offers }
-import ./trip { Trip, Way }
+import ./trip { Lapse, Trip, Way }
 
 // The lists that an agent can open.
 pub table Field | label: Str | title: Str {
@@ -33,6 +33,11 @@ fn position(option: Choice) -> (Field, Int) {
 
 pub fn field_of(option: Choice) -> Field { position(option).0 }
 
+pub type Status =
+  | choosing
+  | refused(Lapse)  // The agent tried to accept the trip on show, too late.
+  | accepted(Trip)  // This is the trip to print.
+
 // The screen copies its state at each key, so whatever is large is Frozen.
 pub type Picker {
   pub readonly airline: Frozen<Airline>,
@@ -43,8 +48,7 @@ pub type Picker {
   // What `chosen` was before each change.
   past: List<List<Choice>> = [],
   menu: Menu,
-  // The trip to print, once the agent has accepted one.
-  pub readonly accepted: Trip? = none,
+  pub readonly status: Status = :choosing,
 }
   // The offers are right for what's chosen now, whatever was done to get there.
   claim search.has_no_dead_end(@offers.value, @airline.markets, @chosen)
@@ -127,7 +131,9 @@ fn Menu.rearrange(edit self, offers: Offers) {
 pub fn Picker.new(take airline: Airline) -> Picker? {
   claim (result is not none) == any whole: Trip { sells((old airline).markets, whole) }
   claim if result is some(made) {
-    identical(made.airline.value, old airline) and made.chosen.is_empty() and made.accepted is none
+    identical(made.airline.value, old airline)
+      and made.chosen.is_empty()
+      and made.status is :choosing
   }
 
   offers = Frozen.of(search.offers_for(airline.markets, []))
@@ -287,11 +293,17 @@ pub fn Picker.undo(edit self) {
 
 // A caller who is flexible about the rest can take the trip on show at any point.
 pub fn Picker.accept(edit self, now: Moment) {
-  claim @accepted is some(whole) and identical(whole, old @shown_trip())
-  claim @accepted is some(whole) and (old self).is_cheapest_with(old @highlighted(), whole)
+  claim if (old @shown_trip()).can_be_booked(now) {
+    @status is :accepted(whole)
+      and identical(whole, old @shown_trip())
+      and (old self).is_cheapest_with(old @highlighted(), whole)
+  } else {
+    @status is :refused(_)
+  }
 
   // The caller never gets an itinerary that can't be sold.
-  claim if @accepted is some(whole) { whole.can_be_booked(now) }
+  claim if @status is :accepted(whole) { whole.can_be_booked(now) }
 
-  @accepted = @shown_trip()
+  shown = @shown_trip()
+  @status = if shown.lapse(now) is some(reason) { :refused(reason) } else { :accepted(shown) }
 }

@@ -90,3 +90,22 @@ spec fn Half.can_be_booked(self, now: Moment) -> Bool {
   @journey.first.departure.day - today >= @fare.advance_days
     and every leg in @journey.flights() { leg.departure.at > now }
 }
+
+// Why a trip that was on sale can't be booked any more.
+pub type Lapse = has_left(flight_number: Text) | too_late_for(fare_code: Text)
+
+// If there are several reasons, the flight comes first, then the fare out, then the fare home.
+pub fn Trip.lapse(self, now: Moment) -> Lapse? {
+  claim (result is none) == @can_be_booked(now)
+
+  first = @out.journey.first
+  if first.departure.at <= now { return :has_left(first.number) }
+  for way in Way.all {
+    half = @half(way)
+    if half.journey.first.days_ahead_of(now) < half.fare.advance_days {
+      return :too_late_for(half.fare.code)
+    }
+  }
+
+  none
+}

@@ -6,13 +6,14 @@ import ./airline { Airline }
 import ./choice { Choice }
 import ./itinerary
 import ./picker { Field, Picker }
-import ./trip { Way }
+import ./trip { Lapse, Way }
 
 // Each way takes a heading and up to three flights. The height is fixed, so that the list above
 // stays still as the cursor moves.
 const trip_rows = 8
 
 const heading = Style { color: :cyan, bold: true }
+const notice = Style { color: :yellow, bold: true }
 
 // Only a key's handler may read `clock`, so that the screen never changes by itself.
 pub fn show(edit state: Picker, clock: fn() -> Moment) {
@@ -22,10 +23,13 @@ pub fn show(edit state: Picker, clock: fn() -> Moment) {
   option_list(edit state)
   trip_preview(state)
   handle_keys(edit state, clock)
-  ui.label(help(state), style: Style { dim: true })
+  bottom_line(state)
 }
 
 fn handle_keys(edit state: Picker, clock: fn() -> Moment) {
+  if ui.is_pressed(:char('q')) { ui.quit() }
+  if state.status is :refused(_) { return }
+
   for field in Field.all {
     if ui.is_pressed(:char(key_for(field))) { state.open(field) }
   }
@@ -36,10 +40,24 @@ fn handle_keys(edit state: Picker, clock: fn() -> Moment) {
   if ui.is_pressed(:char('s')) { state.switch_order() }
   if ui.is_pressed(:char('u')) { state.undo() }
   if ui.is_pressed(:char('r')) { state.start_over() }
-  if ui.is_pressed(:char('q')) { ui.quit() }
   if ui.is_pressed(:char('p')) {
     state.accept(clock())
-    ui.quit()
+    if state.status is :accepted(_) { ui.quit() }
+  }
+}
+
+fn bottom_line(state: Picker) {
+  match state.status {
+    :refused(reason) =>
+      ui.label("Not printed: {in_words(reason)}. Press Enter to update.", style: notice)
+    :choosing | :accepted(_) => ui.label(help(state), style: Style { dim: true })
+  }
+}
+
+fn in_words(reason: Lapse) -> Text {
+  match reason {
+    :has_left(number) => "{number} has left"
+    :too_late_for(code) => "it's too late to book {code}"
   }
 }
 
@@ -126,11 +144,19 @@ fn option_list(edit state: Picker) {
       "Lowest round-trip price"
     },
   )
+
+  // The list handles its own keys, wheel and clicks. After a refusal, none may move or scroll it.
+  is_locked = state.status is :refused(_)
+  if is_locked {
+    ui.intercept_keys(event => event is :key(:up | :down | :page_up | :page_down | :home | :end, _))
+  }
+
   row = ui.list(field.name, state.options(field).size, state.cursor(), at => {
     option_row(state, state.options(field)[at])
+    if is_locked { ui.on_event(event => event is :mouse(_)) }
   })
 
-  state.move_to(row)
+  if not is_locked { state.move_to(row) }
 }
 
 fn option_row(state: Picker, option: Choice) {

@@ -25,8 +25,11 @@ fn to_london() -> Picker {
   ) else panic("it has trips")
 }
 
-fn render(edit session: ui.Session, edit state: Picker) -> tui.Frame {
-  now = fixtures.sale().now
+fn render(
+  edit session: ui.Session,
+  edit state: Picker,
+  now: Moment = fixtures.sale().now,
+) -> tui.Frame {
   session.render((edit provider) => with ui.View = edit provider { show(edit state, () => now) })
 }
 
@@ -165,7 +168,63 @@ test "p accepts the trip on show, and a key behind it changes nothing" {
   var state = to_london(), session = ui.Session.new((80, 24))
   session.send_keys("8{up}p8p")
   _ = render(edit session, edit state)
-  accepted = state.accepted else panic("it was accepted")
+  :accepted(accepted) = state.status else panic("it was accepted")
   expect session.has_quit() and accepted.home.journey.first.number == "K4"
   expect accepted.price() == 1700
+}
+
+// Presses p at this time on K1, which leaves Boston at 12:00 UTC on March 8, and K2 of March 9.
+fn bottom_line_at(time: Str) -> Text {
+  var session = ui.Session.new((80, 24))
+  var state = Picker.new(
+    airline_of(
+      [on_march(8, "K1,BOS,ORD,07:00,150"), on_march(9, "K2,ORD,BOS,18:00,135")],
+      ["OUT,BOS,ORD,100;advance_days=3", "HOME,ORD,BOS,100;advance_days=6"],
+    )
+  ) else panic("it has a trip")
+  session.send_keys("p")
+  frame = render(edit session, edit state, fixtures.sale(time).now)
+  if session.has_quit() { "printed" } else { frame.text().lines()[23].trim_end() }
+}
+
+// Midnight is at 05:00 UTC in Boston, and at 06:00 in Chicago.
+test bottom_line_at {
+  "2027-03-04T05:59:59Z" => "printed"
+  "2027-03-04T06:00:00Z" => "Not printed: it's too late to book HOME. Press Enter to update."
+  "2027-03-06T04:59:59Z" => "Not printed: it's too late to book HOME. Press Enter to update."
+  "2027-03-06T05:00:00Z" => "Not printed: it's too late to book OUT. Press Enter to update."
+  "2027-03-08T11:59:59Z" => "Not printed: it's too late to book OUT. Press Enter to update."
+  "2027-03-08T12:00:00Z" => "Not printed: K1 has left. Press Enter to update."
+}
+
+fn at_row(row: Int, act: tui.MouseAction) -> tui.Event {
+  :mouse(tui.MouseEvent { act, column: 9, row, mods: :plain })
+}
+
+test "after a refusal, no other key or click does anything, even if the clock is put back" {
+  // The list either scrolls, or has blank rows below it.
+  var state = with_hubs(each(30, 4)), session = ui.Session.new((80, 24))
+  session.send_keys("1\r4{"\x1b[B".repeat(each(0, 9, 20))}")
+  _ = render(edit session, edit state)
+  var events = session.active_events().filter(event => event is not :key(:enter | :char('q'), _))
+  for row in 0..24 {
+    events.extend([
+      at_row(row, :scroll_up),
+      at_row(row, :scroll_down),
+      at_row(row, :press(:left)),
+      at_row(row, :release(:left)),
+    ])
+  }
+
+  session.send_keys("p")
+  refused = render(edit session, edit state, fixtures.sale("2027-03-09T00:00:00Z").now)
+  expect refused.text().contains("Not printed")
+  for event in events {
+    session.send_event(event)
+    expect render(edit session, edit state).runs() == refused.runs() and not session.has_quit()
+  }
+
+  session.send_keys("q")
+  _ = render(edit session, edit state)
+  expect session.has_quit() and state.status is :refused(_)
 }
