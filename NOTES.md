@@ -19,6 +19,7 @@ The spec is silent on these, so each has a decision that the owner may want to c
 7. The itinerary that prints is the trip I was looking at, and its fares add up to the price I saw.
 8. No itinerary prints whose first flight has left, or whose fares can't be booked, at the moment that
    I press p.
+9. All of these still hold after an update.
 
 ## Other rules
 - A stay is counted in nights at the destination, from the local date of landing to the local date of
@@ -33,7 +34,12 @@ The spec is silent on these, so each has a decision that the owner may want to c
 - Prices are for one traveler, in one currency that isn't named. Seats aren't counted.
 - Among trips at one price, each journey is shown with the shortest stay that its fares allow, and
   an option shows the quickest of those trips.
-- A flight that had left when the program started isn't offered.
+- A flight that had left at the start, or at the last update, isn't offered. A flight has left from
+  the very moment of its departure.
+- If p is refused for several reasons, it names the flight first, then the fare out, then the fare home.
+- After a refusal, the mouse does nothing either. Ctrl-C still quits.
+- An update counts `--days` from its own date.
+- Ctrl-L, which redraws the screen, doesn't count as the key that clears `Updated`.
 - A fare's `advance_days` count from the date of booking at the airport where its journey starts.
 - `--days` limits every flight of a trip, including the last one home.
 - A departure in an hour that the clocks skip is put off by that hour. One in an hour that they

@@ -6,8 +6,9 @@ a time, in any order, and shows beside each option the cheapest whole trip that 
     tmp/roundtrip sample
     tmp/roundtrip sample --now 2027-03-01T12:00:00Z --days 28 > tmp/itinerary.txt
 
-`sample` is a folder with a small made-up airline. `--now` books as if it were another time, and
-`--days` says how far ahead to offer flights (365 by default). The screen suits 80 by 24 or more.
+`sample` is a folder with a small made-up airline. `--now` sets the clock at the start, and it runs on
+from there. `--days` says how far ahead to offer flights (365 by default). The screen suits 80 by 24
+or more.
 
 ```
 Trip 1 From: BOS              2 To: AKL
@@ -34,10 +35,21 @@ Home: Auckland to Boston, 2 stops, 22h45                          VALUE 1,033.50
 | Enter | Chooses the option, or lets it go if it's already chosen |
 | s | Sorts by price, or back to the usual order |
 | u, r | Undoes the last change, or starts over |
-| p | Quits, and prints the trip at the bottom of the screen with its fares |
+| p | Quits, and prints the trip at the bottom of the screen with its fares, if it can still be booked |
 | q | Quits without printing |
 
 A field's value is in parentheses if it wasn't chosen but is the only one left.
+
+The prices on screen are as of the start or the last update, so the screen never changes by itself
+during a call. p checks the trip on show against the clock. If its first flight has left, or it's too
+late for one of its fares' `advance_days`, nothing prints and the bottom line says why. Then only
+quitting and Enter work.
+
+Enter updates the options and prices to those of a fresh start, from the files as first read. Each choice
+is kept, in the order that they were made, if some trip has it along with those kept before it. The
+bottom line counts the ones that were let go. The open field and the sort order stay, and so does the
+highlighted option if it's still there. Nothing from before the update can be undone. If no round trip
+is left, the program says so and exits with 1.
 
 ## The airline's files
 The folder has three CSV files, each with exactly these columns, in any order. A mistake is reported

@@ -2,7 +2,7 @@
 import ./airport { Airport, AirportId }
 import ./among { is_among }
 import ./fare { Fare }
-import ./flight { Flight, FlightId }
+import ./flight { Flight, FlightId, Sale, Service }
 import ./journey { Departures, Journey }
 import ./trip { Half, Trip }
 
@@ -27,6 +27,11 @@ pub data Airline {
   airports: List<Frozen<Airport>>,
   flights: List<Frozen<Flight>>,
   markets: List<Market>,
+
+  // These are kept for working out what's on sale at another time.
+  services: List<Service>,
+  fares: List<Frozen<Fare>>,
+  sale: Sale,
 }
 
 spec fn is_made_of(half: Half, flights: [Frozen<Flight>], fares: [Frozen<Fare>]) -> Bool {
@@ -35,19 +40,22 @@ spec fn is_made_of(half: Half, flights: [Frozen<Flight>], fares: [Frozen<Fare>])
 
 pub fn Airline.new(
   take airports: List<Frozen<Airport>>,
-  take flights: List<Frozen<Flight>>,
-  fares: [Frozen<Fare>],
+  take services: List<Service>,
+  take fares: List<Frozen<Fare>>,
+  sale: Sale,
 ) -> Airline {
-  proved require flight.is_by_departure(flights)
-  claim identical(result.flights, old flights) and identical(result.airports, old airports)
+  claim identical(result.flights, flight.on_sale(old services, sale))
+  claim identical(result.airports, old airports) and identical(result.services, old services)
+  claim identical(result.fares, old fares) and result.sale == sale
 
   // It sells every trip that these flights and fares make up, and no other.
   claim every whole: Trip {
     sells(result.markets, whole)
-      == (is_made_of(whole.out, result.flights, fares)
-        and is_made_of(whole.home, result.flights, fares))
+      == (is_made_of(whole.out, result.flights, result.fares)
+        and is_made_of(whole.home, result.flights, result.fares))
   }
 
+  flights = flight.on_sale(services, sale)
   var routes = routes_for(fares)
   add_journeys(edit routes, flights)
   prove every half: Half {
@@ -56,11 +64,26 @@ pub fn Airline.new(
     }
   }
 
-  Airline { airports, flights, markets: pair_up(routes) }
+  Airline { airports, flights, markets: pair_up(routes), services, fares, sale }
+}
+
+// What a fresh start at `now` would have on sale, from the same files.
+pub fn Airline.as_of(self, now: Moment) -> Airline {
+  Airline.new(@airports, @services, @fares, Sale { ..@sale, now })
 }
 
 pub fn Airline.airport(self, id: AirportId) -> read Airport { @airports[Int(id)].value }
 pub fn Airline.flight(self, id: FlightId) -> read Flight { @flights[Int(id)].value }
+
+// Finds a flight from another time's sale, whose id was a position among other flights.
+pub fn Airline.id_of(self, leg: Flight) -> FlightId? {
+  claim match result {
+    some(id) => any each in @flights { each.id == id and each.is_same_as(leg) }
+    none => every each in @flights { not each.is_same_as(leg) }
+  }
+
+  @flights.first_where(each => each.is_same_as(leg))?.id
+}
 
 type Ends = (AirportId, AirportId)
 type Routes = Map<Ends, Route>

@@ -2,7 +2,7 @@
 import time
 import ./airline { Airline }
 import ./fare { Fare }
-import ./flight { Flight, Sale }
+import ./flight { Flight, Sale, Service }
 import ./load
 import ./model { World }
 
@@ -31,9 +31,12 @@ pub fn on_march(day: Int, service: Str) -> Text {
   "{service},,2027-03-{day.zero_pad(2)},2027-03-{day.zero_pad(2)}"
 }
 
+fn services(rows: [Text]) -> List<Service> {
+  load.services("{flight_columns}\n{rows.join("\n")}", load.airports(airports))
+}
+
 pub fn flights(rows: [Text], on: Sale = sale()) -> List<Frozen<Flight>> {
-  services = load.services("{flight_columns}\n{rows.join("\n")}", load.airports(airports))
-  flight.on_sale(services, on)
+  flight.on_sale(services(rows), on)
 }
 
 const fare_conditions = [
@@ -61,7 +64,7 @@ pub fn fares(rows: [Text]) -> List<Frozen<Fare>> {
 }
 
 pub fn airline_of(flight_rows: [Text], fare_rows: [Text], on: Sale = sale()) -> Airline {
-  Airline.new(load.airports(airports), flights(flight_rows, on), fares(fare_rows))
+  Airline.new(load.airports(airports), services(flight_rows), fares(fare_rows), on)
 }
 
 pub fn airline_in(world: World) -> Airline {

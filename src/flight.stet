@@ -52,6 +52,14 @@ pub fn Flight.days_ahead_of(self, now: Moment) -> Int {
   @departure.day - stamp(@from.value, now).day
 }
 
+// A number and a departure aren't enough, since a flight that's put off past midnight can leave
+// together with the next day's.
+pub fn Flight.is_same_as(self, other: Flight) -> Bool {
+  @number == other.number
+    and (@from.id, @departure.at) == (other.from.id, other.departure.at)
+    and (@to.id, @arrival.at) == (other.to.id, other.arrival.at)
+}
+
 // A time that the clocks show twice is the first of the two. One that they skip is put off by the
 // length of the skip, so that 02:30 becomes 03:30.
 fn Service.leaves_at(self, day: Day) -> Moment {

@@ -189,5 +189,5 @@ pub fn from_folder(folder: Path, sale: Sale) -> Airline {
   known = airports(io.read_text("{folder}/airports.csv"))
   timetable = services(io.read_text("{folder}/flights.csv"), known)
   prices = fares(io.read_text("{folder}/fares.csv"), known)
-  Airline.new(known, flight.on_sale(timetable, sale), prices)
+  Airline.new(known, timetable, prices, sale)
 }

@@ -45,6 +45,10 @@ fn run_on_screen(edit state: Picker, clock_offset: Duration) -> ui.Ending {
   ending
 }
 
+fn report_sold_out(sale: Sale) -> u8 {
+  io.report(1, "roundtrip: no round trip is on sale in the next {sale.days} days")
+}
+
 fn main() -> u8 {
   options = cli.read<Options>("roundtrip") catch e { return cli.report(e) }
 
@@ -57,8 +61,7 @@ fn main() -> u8 {
     return io.report(1, "roundtrip: {system.unquoted_line("{e}")}")
   }
 
-  var state = Picker.new(airline)
-    else return io.report(1, "roundtrip: no round trip is on sale in the next {sale.days} days")
+  var state = Picker.new(airline) else return report_sold_out(sale)
 
   // The screen stays on the terminal even if the itinerary goes to a file or a printer.
   ending = terminal.take_over_output(() => run_on_screen(edit state, clock_offset)) catch e {
@@ -66,6 +69,7 @@ fn main() -> u8 {
   }
 
   if ending is :interrupted { return 130 }  // as a shell reports Ctrl-C
+  if state.status is :sold_out { return report_sold_out(sale) }
   if state.status is :accepted(whole) {
     io.write_stdout(itinerary.printed(whole)) catch e {
       return io.report(1, "roundtrip: the itinerary wasn't printed: {e}")

@@ -131,47 +131,3 @@ test "flights are offered 365 days ahead, unless --days says otherwise" {
   Stdin.after(1s, "q")
   expect main() == exit_code
 }
-
-// The flights of the small airline below, which leave every day.
-const k1 = "K1,BOS,ORD,07:00,150,,,"
-const k2 = "K2,ORD,BOS,18:00,135,,,"
-const k3 = "K3,BOS,ORD,15:00,150,,,"
-
-// Each way, FLEX is 300 with no conditions, and SAVER is 100 if it's booked a week ahead.
-fn use_shuttle(now: Str, flights: [Str] = [k1, k2, k3]) {
-  Env.arguments = ["shuttle", "--now", now, "--days", "14"]
-  Fs.files["shuttle/airports.csv"] = """
-    code,city,time_zone,min_connection,max_connection
-    BOS,Boston,America/New_York,45,240
-    ORD,Chicago,America/Chicago,45,240
-    """.bytes
-  Fs.files["shuttle/flights.csv"] = "{fixtures.flight_columns}\n{flights.join("\n")}".bytes
-  Fs.files["shuttle/fares.csv"] = """
-    {fixtures.fare_columns}
-    FLEX,BOS,ORD,300,,,,,,,,,,
-    FLEX,ORD,BOS,300,,,,,,,,,,
-    SAVER,BOS,ORD,100,,,,7,,,,,,
-    SAVER,ORD,BOS,100,,,,7,,,,,,
-    """.bytes
-}
-
-// The keys that choose an option, by its field's key and its row from 0.
-fn choose(field: Int, row: Int) -> Text { "{field}\x1b[H{"\x1b[B".repeat(row)}\r" }
-
-const from_boston = choose(1, 0)
-
-test "a flight that has left since the start isn't printed" {
-  run_as_written()
-  use_shuttle("2027-03-01T11:59:55Z")
-  Stdin.after(1s, from_boston + choose(3, 0) + choose(5, 0))
-  Stdin.after(10s, "pq")
-  expect main() == 0 and not Stdout.out.contains("Round trip from")
-}
-
-test "an advance fare isn't printed after the midnight that ends it" {
-  run_as_written()
-  use_shuttle("2027-03-02T04:59:55Z")
-  Stdin.after(1s, from_boston + choose(3, 6))
-  Stdin.after(10s, "pq")
-  expect main() == 0 and not Stdout.out.contains("Round trip from")
-}

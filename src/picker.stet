@@ -35,8 +35,10 @@ pub fn field_of(option: Choice) -> Field { position(option).0 }
 
 pub type Status =
   | choosing
-  | refused(Lapse)  // The agent tried to accept the trip on show, too late.
-  | accepted(Trip)  // This is the trip to print.
+  | refused(Lapse)        // The agent tried to accept the trip on show, too late.
+  | updated(let_go: Int)  // The agent hasn't pressed a key since an update.
+  | sold_out              // An update found no round trip.
+  | accepted(Trip)        // This is the trip to print.
 
 // The screen copies its state at each key, so whatever is large is Frozen.
 pub type Picker {
@@ -59,7 +61,7 @@ pub type Picker {
   // The menu is never out of date.
   claim is_arranged(@menu.lists.value, @offers.value)
 
-  // Nothing that the agent does changes what's on sale.
+  // Nothing that the agent does changes what's on sale. An update makes a new Picker.
   claim every method { identical(@airline, old @airline) }
 
 // The options of every field, in the order that they're shown, and the one that's highlighted.
@@ -307,3 +309,40 @@ pub fn Picker.accept(edit self, now: Moment) {
   shown = @shown_trip()
   @status = if shown.lapse(now) is some(reason) { :refused(reason) } else { :accepted(shown) }
 }
+
+// Returns what this option is called in `later`, or none if it's a flight that's no longer on sale.
+fn Picker.carried_to(self, later: Airline, option: Choice) -> Choice? {
+  :flight(way, id) = option else return option
+  :flight(way, try later.id_of(@airline.flight(id)))
+}
+
+// Makes each of these choices in turn, unless it's a dead end by then.
+fn Picker.choose_each(edit self, wanted: [Choice]) {
+  for option in wanted {
+    if @offers.value.has(option) { @narrow_to(@chosen + [option]) }
+  }
+}
+
+// Starts afresh at `now`, with the choices that can still be had and the same view of them. Returns
+// none if no round trip is left.
+pub fn Picker.updated(self, now: Moment) -> Picker? {
+  var fresh = try Picker.new(@airline.as_of(now))
+  later = fresh.airline
+  fresh.choose_each(@chosen.filter_map(option => @carried_to(later.value, option)))
+
+  if @is_by_price() { fresh.switch_order() }
+  fresh.open(@field())
+  if @carried_to(later.value, @highlighted()) is some(option)
+      and fresh.options(@field()).find(option) is some(row) {
+    fresh.move_to(row)
+  }
+
+  fresh.status = :updated(@chosen.size - fresh.chosen.size)
+  fresh
+}
+
+pub fn Picker.dismiss_update(edit self) {
+  if @status is :updated(_) { @status = :choosing }
+}
+
+pub fn Picker.sell_out(edit self) { @status = :sold_out }

@@ -28,7 +28,16 @@ pub fn show(edit state: Picker, clock: fn() -> Moment) {
 
 fn handle_keys(edit state: Picker, clock: fn() -> Moment) {
   if ui.is_pressed(:char('q')) { ui.quit() }
-  if state.status is :refused(_) { return }
+  if state.status is :refused(_) {
+    if ui.is_pressed(:enter) { update(edit state, clock()) }
+    return
+  }
+
+  // A key clears the news of an update, and then does what it usually does. Ctrl-L only redraws.
+  ui.intercept_keys(event => {
+    if event is :key(_, _) and event is not :key(:char('l'), :ctrl) { state.dismiss_update() }
+    false
+  })
 
   for field in Field.all {
     if ui.is_pressed(:char(key_for(field))) { state.open(field) }
@@ -46,11 +55,21 @@ fn handle_keys(edit state: Picker, clock: fn() -> Moment) {
   }
 }
 
+fn update(edit state: Picker, now: Moment) {
+  if state.updated(now) is some(fresh) {
+    state = fresh
+  } else {
+    state.sell_out()
+    ui.quit()
+  }
+}
+
 fn bottom_line(state: Picker) {
   match state.status {
     :refused(reason) =>
       ui.label("Not printed: {in_words(reason)}. Press Enter to update.", style: notice)
-    :choosing | :accepted(_) => ui.label(help(state), style: Style { dim: true })
+    :updated(let_go) => ui.label("Updated. Choices let go: {let_go}", style: notice)
+    :choosing | :sold_out | :accepted(_) => ui.label(help(state), style: Style { dim: true })
   }
 }
 

@@ -1,6 +1,5 @@
 // A Session runs the view with no terminal.
 import ./fixtures { airline_of, on_march }
-import ./flight
 import ./load
 
 const up = "\x1b[A"
@@ -102,8 +101,8 @@ fn with_hubs(count: Int) -> Picker {
   known = load.airports(airports)
   fares =
     load.fares("{fixtures.fare_columns}\nY,BOS,LHR,900,,,,,,,,,,\nY,LHR,BOS,900,,,,,,,,,,", known)
-  on_sale = flight.on_sale(load.services(flights, known), fixtures.sale(days: 1))
-  Picker.new(Airline.new(known, on_sale, fares)) else panic("it has trips")
+  carrier = Airline.new(known, load.services(flights, known), fares, fixtures.sale(days: 1))
+  Picker.new(carrier) else panic("it has trips")
 }
 
 test "ten or more connections are counted in full at 80 columns" {

@@ -1,0 +1,158 @@
+// An agent leaves the real program open on a simulated machine, while a flight leaves or a day
+// ends.
+import extra/tui
+import server/scenarios { HostProcess, start_command, wait, write_file }
+import ./fixtures { single_spaced }
+import ./main
+
+// The flights of the small airline below, which leave every day.
+const k1 = "K1,BOS,ORD,07:00,150,,,"
+const k2 = "K2,ORD,BOS,18:00,135,,,"
+const k3 = "K3,BOS,ORD,15:00,150,,,"
+
+// Each way, FLEX is 300 with no conditions, and SAVER is 100 if it's booked a week ahead.
+fn start_shuttle(options: Str, flights: [Str] = [k1, k2, k3]) -> HostProcess {
+  write_file(
+    "shuttle/airports.csv",
+    """
+      code,city,time_zone,min_connection,max_connection
+      BOS,Boston,America/New_York,45,240
+      ORD,Chicago,America/Chicago,45,240
+      """,
+  )
+  write_file("shuttle/flights.csv", "{fixtures.flight_columns}\n{flights.join("\n")}")
+  write_file(
+    "shuttle/fares.csv",
+    """
+      {fixtures.fare_columns}
+      FLEX,BOS,ORD,300,,,,,,,,,,
+      FLEX,ORD,BOS,300,,,,,,,,,,
+      SAVER,BOS,ORD,100,,,,7,,,,,,
+      SAVER,ORD,BOS,100,,,,7,,,,,,
+      """,
+  )
+  start_command("shuttle --days 14 {options}", has_piped_output: true, has_terminal: true)
+}
+
+// Types the keys, and returns the screen's lines a moment later.
+fn press(app: HostProcess, keys: Str) -> List<Text> {
+  app.type_text(keys)
+  wait(200ms)
+  var pane = tui.Pane.new(80, 24, 0)
+  _ = pane.push(app.terminal_output().bytes)
+  pane.frame(0).text().lines().map(line => single_spaced(line.replace("─", "")))
+}
+
+// The flights, fares and total that these last keys print.
+fn printed_after(app: HostProcess, keys: Str) -> List<Text> {
+  app.type_text(keys)
+  expect app.wait_for_exit(1s) == 0
+  lines = app.stdout().lines().map(line => single_spaced(line))
+  lines.filter(line => line.contains(">") or line.ends_with(".00"))
+}
+
+// The keys that choose an option, by its field's key and its row from 0.
+fn choose(field: Int, row: Int) -> Text { "{field}\x1b[H{"\x1b[B".repeat(row)}\r" }
+
+const from_boston = choose(1, 0)
+const first_flight = from_boston + choose(3, 0) + choose(5, 0)
+
+const k1_on_march_1 = "K1 BOS Mon 01 Mar 2027 07:00 > ORD Mon 01 Mar 2027 08:30"
+const k3_on_march_1 = "K3 BOS Mon 01 Mar 2027 15:00 > ORD Mon 01 Mar 2027 16:30"
+const k2_on_march_8 = "K2 ORD Mon 08 Mar 2027 18:00 > BOS Mon 08 Mar 2027 21:15"
+const flex_and_saver: List<Text> = ["Out: FLEX 300.00", "Home: SAVER 100.00", "Total 400.00"]
+const k1_has_left = "Not printed: K1 has left. Press Enter to update."
+const saver_has_lapsed = "Not printed: it's too late to book SAVER. Press Enter to update."
+
+test "a flight prints until it leaves" with scenarios {
+  scenarios.run(main.main, autostart: false, () => {
+    app = start_shuttle("--now 2027-03-01T11:59:55Z")
+    _ = press(app, first_flight)
+    expect printed_after(app, "p") == [k1_on_march_1, k2_on_march_8] + flex_and_saver
+  })
+}
+
+test "a flight that has left since the start isn't printed, and Enter lets it go" with scenarios {
+  scenarios.run(main.main, autostart: false, () => {
+    app = start_shuttle("--now 2027-03-01T11:59:55Z")
+    before = press(app, first_flight)
+    wait(10s)
+    expect press(app, "") == before
+    refused = press(app, "p")
+    expect refused[..23] == before[..23] and refused[23] == k1_has_left
+    for key in ["p", "u", "r", "3"] { expect press(app, key) == refused }
+
+    updated = press(app, "\r")
+    expect updated[23] == "Updated. Choices let go: 1"
+    expect updated[0].contains("From: BOS") and updated[1].contains("Day: Mon 01 Mar 2027")
+    expect updated[3].starts_with("Flights out") and updated[4..6] == ["{k3_on_march_1} 400.00", ""]
+    expect press(app, "\x0c") == updated  // Ctrl-L only draws the screen again.
+    undone = press(app, "u")
+    expect undone[..23] == updated[..23] and undone[23].ends_with("q quit")
+    expect printed_after(app, "p") == [k3_on_march_1, k2_on_march_8] + flex_and_saver
+  })
+}
+
+test "an advance fare isn't printed after the midnight that ends it" with scenarios {
+  scenarios.run(main.main, autostart: false, () => {
+    app = start_shuttle("--now 2027-03-02T04:59:55Z")
+    expect press(app, from_boston + choose(3, 6)).has("✓ Mon 08 Mar 2027 200.00")
+    wait(10s)
+    expect press(app, "p")[23] == saver_has_lapsed
+    if each(true, false) {
+      updated = press(app, "\r")
+      expect updated[23] == "Updated. Choices let go: 0" and updated.has("✓ Mon 08 Mar 2027 400.00")
+      expect updated.has("Out: Boston to Chicago, nonstop, 2h30 FLEX 300.00")
+      expect updated.has("Home: Chicago to Boston, nonstop, 2h15 SAVER 100.00")
+    }
+
+    expect printed_after(app, "q").is_empty() and app.stdout() == ""
+  })
+}
+
+test "a fare that's still far enough ahead prints after midnight" with scenarios {
+  scenarios.run(main.main, autostart: false, () => {
+    app = start_shuttle("--now 2027-03-02T04:59:55Z")
+    expect press(app, from_boston + choose(3, 7))[1].contains("Day: Tue 09 Mar 2027")
+    wait(10s)
+    expect printed_after(app, "p")[2..]
+      == ["Out: SAVER 100.00", "Home: SAVER 100.00", "Total 200.00"]
+  })
+}
+
+test "the fare home lapses at midnight where the journey home starts" with scenarios {
+  scenarios.run(main.main, autostart: false, () => {
+    app = start_shuttle("--now 2027-03-02T05:59:55Z")
+    before = press(app, from_boston + choose(3, 1) + choose(6, 5))
+    expect before[1].contains("Day: Wed 03 Mar 2027") and before.has("✓ Mon 08 Mar 2027 400.00")
+    wait(10s)
+    expect press(app, "p")[23] == saver_has_lapsed
+    expect press(app, "\r")[23] == "Updated. Choices let go: 0"
+    expect printed_after(app, "p")[2..] == ["Out: FLEX 300.00", "Home: FLEX 300.00", "Total 600.00"]
+  })
+}
+
+test "it says so if an update leaves nothing on sale" with scenarios {
+  scenarios.run(main.main, autostart: false, () => {
+    app = start_shuttle("--now 2027-03-01T11:59:55Z", ["{k1}2027-03-01", k2])
+    _ = press(app, first_flight)
+    wait(10s)
+    expect press(app, "p")[23] == k1_has_left
+    app.type_text("\r")
+    expect app.wait_for_exit(1s) == 1 and app.stdout() == ""
+    expect app.terminal_output().contains("roundtrip: no round trip is on sale in the next 14 days")
+  })
+}
+
+test "without --now, p goes by the real clock, and an update by the files as first read"
+    with scenarios {
+  scenarios.run(main.main, autostart: false, () => {
+    // The simulated clock starts at 04:00 on March 1 in Boston. It jumps, as after a sleep.
+    app = start_shuttle("")
+    _ = press(app, first_flight)
+    write_file("shuttle/fares.csv", "")
+    scenarios.move_clock(3h)
+    expect press(app, "p")[23] == k1_has_left
+    expect printed_after(app, "\rp") == [k3_on_march_1, k2_on_march_8] + flex_and_saver
+  })
+}
