@@ -212,29 +212,77 @@ fn press(edit session: ui.Session, edit state: Picker, keys: Str, world: World) 
   })
 }
 
-test "each screen, and the printout, agree with a list of every trip" (seed: u64) {
-  world = World.new(seed)
-  all = world.round_trips()
+// Makes the choices again among these trips, and returns how many are let go.
+fn Agent.update(edit self, all: [RoundTrip]) -> Int {
+  var kept = List<Text>()
+  for option in @chosen {
+    if all.any(each => each.options.has_all(Set.of(kept + [option]))) { kept.push(option) }
+  }
+
+  let_go = @chosen.size - kept.size
+  (@chosen, @past) = (kept, [])
+  let_go
+}
+
+fn bottom_line(frame: tui.Frame) -> Text {
+  plain_lines(frame.text()).last() else panic("it's blank")
+}
+
+fn check_call(seed: u64) {
+  var world = World.new(seed), all = world.round_trips()
   var state = Picker.new(airline_in(world)) else {
     expect all.is_empty()
     return
   }
 
   // The screen is tall enough that no list scrolls.
-  var session = ui.Session.new((80, 24 + state.airline.flights.size))
-  var agent = Agent {}, rng = random.new(seed), keys = "", on_show = List<RoundTrip>()
-  for _ in 0..20 {
-    (highlighted, alike) = agent.check_screen(press(edit session, edit state, keys, world), all)
-    on_show = alike
-    keys = agent.act(edit rng, highlighted)
+  var session = ui.Session.new((80, 24 + 2 * state.airline.flights.size))
+  var agent = Agent {}, rng = random.new(seed)
+
+  // No time passes in the last round, so its p has to print.
+  for pace in [rng.below(12), rng.below(12), 0] {
+    var frame = press(edit session, edit state, "", world)
+    var (highlighted, on_show) = agent.check_screen(frame, all)
+    for _ in 0..19 {
+      // Time passes, and changes nothing on the screen.
+      world = world.after(30 * rng.below(pace + 1))
+      frame = press(edit session, edit state, agent.act(edit rng, highlighted), world)
+      (highlighted, on_show) = agent.check_screen(frame, all)
+      expect bottom_line(frame).ends_with("q quit")
+    }
+
+    expect state.status is :choosing
+    refusal = bottom_line(press(edit session, edit state, "p", world))
+    if state.status is :accepted(whole) {
+      page = plain_lines(itinerary.printed(whole))
+      expect on_show.any(each => printout(each) == page and world.too_late_for(each) is none)
+      return
+    }
+
+    reasons = on_show.filter_map(each => world.too_late_for(each))
+    expect reasons.map(reason => "Not printed: {reason}. Press Enter to update.").has(refusal)
+
+    world = world.after(30 * rng.below(12))
+    all = world.round_trips()
+    frame = press(edit session, edit state, "\r", world)
+    expect session.has_quit() == all.is_empty() and (state.status is :sold_out) == all.is_empty()
+    if all.is_empty() { return }
+
+    let_go = agent.update(all)
+    expect bottom_line(frame) == "Updated. Choices let go: {let_go}"
+    is_still_there = all.any(each => each.options.has_all(Set.of(agent.chosen + [highlighted])))
+    agent.has_just_opened = not is_still_there
+    if is_still_there { expect agent.check_screen(frame, all).0 == highlighted }
   }
 
-  expect state.status is :choosing
-  _ = press(edit session, edit state, "p", world)
-  :accepted(whole) = state.status else panic("p accepts a trip")
-  page = plain_lines(itinerary.printed(whole))
-  expect on_show.map(each => printout(each)).has(page)
+  panic("p was refused, though no time had passed since the update")
 }
+
+test "each screen, update and printout agrees with a list of every trip" (seed: u64) {
+  check_call(seed)
+}
+
+test "they agree on the first 60 airlines" { check_call(u64(each(0..60))) }
 
 test "however long the agent waits, what prints is a trip that's still on sale" (
   seed: u64,

@@ -308,6 +308,17 @@ pub fn World.round_trips(self) -> List<RoundTrip> {
   all
 }
 
+// Why a trip that was on sale earlier can't be booked now.
+pub fn World.too_late_for(self, whole: RoundTrip) -> Text? {
+  if whole.out[0].leaves <= @now { return "K{whole.out[0].number} has left" }
+  for (first, fare) in [(whole.out[0], whole.out_fare), (whole.home[0], whole.home_fare)] {
+    days = local_day(first.from, first.leaves) - local_day(first.from, @now)
+    if days < (fare.advance else 0) { return "it's too late to book {fare.code}" }
+  }
+
+  none
+}
+
 pub fn lowest_prices(trips: [RoundTrip]) -> Map<Text, Int> {
   var lowest = Map<Text, Int>()
   for each in trips {

@@ -92,3 +92,68 @@ test "whatever is done, every field has options and a choice keeps its trip" (
     expect picker.chosen.all(option => option.is_in(picker.shown_trip()))
   }
 }
+
+fn at(time: Str) -> Moment { fixtures.sale(time).now }
+
+fn choose(edit picker: Picker, field: Field, row: Size) {
+  picker.open(field)
+  picker.move_to(row)
+  picker.toggle()
+}
+
+test "of two choices that no longer go together, an update keeps the earlier" {
+  // Only Q allows the day trip on K2 and K3, and it has to be booked by March 1.
+  var picker = Picker.new(
+    airline_of(
+      [
+        on_march(4, "K1,BOS,ORD,08:00,150"),
+        on_march(5, "K2,BOS,ORD,08:00,150"),
+        on_march(5, "K3,ORD,BOS,18:00,150"),
+        on_march(6, "K4,ORD,BOS,18:00,150"),
+      ],
+      ["Q,BOS,ORD,100;advance_days=4", "Y,BOS,ORD,300;min_nights=1", "Y,ORD,BOS,300"],
+    )
+  ) else panic("it has trips")
+  is_out_first = each(true, false)
+  if is_out_first { choose(edit picker, :out_flights, 1) }
+  choose(edit picker, :home_flights, 0)
+  if not is_out_first { choose(edit picker, :out_flights, 1) }
+  choose(edit picker, :origin, 0)
+
+  fresh = picker.updated(at("2027-03-02T12:00:00Z")) else panic("trips are left")
+  whole = fresh.shown_trip()
+  expect fresh.status is :updated(1) and fresh.chosen.size == 2
+  expect "{whole.out.journey.first.number} {whole.home.journey.first.number}"
+    == if is_out_first { "K2 K4" } else { "K1 K3" }
+}
+
+test "a chosen or highlighted flight stays the same flight when an earlier one leaves" {
+  var picker = shuttle()
+  choose(edit picker, :out_flights, 1)
+  picker.open(:home_flights)
+  picker.move_to(1)
+
+  var fresh = picker.updated(at("2027-03-02T18:00:00Z")) else panic("trips are left")
+  expect fresh.status is :updated(0) and fresh.field() == :home_flights
+  expect itinerary.printed(fresh.shown_trip()) == itinerary.printed(picker.shown_trip())
+  fresh.start_over()
+  expect prices(fresh, :out_flights) == [610]
+}
+
+test "an update tells apart two flights with one number that leave together" {
+  // Nuuk's clocks put the first off until 00:30 on March 28.
+  var picker = Picker.new(
+    airline_of(
+      [
+        on_march(27, "K1,GOH,BOS,23:30,240"),
+        on_march(28, each("K1,GOH,BOS,00:30,300", "K1,GOH,ORD,00:30,240")),
+        on_march(29, "K2,BOS,GOH,08:00,240"),
+        on_march(29, "K3,ORD,GOH,08:00,240"),
+      ],
+      ["Y,GOH,BOS,100", "Y,BOS,GOH,100", "Y,GOH,ORD,100", "Y,ORD,GOH,100"],
+    )
+  ) else panic("it has trips")
+  choose(edit picker, :out_flights, each(0, 1))
+  fresh = picker.updated(at("2027-03-02T00:00:00Z")) else panic("trips are left")
+  expect itinerary.printed(fresh.shown_trip()) == itinerary.printed(picker.shown_trip())
+}
