@@ -82,15 +82,16 @@ Long connections are slow, since every journey is listed. With 400 flights a day
 minutes and gigabytes. The way round that is a smaller `--days`, which cuts both in proportion.
 
 ## What's proved
-These hold for any timetable and fares that have been read, after any choices, undos and restarts.
+These hold for any timetable and fares that have been read, after any choices, undos, restarts and
+updates.
 
-- The flights on sale are exactly the timetable's that hadn't left when the program started, from
-  yesterday's date to `--days` ahead. Each end of one has the date and time that its own airport's time
-  zone gives for that instant.
+- The flights on sale are exactly the timetable's that hadn't left at the start or the last update,
+  from yesterday's date to `--days` ahead. Each end of one has the date and time that its own airport's
+  time zone gives for that instant.
 - Every connection is within its airport's times, and none leads back to an airport of the same
   journey. The flight home leaves at least the minimum connection time after landing.
-- Every trip meets all the conditions of both its fares, if it's booked at the time that the program
-  started. Its price is their sum.
+- Every trip meets all the conditions of both its fares, if it's booked at the time of the start or the
+  last update. Its price is their sum.
 - The trips on sale are exactly those that the flights and fares make up under these rules, with up
   to two stops each way.
 - The fields list exactly the options of the trips on sale that have everything that's been chosen.
@@ -99,13 +100,17 @@ These hold for any timetable and fares that have been read, after any choices, u
   that price. The lowest price is that of the cheapest trip that's left.
 - Choosing or letting go changes just the highlighted option, undoing brings back the choices from
   before the last change, and starting over leaves none. Opening, moving and sorting choose nothing.
-- The trip that's accepted for printing is the highlighted option's.
+- The trip that's accepted for printing is the highlighted option's. It's accepted exactly if, at the
+  time that's given for p, none of its flights has left and both fares meet their `advance_days`.
+- An update sells what a fresh start would, from the same files, and ends the call only if that's
+  nothing. It keeps just the choices that the rule above says, counts the rest, and leaves none to undo.
 - The test for whether two lines of the timetable share a date is exact.
 
-The proofs start after the files are read, and stop before anything is put into words. They take four
+The proofs start after the files are read, and stop before anything is put into words. They take five
 things from the code as given: the dates that a timetable line's weekdays stand for (and any date's
-weekday), the instant that a local departure time stands for, which field an option belongs in, and
-which option is highlighted. They also trust the time zone library and its data.
+weekday), the instant that a local departure time stands for, which field an option belongs in, which
+option is highlighted, and which flight after an update is the same as one before it. They also trust
+the time zone library and its data.
 
 They don't say that the program can't panic. That the cursor is on an option, and that indexes and sums
 are in range, is checked as it runs.
@@ -113,13 +118,15 @@ are in range, is checked as it runs.
 ## What's only tested
 src/model.tests lists every round trip of small generated airlines, and shares no code with the program.
 Those have clock changes, the date line, long flights, lines that run on several dates and every kind of
-fare condition. src/booking.tests presses random keys on them, and compares each screen and the printout
-with that list. Between them, that and fixed examples cover:
+fare condition. src/booking.tests presses random keys on them as time passes, and compares each screen,
+refusal, update and printout with that list. Between them, that and fixed examples cover:
 
 - Reading the files and the command line, refusing mistakes, and passing on what was read.
-- The four things that the proofs take as given, and that no flight is listed twice.
+- The five things that the proofs take as given, and that no flight is listed twice.
 - Which key does what, the words and prices on the screen, which prices are green, and
   the printed itinerary.
+- That the clock runs, and is read at p and at an update. Which reason a refusal gives, that only
+  quitting and Enter work after it, and the field, order and highlight after an update.
 - Where a field opens, and sorting by price. The usual order, and which trip is shown among several at
   one price, have examples. src/search.tests also checks ties on one pair of fares against a plain search.
 - Speed. With 60 airports and 400 flights a day for a year, it starts in about 5 seconds and 200 MB.

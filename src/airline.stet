@@ -69,6 +69,11 @@ pub fn Airline.new(
 
 // What a fresh start at `now` would have on sale, from the same files.
 pub fn Airline.as_of(self, now: Moment) -> Airline {
+  claim result.sale.now == now and result.sale.days == @sale.days
+  claim identical(result.flights, flight.on_sale(@services, result.sale))
+  claim identical(result.airports, @airports) and identical(result.services, @services)
+  claim identical(result.fares, @fares)
+
   Airline.new(@airports, @services, @fares, Sale { ..@sale, now })
 }
 

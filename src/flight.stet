@@ -12,7 +12,7 @@ pub data Service {
   departs: time.TimeOfDay,
   duration: Duration,
   season: Season,
-}
+} where duration > 0s
 
 // An instant, with the date and time that an airport's clocks show then.
 pub data Stamp { at: Moment, day: Day, clock: time.TimeOfDay }
@@ -33,6 +33,9 @@ pub type Flight {
 }
   // Each end has the date and time of its own airport.
   claim is_local(@departure, @from.value) and is_local(@arrival, @to.value)
+
+  // So if a trip's first flight hasn't left, none of its flights has.
+  claim @departure.at <= @arrival.at
 
 spec fn is_local(when: Stamp, place: Airport) -> Bool {
   local = place.zone.to_local(when.at)

@@ -1,6 +1,6 @@
 // What the agent has chosen and is looking at, and what they can do about it. This module knows
 // nothing about the screen.
-import ./airline { Airline, sells }
+import ./airline { Airline, Market, sells }
 import ./choice { Choice }
 import ./fare { Money }
 import ./search { Offers }
@@ -135,6 +135,7 @@ pub fn Picker.new(take airline: Airline) -> Picker? {
   claim if result is some(made) {
     identical(made.airline.value, old airline)
       and made.chosen.is_empty()
+      and made.past.is_empty()
       and made.status is :choosing
   }
 
@@ -312,13 +313,45 @@ pub fn Picker.accept(edit self, now: Moment) {
 
 // Returns what this option is called in `later`, or none if it's a flight that's no longer on sale.
 fn Picker.carried_to(self, later: Airline, option: Choice) -> Choice? {
+  claim match option {
+    :flight(way, id) => match result {
+      some(found) => found is :flight(same_way, new_id)
+        and same_way == way
+        and any leg in later.flights { leg.id == new_id and leg.is_same_as(@airline.flight(id)) }
+      none => every leg in later.flights { not leg.is_same_as(@airline.flight(id)) }
+    }
+    else => result == option
+  }
+
   :flight(way, id) = option else return option
   :flight(way, try later.id_of(@airline.flight(id)))
 }
 
-// Makes each of these choices in turn, unless it's a dead end by then.
+fn Picker.choices_in(self, later: Airline) -> List<Choice> {
+  @chosen.filter_map(option => @carried_to(later, option))
+}
+
+// Taken in order, each choice is kept if some trip has it along with those kept before it.
+spec fn kept_of(wanted: [Choice], markets: [Market]) -> [Choice] {
+  last = wanted.last() else return []
+  before = kept_of(wanted[..wanted.size - 1], markets)
+  if can_add(last, before, markets) { before + [last] } else { before }
+}
+
+spec fn can_add(option: Choice, chosen: [Choice], markets: [Market]) -> Bool {
+  any whole: Trip {
+    sells(markets, whole) and choice.all_in(chosen, whole) and option.is_in(whole)
+  }
+}
+
 fn Picker.choose_each(edit self, wanted: [Choice]) {
-  for option in wanted {
+  proved require @chosen.is_empty()
+  claim @chosen == kept_of(wanted, @airline.markets) and @past == old @past
+
+  for at, option in wanted {
+    invariant identical(@airline, old @airline) and @past == old @past
+    invariant @chosen == kept_of(wanted[..at], @airline.markets)
+
     if @offers.value.has(option) { @narrow_to(@chosen + [option]) }
   }
 }
@@ -326,9 +359,18 @@ fn Picker.choose_each(edit self, wanted: [Choice]) {
 // Starts afresh at `now`, with the choices that can still be had and the same view of them. Returns
 // none if no round trip is left.
 pub fn Picker.updated(self, now: Moment) -> Picker? {
+  claim (result is not none) == any whole: Trip { sells(@airline.as_of(now).markets, whole) }
+  claim if result is some(made) {
+    identical(made.airline.value, @airline.as_of(now))
+      and made.chosen == kept_of(@choices_in(made.airline.value), made.airline.markets)
+      and made.status is :updated(let_go)
+      and let_go == @chosen.size - made.chosen.size
+      and made.past.is_empty()
+  }
+
   var fresh = try Picker.new(@airline.as_of(now))
   later = fresh.airline
-  fresh.choose_each(@chosen.filter_map(option => @carried_to(later.value, option)))
+  fresh.choose_each(@choices_in(later.value))
 
   if @is_by_price() { fresh.switch_order() }
   fresh.open(@field())
