@@ -30,6 +30,11 @@ test "the clocks can change while a flight is in the air" {
   expect times(on_march(27, "K1,BOS,LHR,21:30,390")) == "2027-03-27 21:30 to 2027-03-28 09:00"
 }
 
+test "in summer, both ends of a flight are on summer time" {
+  expect times("K1,BOS,LHR,19:00,390,,2027-07-01,2027-07-01")
+    == "2027-07-01 19:00 to 2027-07-02 06:30"
+}
+
 test "a departure in a skipped hour is put off, and one in a repeated hour flies once" {
   expect times(on_march(14, "K1,BOS,ORD,02:30,120")) == "2027-03-14 03:30 to 2027-03-14 04:30"
   expect times("K1,BOS,HNL,01:30,660,,2027-11-07,2027-11-07")

@@ -29,6 +29,16 @@ test "a mistake in an airport is refused, with its line" {
   }
 }
 
+const zone_advice = "time_zone must be UTC or a name with a slash, such as America/New_York"
+
+fn boston_in(zone_name: Str) -> Text { "{airport_columns}BOS,Boston,{zone_name},40,300" }
+
+test "a time zone such as EST, which has no summer time, is refused" {
+  expect airport_mistake(boston_in(each("EST", "GMT", "CET", "Japan")))
+    == "airports.csv, line 2: {zone_advice}"
+  expect airport_mistake(boston_in(each("UTC", "US/Eastern", "Etc/GMT+5"))) == "accepted"
+}
+
 test airport_mistake {
   "code,city,time_zone,terminal" => "airports.csv, line 1: unknown column 'terminal'"
   "code,city,time_zone"          => "airports.csv, line 1: missing column 'min_connection'"
