@@ -39,6 +39,18 @@ test "a time zone such as EST, which has no summer time, is refused" {
   expect airport_mistake(boston_in(each("UTC", "US/Eastern", "Etc/GMT+5"))) == "accepted"
 }
 
+test "of all the known time zones, just UTC and those in an area are accepted" {
+  for name in tzdata.names() {
+    expected = if name == "UTC" or name.split('/').count() > 1 {
+      "accepted"
+    } else {
+      "airports.csv, line 2: {zone_advice}"
+    }
+
+    expect "{name}: {airport_mistake(boston_in(name))}" == "{name}: {expected}"
+  }
+}
+
 test airport_mistake {
   "code,city,time_zone,terminal" => "airports.csv, line 1: unknown column 'terminal'"
   "code,city,time_zone"          => "airports.csv, line 1: missing column 'min_connection'"
