@@ -1,11 +1,7 @@
 # Notes
 
 ## Open questions
-The spec is silent on these, so each has a decision that the owner may want to change.
-
-- **Should a time zone such as `EST` or `GMT` be refused?** Any IANA name is accepted. Those two have no
-  summer time, so with `EST` for Boston a July flight lands in London an hour late, with no warning.
-  Accepting only names of places, such as `America/New_York`, would prevent that.
+None.
 
 ## What must always hold
 1. I'm never offered a dead end. Every option is part of a whole round trip that has everything

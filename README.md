@@ -58,7 +58,7 @@ with its file and line. A blank cell in a column marked * sets no condition.
 | airports.csv | |
 |-|-|
 | code, city | As in `BOS,Boston` |
-| time_zone | An IANA name, as in `America/New_York`. Avoid `EST` and `GMT`, which have no summer time |
+| time_zone | An IANA name with a slash, as in `America/New_York`, or `UTC`. Others are refused, since some, such as `EST`, have no summer time |
 | min_connection, max_connection | The shortest and longest wait between two flights, in minutes |
 
 | flights.csv | |

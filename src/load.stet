@@ -16,6 +16,11 @@ type Minutes = Int where 0 <= it <= 65_535
 type FlightMinutes = Int where 1 <= it <= 65_535
 type ClockTime = time.TimeOfDay where it.second == 0 and it.ms == 0, "must be on the minute"
 
+// A bare name such as EST or GMT looks like a place's time, but may have no summer time.
+type ZoneName = Text
+  where it == "UTC" or it.contains("/"),
+    "must be UTC or a name with a slash, such as America/New_York"
+
 type Weekdays = Text
   where is_weekdays(it), "must list each day once, from 1 for Monday to 7, as in 135 or 1.3.5.."
 
@@ -40,7 +45,7 @@ fn is_printable(text: Str) -> Bool {
 data AirportRow is csv.Csv {
   code: Code,
   city: Name,
-  time_zone: Text,
+  time_zone: ZoneName,
   min_connection: Minutes,
   max_connection: Minutes,
 }

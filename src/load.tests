@@ -19,7 +19,8 @@ test "a mistake in an airport is refused, with its line" {
     ("BOS,Boston,UTC,40,300", "BOS is listed twice"),
     ("den,Denver,UTC,40,300", "code must be capital letters and digits"),
     ("DEN,Den\x1b[2Jver,UTC,40,300", "city must be one line of text"),
-    ("DEN,Denver,Mountain,40,300", "unknown time zone 'Mountain'"),
+    ("DEN,Denver,Mountain,40,300", zone_advice),
+    ("DEN,Denver,America/Mountain,40,300", "unknown time zone 'America/Mountain'"),
     ("DEN,Denver,UTC,-1,300", "min_connection must be 0 to 65535"),
     ("DEN,Denver,UTC,40,39", "min_connection is above max_connection"),
     ("DEN,Denver,UTC,40", "a row has a different number of cells than the header"),
