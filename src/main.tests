@@ -103,6 +103,21 @@ test "it says where a mistake is" {
   expect Log.lines == ["roundtrip: airports.csv, line 1: unknown column 'town'"]
 }
 
+test "it gives the line of a byte that isn't UTF-8" {
+  lines = Fs.files["sample/airports.csv"].utf8_lossy().lines().first_items(3).join("\n")
+  Fs.files["sample/airports.csv"] =
+    concat([lines, "\nZRH,Z", [0xfc], "rich,Europe/Zurich,40,240\n"])
+  expect main() == 1
+  expect Log.lines == ["roundtrip: airports.csv, line 4: it isn't UTF-8 text"]
+}
+
+test "a city's name can be any UTF-8" {
+  run_as_written()
+  Fs.files["sample/airports.csv"].extend("ZRH,Zürich,Europe/Zurich,40,240\n")
+  Stdin.after(1s, "q")
+  expect main() == 0
+}
+
 test "a booking time that's out of range is refused" {
   Env.arguments = ["sample", "--now", "9999-12-31T00:00:00Z"]
   expect main() == 2 and Log.lines.any(line => line.contains("must be in the years 1970 to 9000"))
