@@ -111,6 +111,34 @@ test "it gives the line of a byte that isn't UTF-8" {
   expect Log.lines == ["roundtrip: airports.csv, line 4: it isn't UTF-8 text"]
 }
 
+test "wherever the first bad byte is, its file and line are given" (
+  row: u8,
+  column: u8,
+  low_bits: u8,
+  is_crlf: Bool,
+) {
+  name = each("airports.csv", "flights.csv", "fares.csv")
+  lines = Fs.files["sample/{name}"].utf8_lossy().lines().map(line => "{line}")
+  bad_row = row % lines.size
+  var contents = List<u8>()
+  for at, line in lines {
+    // Each line from that one on has a bad byte, and each starts with a good letter of two bytes.
+    cut = column % (line.size + 1)
+    bad: List<u8> = if at >= bad_row { [0x80 | low_bits] } else { [] }
+    contents.append(concat([
+      "ü",
+      line[..cut],
+      bad,
+      line[cut..],
+      if is_crlf { "\r\n" } else { "\n" },
+    ]))
+  }
+
+  Fs.files["sample/{name}"] = contents
+  expect main() == 1
+  expect Log.lines == ["roundtrip: {name}, line {bad_row + 1}: it isn't UTF-8 text"]
+}
+
 test "a city's name can be any UTF-8" {
   run_as_written()
   Fs.files["sample/airports.csv"].extend("ZRH,Zürich,Europe/Zurich,40,240\n")
