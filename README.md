@@ -52,8 +52,8 @@ highlighted option if it's still there. Nothing from before the update can be un
 is left, the program says so and exits with 1.
 
 ## The airline's files
-The folder has three CSV files, each with exactly these columns, in any order. A mistake is reported
-with its file and line. A blank cell in a column marked * sets no condition.
+The folder has three CSV files in UTF-8, each with exactly these columns, in any order. A mistake is
+reported with its file and line. A blank cell in a column marked * sets no condition.
 
 | airports.csv | |
 |-|-|

@@ -191,8 +191,8 @@ pub fn fares(text: Str, known: [Frozen<Airport>]) -> List<Frozen<Fare>> {
 }
 
 pub fn from_folder(folder: Path, sale: Sale) -> Airline {
-  known = airports(io.read_text("{folder}/airports.csv"))
-  timetable = services(io.read_text("{folder}/flights.csv"), known)
-  prices = fares(io.read_text("{folder}/fares.csv"), known)
+  known = airports(rows.text_of("airports.csv", io.read("{folder}/airports.csv")))
+  timetable = services(rows.text_of("flights.csv", io.read("{folder}/flights.csv")), known)
+  prices = fares(rows.text_of("fares.csv", io.read("{folder}/fares.csv")), known)
   Airline.new(known, timetable, prices, sale)
 }

@@ -10,6 +10,15 @@ pub Mistake is Shown {
 // What's wrong with one row. `for_each` adds the file and the line.
 pub data BadRow { message: Text }
 
+pub fn text_of(file: Str, take contents: List<u8>) -> Text {
+  if contents.find_invalid_utf8() is some(at) {
+    line = contents[..at].count(byte => byte == '\n') + 1
+    fail Mistake { file, line, message: "it isn't UTF-8 text" }
+  }
+
+  contents.into_text() else panic("it has no bad byte")
+}
+
 // Passes each row to `accept`. An unknown column is refused and not skipped, since it may hold a
 // condition that the airline expects to be enforced.
 pub fn for_each<Row: csv.Csv + Owned>(file: Str, text: Str, accept: fn(Row) fails BadRow) {
