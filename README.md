@@ -129,7 +129,8 @@ refusal, update and printout with that list. Between them, that and fixed exampl
   quitting and Enter work after it, and the field, order and highlight after an update.
 - Where a field opens, and sorting by price. The usual order, and which trip is shown among several at
   one price, have examples. src/search.tests also checks ties on one pair of fares against a plain search.
-- Speed. With 60 airports and 400 flights a day for a year, it starts in about 5 seconds and 200 MB.
-  A first choice of a day takes about 2 seconds, and choices after a flight about a tenth of one.
-  That's with a `max_connection` of 4 hours. test/busy.py checks that no fare condition makes the start
-  much slower.
+- Speed. With 60 airports and 400 flights a day for a year, it starts in about 7 seconds and 200 MB.
+  A first choice of a day takes about 3 seconds, and choices after a flight about a tenth of one.
+  An update takes about one and a half times as long as the start, plus the time of the choices that it
+  keeps, and twice the memory. That's all with a `max_connection` of 4 hours. test/busy.py checks that no
+  fare condition makes the start much slower.

@@ -2,13 +2,16 @@
 """Books a trip on a mid-sized airline, with a year of flights on sale, through the built program.
 
 The airline has 60 airports, 3 hubs, about 400 flights a day and 3 fares between any two airports.
-The script takes the last flight home first, and checks that the price that it saw is printed.
+The script first tries to print a flight that has left, and updates. Then it takes the last flight
+home first, and checks that the price that it saw is printed.
 """
 import fcntl, os, pty, random, re, select, struct, subprocess, termios, time
 
 HUBS = ["H0", "H1", "H2"]
 SPOKES = [f"S{number}" for number in range(57)]
-ZONES = ["America/New_York", "America/Chicago", "America/Los_Angeles", "Europe/London"]
+# Each zone's time at 12:00 UTC on the day of booking.
+ZONES = {"America/New_York": "07:00", "America/Chicago": "06:00", "America/Los_Angeles": "04:00",
+         "Europe/London": "12:00"}
 rng = random.Random(1)
 
 
@@ -20,8 +23,9 @@ def save(name, header, rows):
 def write_airline():
     os.makedirs("large", exist_ok=True)
     places = HUBS + SPOKES
+    zones = {code: rng.choice(list(ZONES)) for code in places}
     save("airports", "code,city,time_zone,min_connection,max_connection",
-         [f"{code},City {code},{rng.choice(ZONES)},45,240" for code in places])
+         [f"{code},City {code},{zones[code]},45,240" for code in places])
 
     hops = [(one, other) for one in HUBS for other in HUBS if one != other] * 10
     for spoke in SPOKES:
@@ -29,7 +33,8 @@ def write_airline():
             hops += [(spoke, hub), (hub, spoke)]
     save("flights", "flight,from,to,departs,minutes,weekdays,first_date,last_date",
          [f"K{number},{start},{end},{rng.randrange(6, 23):02}:{rng.randrange(60):02},"
-          f"{rng.randrange(50, 300)},,," for number, (start, end) in enumerate(hops)])
+          f"{rng.randrange(50, 300)},,," for number, (start, end) in enumerate(hops)]
+         + [f"SOON,H0,H1,{ZONES[zones['H0']]},60,,2027-03-01,2027-03-01"])
 
     fares = []
     for start in places:
@@ -43,7 +48,7 @@ def write_airline():
          "min_nights,max_nights,saturday_night,mixes", fares)
 
 
-def press(terminal, keys, expected):
+def press(terminal, keys, expected, bottom_line="q quit"):
     """Types the keys, and returns the screen once it shows `expected`."""
     start, drawn = time.monotonic(), b""
     if keys:
@@ -51,7 +56,7 @@ def press(terminal, keys, expected):
     while True:
         screen = re.sub(r"\x1b\[[0-9;?]*[A-Za-z]", " ", drawn.decode(errors="ignore"))
         screen = " ".join(screen.split())
-        if re.search(f"{expected}.*q quit$", screen):
+        if re.search(f"{expected}.*{bottom_line}$", screen):
             print(f"{keys!r}: {time.monotonic() - start:.2f} s")
             return screen
         assert select.select([terminal], [], [], 120)[0], f"no {expected} in {screen}"
@@ -62,13 +67,17 @@ write_airline()
 terminal, other_end = pty.openpty()
 fcntl.ioctl(other_end, termios.TIOCSWINSZ, struct.pack("HHHH", 24, 80, 0, 0))
 program = subprocess.Popen(
-    [os.environ["PROGRAM"], "large", "--now", "2027-03-01T12:00:00Z"],
+    [os.environ["PROGRAM"], "large", "--now", "2027-03-01T11:59:59Z"],
     stdin=other_end, stdout=subprocess.PIPE, start_new_session=True,
     preexec_fn=lambda: fcntl.ioctl(0, termios.TIOCSCTTY, 0))
 try:
     press(terminal, "", "Flying from")
     press(terminal, "6\r", "Day home.*Enter let go")
     press(terminal, "u", "Day home.*Enter choose")
+    press(terminal, "5\x1b[H\r", "Flights: SOON.*Enter let go")
+    time.sleep(1)
+    press(terminal, "p", "Flights out", "Not printed: SOON has left. Press Enter to update.")
+    press(terminal, "\r", "Flights out", "Updated. Choices let go: 1")
     screen = press(terminal, "8\x1b[F", "Flights home.* 2028 ")
     price = re.findall(r"total ([\d,.]+)", screen)[-1]
     press(terminal, "\r", "Enter let go")
