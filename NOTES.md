@@ -1,7 +1,11 @@
 # Notes
 
 ## Open questions
-None.
+- **Should a p that's typed during an update count?** It does, as every key that's typed ahead does. A
+  large airline takes ten seconds or more to update, and the screen stands still meanwhile. A p typed
+  then prints the updated trip, which can be booked, before the agent has seen its price. The same goes
+  for a p typed during the start or a slow undo. Dropping keys that come while the program is busy would
+  prevent that, but the agent could no longer type ahead.
 
 ## What must always hold
 1. I'm never offered a dead end. Every option is part of a whole round trip that has everything
