@@ -102,8 +102,9 @@ updates.
   before the last change, and starting over leaves none. Opening, moving and sorting choose nothing.
 - The trip that's accepted for printing is the highlighted option's. It's accepted exactly if, at the
   time that's given for p, none of its flights has left and both fares meet their `advance_days`.
-- An update sells what a fresh start would, from the same files, and ends the call only if that's
-  nothing. It keeps just the choices that the rule above says, counts the rest, and leaves none to undo.
+- An update sells what a fresh start would, from the same files. Taking the choices in order, it keeps
+  each just if some trip has it along with those kept before it. It counts the rest, and leaves nothing
+  to undo.
 - The test for whether two lines of the timetable share a date is exact.
 
 The proofs start after the files are read, and stop before anything is put into words. They take five
@@ -126,7 +127,8 @@ refusal, update and printout with that list. Between them, that and fixed exampl
 - Which key does what, the words and prices on the screen, which prices are green, and
   the printed itinerary.
 - That the clock runs, and is read at p and at an update. Which reason a refusal gives, that only
-  quitting and Enter work after it, and the field, order and highlight after an update.
+  quitting and Enter work after it, the field, order and highlight after an update, and exiting if
+  nothing is left.
 - Where a field opens, and sorting by price. The usual order, and which trip is shown among several at
   one price, have examples. src/search.tests also checks ties on one pair of fares against a plain search.
 - Speed. With 60 airports and 400 flights a day for a year, it starts in about 7 seconds and 200 MB.

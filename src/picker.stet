@@ -327,10 +327,6 @@ fn Picker.carried_to(self, later: Airline, option: Choice) -> Choice? {
   :flight(way, try later.id_of(@airline.flight(id)))
 }
 
-fn Picker.choices_in(self, later: Airline) -> List<Choice> {
-  @chosen.filter_map(option => @carried_to(later, option))
-}
-
 // Taken in order, each choice is kept if some trip has it along with those kept before it.
 spec fn kept_of(wanted: [Choice], markets: [Market]) -> [Choice] {
   last = wanted.last() else return []
@@ -362,7 +358,10 @@ pub fn Picker.updated(self, now: Moment) -> Picker? {
   claim (result is not none) == any whole: Trip { sells(@airline.as_of(now).markets, whole) }
   claim if result is some(made) {
     identical(made.airline.value, @airline.as_of(now))
-      and made.chosen == kept_of(@choices_in(made.airline.value), made.airline.markets)
+      and made.chosen == kept_of(
+        @chosen.filter_map(option => @carried_to(made.airline.value, option)),
+        made.airline.markets,
+      )
       and made.status is :updated(let_go)
       and let_go == @chosen.size - made.chosen.size
       and made.past.is_empty()
@@ -370,7 +369,7 @@ pub fn Picker.updated(self, now: Moment) -> Picker? {
 
   var fresh = try Picker.new(@airline.as_of(now))
   later = fresh.airline
-  fresh.choose_each(@choices_in(later.value))
+  fresh.choose_each(@chosen.filter_map(option => @carried_to(later.value, option)))
 
   if @is_by_price() { fresh.switch_order() }
   fresh.open(@field())
