@@ -1,11 +1,7 @@
 # Notes
 
 ## Open questions
-- **Should a p that's typed during an update count?** It does, as every key that's typed ahead does. A
-  large airline takes ten seconds or more to update, and the screen stands still meanwhile. A p typed
-  then prints the updated trip, which can be booked, before the agent has seen its price. The same goes
-  for a p typed during the start or a slow undo. Dropping keys that come while the program is busy would
-  prevent that, but the agent could no longer type ahead.
+None.
 
 ## What must always hold
 1. I'm never offered a dead end. Every option is part of a whole round trip that has everything
@@ -19,7 +15,10 @@
 7. The itinerary that prints is the trip I was looking at, and its fares add up to the price I saw.
 8. No itinerary prints whose first flight has left, or whose fares can't be booked, at the moment that
    I press p.
-9. All of these still hold after an update.
+9. Every trip that's shown, priced or printed is within all the limits on screen.
+10. No trip within my limits and choices is hidden, and each price is the lowest among those trips.
+11. No limit leads me to a dead end, whatever order I work in.
+12. All of these still hold after an update, and I see the new price before I can print it.
 
 ## Other rules
 - A stay is counted in nights at the destination, from the local date of landing to the local date of
@@ -32,13 +31,22 @@
 - Turning around at the destination takes that airport's minimum connection time. A flight that
   keeps its number through a stop needs that time too.
 - Prices are for one traveler, in one currency that isn't named. Seats aren't counted.
-- Among trips at one price, each journey is shown with the shortest stay that its fares allow, and
-  an option shows the quickest of those trips.
+- Among trips at one price, each journey is shown with the shortest stay that its fares and
+  the limits allow, and an option shows the quickest of those trips.
 - A flight that had left at the start, or at the last update, isn't offered. A flight has left from
   the very moment of its departure.
 - If p is refused for several reasons, it names the flight first, then the fare out, then the fare home.
 - After a refusal, the mouse does nothing either. Ctrl-C still quits.
 - An update counts `--days` from its own date.
+- Keys typed between the Enter that updates and the updated screen are dropped, except q and Ctrl-C.
+  Everywhere else, keys can be typed ahead.
+- A limit goes by the date and the minute on screen, so in an hour that the clocks repeat, 01:30 means
+  both times that they show it.
+- `any` can follow the first one, two or three words of a limit, as in `home any`. Alone, it isn't a limit.
+- Typing a limit that's already set changes nothing, so it keeps its place in the order. A new one that
+  rules out no trip is still listed, and can be undone.
+- `29 Feb` with no year is the next leap day. A year has four digits, and a month three letters.
+- While a limit is being typed, the list of options doesn't move. Ctrl-C still quits.
 - Ctrl-L, which redraws the screen, doesn't count as the key that clears `Updated`.
 - A fare's `advance_days` count from the date of booking at the airport where its journey starts.
 - `--days` limits every flight of a trip, including the last one home.
