@@ -17,13 +17,17 @@ pub fn date(day: Day) -> Text {
   "{weekday_names[calendar.weekday(day) - 1]} {civil.day.zero_pad(2)} {month} {civil.year}"
 }
 
+pub fn time_of_day(clock: time.TimeOfDay) -> Text {
+  "{clock.hour.zero_pad(2)}:{clock.minute.zero_pad(2)}"
+}
+
 pub fn hours(span: Duration) -> Text {
   minutes = span.seconds() / 60
   "{minutes / 60}h{(minutes % 60).zero_pad(2)}"
 }
 
 fn place_and_time(place: Airport, when: Stamp) -> Text {
-  "{place.code} {date(when.day)} {when.clock.hour.zero_pad(2)}:{when.clock.minute.zero_pad(2)}"
+  "{place.code} {date(when.day)} {time_of_day(when.clock)}"
 }
 
 // A change of date is also marked as timetables do, as in +1, so that it isn't overlooked.
