@@ -50,15 +50,6 @@ pub fn Choice.describes(self, route: Journey) -> Bool {
 
 pub fn Choice.is_in(self, whole: Trip) -> Bool { @describes(whole.half(@way()).journey) }
 
-pub spec fn all_in(chosen: [Choice], whole: Trip) -> Bool {
-  every each in chosen { each.is_in(whole) }
-}
-
-// Returns whether a trip with all of these choices could take `route` this way.
-pub fn all_allow(chosen: [Choice], way: Way, route: Journey) -> Bool {
-  chosen.all(each => each.way() != way or each.describes(route))
-}
-
 // Lists every choice that's about this way and describes `route`.
 pub fn describing(way: Way, route: Journey) -> List<Choice> {
   claim every option: Choice {

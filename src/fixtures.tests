@@ -3,6 +3,8 @@ import time
 import ./airline { Airline }
 import ./fare { Fare }
 import ./flight { Flight, Sale, Service }
+import ./limit { Limit }
+import ./limit_text
 import ./load
 import ./model { World }
 
@@ -69,6 +71,11 @@ pub fn airline_of(flight_rows: [Text], fare_rows: [Text], on: Sale = sale()) -> 
 
 pub fn airline_in(world: World) -> Airline {
   airline_of(world.flight_rows(), world.fare_rows(), sale(world.booking_time(), world.days))
+}
+
+pub fn limit_of(line: Str) -> Limit {
+  some(:set(rule)) = limit_text.parse(line, sale().now) else panic("{line} is a limit")
+  rule
 }
 
 // The model doesn't line up its columns.

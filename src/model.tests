@@ -319,6 +319,65 @@ pub fn World.too_late_for(self, whole: RoundTrip) -> Text? {
   none
 }
 
+// A limit, with its words such as "home lands by" or "nights". `minute` is from local midnight.
+pub data Rule { words: Text, day: Int? = none, minute: Int? = none, fewest: Int = 0, most: Int = 0 }
+
+fn RoundTrip.local_time(self, words: Str) -> Int {
+  path = if words.starts_with("out") { @out } else { @home }
+  (first, last) = (path[0], path[path.size - 1])
+  if words.contains("leaves") {
+    local_minutes(first.from, first.leaves)
+  } else {
+    local_minutes(last.to, last.lands)
+  }
+}
+
+// Most of these limits are on the very edge of this trip, or just to one side of it.
+pub fn Rule.near(edit rng: Rng, whole: RoundTrip) -> Rule {
+  if rng.below(4) == 0 {
+    fewest = max(whole.nights + rng.below(4) - 2, 0)
+    return Rule { words: "nights", fewest, most: fewest + rng.below(3) }
+  }
+
+  (way, end) = (["out", "home"][rng.below(2)], ["leaves", "lands"][rng.below(2)])
+  words = "{way} {end} {["from", "by"][rng.below(2)]}"
+  local = whole.local_time(words) + [0, 0, -1, 1, -300, 300, -1440, 1440][rng.below(8)]
+  (day, minute) = (local.floor_div(1440), local.floor_mod(1440))
+  match rng.below(3) {
+    0 => Rule { words, day }
+    1 => Rule { words, minute }
+    else => Rule { words, day, minute }
+  }
+}
+
+pub fn Rule.allows(self, whole: RoundTrip) -> Bool {
+  if @words == "nights" { return @fewest <= whole.nights <= @most }
+
+  local = whole.local_time(@words)
+  midnight = 1440 * (@day else local.floor_div(1440))
+  if @words.ends_with("from") {
+    local >= midnight + (@minute else 0)
+  } else {
+    local <= midnight + (@minute else 1439)
+  }
+}
+
+pub fn Rule.in_words(self) -> Text {
+  if @words == "nights" {
+    return if @fewest == @most { "nights {@most}" } else { "nights {@fewest}-{@most}" }
+  }
+
+  var text = "{@words}"
+  if @day is some(day) { text.add(" {date(day)}") }
+  if @minute is some(minute) { text.add(" {clock(minute)}") }
+  text
+}
+
+// The agent types it without the weekday.
+pub fn Rule.typed(self) -> Text {
+  if @day is some(day) { @in_words().replace("{weekday_name(day)} ", "") } else { @in_words() }
+}
+
 pub fn lowest_prices(trips: [RoundTrip]) -> Map<Text, Int> {
   var lowest = Map<Text, Int>()
   for each in trips {

@@ -5,6 +5,7 @@ import ./choice { Choice }
 import ./fare { Money }
 import ./search { Offers }
 import ./trip { Lapse, Trip, Way }
+import ./wish { Wish }
 
 // The lists that an agent can open.
 pub table Field | label: Str | title: Str {
@@ -43,18 +44,18 @@ pub type Status =
 // The screen copies its state at each key, so whatever is large is Frozen.
 pub type Picker {
   pub readonly airline: Frozen<Airline>,
-  pub readonly chosen: List<Choice> = [],
+  pub readonly wishes: List<Wish> = [],
   offers: Frozen<Offers>,
-  // The offers with nothing chosen, which take the longest to find.
+  // The offers with no wishes, which take the longest to find.
   all_offers: Frozen<Offers>,
-  // What `chosen` was before each change.
-  past: List<List<Choice>> = [],
+  // What `wishes` was before each change.
+  past: List<List<Wish>> = [],
   menu: Menu,
   pub readonly status: Status = :choosing,
 }
-  // The offers are right for what's chosen now, whatever was done to get there.
-  claim search.has_no_dead_end(@offers.value, @airline.markets, @chosen)
-  claim search.hides_nothing(@offers.value, @airline.markets, @chosen)
+  // The offers are right for the wishes now, whatever was done to get there.
+  claim search.has_no_dead_end(@offers.value, @airline.markets, @wishes)
+  claim search.hides_nothing(@offers.value, @airline.markets, @wishes)
   claim search.has_no_dead_end(@all_offers.value, @airline.markets, [])
   claim search.hides_nothing(@all_offers.value, @airline.markets, [])
 
@@ -134,7 +135,7 @@ pub fn Picker.new(take airline: Airline) -> Picker? {
   claim (result is not none) == any whole: Trip { sells((old airline).markets, whole) }
   claim if result is some(made) {
     identical(made.airline.value, old airline)
-      and made.chosen.is_empty()
+      and made.wishes.is_empty()
       and made.past.is_empty()
       and made.status is :choosing
   }
@@ -170,14 +171,21 @@ pub fn Picker.options(self, field: Field) -> [Choice] {
   @menu.options(field)
 }
 
+pub fn Picker.is_chosen(self, option: Choice) -> Bool { @wishes.has(:choice(option)) }
+
+pub fn Picker.chosen(self) -> List<Choice> {
+  @wishes.filter_map(each => if each is :choice(option) { some(option) } else { none })
+}
+
 pub fn Picker.field(self) -> Field { @menu.field }
 pub fn Picker.cursor(self) -> Size { @menu.cursor }
 pub fn Picker.is_by_price(self) -> Bool { @menu.is_by_price }
 pub fn Picker.highlighted(self) -> Choice { @menu.highlighted() }
 
-// Returns whether this trip is on sale, and has everything that's been chosen.
+// Returns whether this trip is on sale, has everything that's been chosen, and is within
+// every limit.
 pub spec fn Picker.is_left(self, whole: Trip) -> Bool {
-  sells(@airline.markets, whole) and choice.all_in(@chosen, whole)
+  sells(@airline.markets, whole) and wish.all_met(@wishes, whole)
 }
 
 pub spec fn Picker.is_cheapest_with(self, option: Choice, whole: Trip) -> Bool {
@@ -237,16 +245,16 @@ pub fn Picker.switch_order(edit self) {
   @menu.rearrange(@offers.value)
 }
 
-fn Picker.narrow_to(edit self, take chosen: List<Choice>) {
-  claim identical(@chosen, old chosen) and identical(@airline, old @airline) and @past == old @past
+fn Picker.narrow_to(edit self, take wishes: List<Wish>) {
+  claim identical(@wishes, old wishes) and identical(@airline, old @airline) and @past == old @past
 
-  offers = if chosen.is_empty() {
+  offers = if wishes.is_empty() {
     @all_offers
   } else {
-    Frozen.of(search.offers_for(@airline.markets, chosen))
+    Frozen.of(search.offers_for(@airline.markets, wishes))
   }
 
-  (@chosen, @offers) = (chosen, offers)
+  (@wishes, @offers) = (wishes, offers)
   @menu.rearrange(@offers.value)
 }
 
@@ -254,33 +262,37 @@ spec fn Picker.price_of(self, option: Choice) -> Money? { (try @offers.value.get
 
 // Chooses the highlighted option, or lets it go if it's already chosen.
 pub fn Picker.toggle(edit self) {
-  claim every each: Choice {
-    (@chosen.has(each) != (old @chosen).has(each)) == (each == old @highlighted())
+  claim every each: Wish {
+    (@wishes.has(each) != (old @wishes).has(each)) == (each == :choice(old @highlighted()))
   }
 
-  claim @past == old @past + [old @chosen]
+  claim @past == old @past + [old @wishes]
 
   // Choosing an option leaves its price as it was quoted.
-  claim if @chosen.has(old @highlighted()) {
+  claim if @is_chosen(old @highlighted()) {
     @price_of(old @highlighted()) == old @price_of(@highlighted())
   }
 
   option = @highlighted()
   spec quoted = @offers.value.get(option)
   prove if quoted is some(whole) { @is_left(whole) and option.is_in(whole) }
-  @past.push(@chosen)
+  @past.push(@wishes)
   @narrow_to(
-    if @chosen.has(option) { @chosen.filter(each => each != option) } else { @chosen + [option] }
+    if @is_chosen(option) {
+      @wishes.filter(each => each != :choice(option))
+    } else {
+      @wishes + [:choice(option)]
+    }
   )
   prove if quoted is some(whole) { @is_left(whole) and @offers.value.has(option) }
 }
 
 pub fn Picker.start_over(edit self) {
-  claim @chosen.is_empty()
-  claim @past == if (old @chosen).is_empty() { old @past } else { old @past + [old @chosen] }
+  claim @wishes.is_empty()
+  claim @past == if (old @wishes).is_empty() { old @past } else { old @past + [old @wishes] }
 
-  if @chosen.is_empty() { return }
-  @past.push(@chosen)
+  if @wishes.is_empty() { return }
+  @past.push(@wishes)
   @narrow_to([])
 }
 
@@ -288,7 +300,7 @@ pub fn Picker.undo(edit self) {
   claim if (old @past).is_empty() {
     identical(self, old self)
   } else {
-    old @past == @past + [@chosen]
+    old @past == @past + [@wishes]
   }
 
   if @past.pop() is some(earlier) { @narrow_to(earlier) }
@@ -327,28 +339,36 @@ fn Picker.carried_to(self, later: Airline, option: Choice) -> Choice? {
   :flight(way, try later.id_of(@airline.flight(id)))
 }
 
-// Taken in order, each choice is kept if some trip has it along with those kept before it.
-spec fn kept_of(wanted: [Choice], markets: [Market]) -> [Choice] {
+// A limit stays as it is, so its date keeps its year.
+fn Picker.wishes_in(self, later: Airline) -> List<Wish> {
+  @wishes.filter_map(each => match each {
+    :choice(option) => some(Wish.choice(try @carried_to(later, option)))
+    :limit(_) => some(each)
+  })
+}
+
+// Taken in order, each wish is kept if some trip meets it along with those kept before it.
+spec fn kept_of(wanted: [Wish], markets: [Market]) -> [Wish] {
   last = wanted.last() else return []
   before = kept_of(wanted[..wanted.size - 1], markets)
   if can_add(last, before, markets) { before + [last] } else { before }
 }
 
-spec fn can_add(option: Choice, chosen: [Choice], markets: [Market]) -> Bool {
+spec fn can_add(next: Wish, wishes: [Wish], markets: [Market]) -> Bool {
   any whole: Trip {
-    sells(markets, whole) and choice.all_in(chosen, whole) and option.is_in(whole)
+    sells(markets, whole) and wish.all_met(wishes, whole) and next.is_met_by(whole)
   }
 }
 
-fn Picker.choose_each(edit self, wanted: [Choice]) {
-  proved require @chosen.is_empty()
-  claim @chosen == kept_of(wanted, @airline.markets) and @past == old @past
+fn Picker.choose_each(edit self, wanted: [Wish]) {
+  proved require @wishes.is_empty()
+  claim @wishes == kept_of(wanted, @airline.markets) and @past == old @past
 
-  for at, option in wanted {
+  for at, next in wanted {
     invariant identical(@airline, old @airline) and @past == old @past
-    invariant @chosen == kept_of(wanted[..at], @airline.markets)
+    invariant @wishes == kept_of(wanted[..at], @airline.markets)
 
-    if @offers.value.has(option) { @narrow_to(@chosen + [option]) }
+    if next is :choice(option) and @offers.value.has(option) { @narrow_to(@wishes + [next]) }
   }
 }
 
@@ -358,18 +378,15 @@ pub fn Picker.updated(self, now: Moment) -> Picker? {
   claim (result is not none) == any whole: Trip { sells(@airline.as_of(now).markets, whole) }
   claim if result is some(made) {
     identical(made.airline.value, @airline.as_of(now))
-      and made.chosen == kept_of(
-        @chosen.filter_map(option => @carried_to(made.airline.value, option)),
-        made.airline.markets,
-      )
+      and made.wishes == kept_of(@wishes_in(made.airline.value), made.airline.markets)
       and made.status is :updated(let_go)
-      and let_go == @chosen.size - made.chosen.size
+      and let_go == @wishes.size - made.wishes.size
       and made.past.is_empty()
   }
 
   var fresh = try Picker.new(@airline.as_of(now))
   later = fresh.airline
-  fresh.choose_each(@chosen.filter_map(option => @carried_to(later.value, option)))
+  fresh.choose_each(@wishes_in(later.value))
 
   if @is_by_price() { fresh.switch_order() }
   fresh.open(@field())
@@ -378,7 +395,7 @@ pub fn Picker.updated(self, now: Moment) -> Picker? {
     fresh.move_to(row)
   }
 
-  fresh.status = :updated(@chosen.size - fresh.chosen.size)
+  fresh.status = :updated(@wishes.size - fresh.wishes.size)
   fresh
 }
 

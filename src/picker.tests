@@ -61,7 +61,7 @@ test "starting over can be undone" {
   expect prices(picker, :out_day) == [210]
   picker.undo()
   picker.undo()
-  expect picker.chosen.is_empty()
+  expect picker.wishes.is_empty()
 }
 
 type Step = choose(Field, u8) | undo | start_over | switch_order
@@ -80,7 +80,7 @@ test "whatever is done, every field has options and a choice keeps its trip" (
         (option, before) = (picker.highlighted(), itinerary.printed(picker.shown_trip()))
         picker.toggle()
         expect picker.highlighted() == option
-        if picker.chosen.has(option) { expect itinerary.printed(picker.shown_trip()) == before }
+        if picker.is_chosen(option) { expect itinerary.printed(picker.shown_trip()) == before }
       }
       :undo => picker.undo()
       :start_over => picker.start_over()
@@ -89,7 +89,7 @@ test "whatever is done, every field has options and a choice keeps its trip" (
 
     expect Field.all.all(field => not picker.options(field).is_empty())
     expect Field.all.sum(field => picker.options(field).size) == picker.offers.value.size
-    expect picker.chosen.all(option => option.is_in(picker.shown_trip()))
+    expect picker.wishes.all(each => each.is_met_by(picker.shown_trip()))
   }
 }
 
@@ -122,7 +122,7 @@ test "of two choices that no longer go together, an update keeps the earlier" {
 
   fresh = picker.updated(at("2027-03-02T12:00:00Z")) else panic("trips are left")
   whole = fresh.shown_trip()
-  expect fresh.status is :updated(1) and fresh.chosen.size == 2
+  expect fresh.status is :updated(1) and fresh.wishes.size == 2
   expect "{whole.out.journey.first.number} {whole.home.journey.first.number}"
     == if is_out_first { "K2 K4" } else { "K1 K3" }
 }

@@ -8,7 +8,9 @@ import ./among { is_among }
 import ./choice { Choice }
 import ./fare { Fare }
 import ./journey { Journey }
+import ./limit { Nights }
 import ./trip { Half, Trip, Way }
+import ./wish { Wish }
 
 pub type Offers = Map<Choice, Trip>
 
@@ -98,77 +100,95 @@ fn join(way: Way, own: Half, other: Half) -> Trip? {
 }
 
 // Completes `own` with the journey on this shelf that makes the shortest stay that's allowed.
-fn Shelf.complete(self, way: Way, own: Half) -> Trip? {
+fn Shelf.complete(self, way: Way, own: Half, stays: Nights) -> Trip? {
   proved require @way == way.other()
   claim if result is some(found) {
-    identical(found.half(way), own) and @has(found.half(way.other()))
+    identical(found.half(way), own)
+      and @has(found.half(way.other()))
+      and stays.has(found.stay().nights())
   }
 
   claim every rival: Trip {
-    if identical(rival.half(way), own) and @has(rival.half(way.other())) { result is not none }
+    if identical(rival.half(way), own)
+        and @has(rival.half(way.other()))
+        and stays.has(rival.stay().nights()) {
+      result is not none
+    }
   }
 
   if not own.fare.combines_with(@fare.value) { return none }
 
   own_rank = rank(way, own.journey)
-  fewest_nights = max(own.fare.min_nights, @fare.min_nights)
+  fewest_nights = max(stays.fewest, max(own.fare.min_nights, @fare.min_nights))
   start = @kept.partition_point(other => own_rank + rank(way.other(), other) < fewest_nights)
   for other in @kept[start..] {
     nights = own_rank + rank(way.other(), other)
-    if own.fare.is_too_long(nights) or @fare.is_too_long(nights) { break }
+    if nights > stays.most or own.fare.is_too_long(nights) or @fare.is_too_long(nights) { break }
     if join(way, own, Half { journey: other, fare: @fare }) is some(found) { return found }
   }
 
   none
 }
 
-// Returns whether `whole` takes `route` this way on one of these fares, and its other half is on a
-// shelf.
+// Returns whether `whole` takes `route` this way on one of these fares, its other half is on a
+// shelf, and it makes one of these stays.
 spec fn is_made_from(
   whole: Trip,
   way: Way,
   route: Journey,
   fares: [Frozen<Fare>],
   others: [Shelf],
+  stays: Nights,
 ) -> Bool {
   identical(whole.half(way).journey, route)
     and is_among(whole.half(way).fare, fares)
     and is_shelved(whole.half(way.other()), others)
+    and stays.has(whole.stay().nights())
 }
 
 spec fn costs_at_most(found: Trip?, rival: Trip) -> Bool {
   found is some(whole) and whole.price() <= rival.price()
 }
 
-fn cheapest_with(way: Way, route: Journey, fares: [Frozen<Fare>], others: [Shelf]) -> Trip? {
+fn cheapest_with(
+  way: Way,
+  route: Journey,
+  fares: [Frozen<Fare>],
+  others: [Shelf],
+  stays: Nights,
+) -> Trip? {
   proved require every shelf in others { shelf.way == way.other() }
-  claim if result is some(found) { is_made_from(found, way, route, fares, others) }
+  claim if result is some(found) { is_made_from(found, way, route, fares, others, stays) }
   claim every rival: Trip {
-    if is_made_from(rival, way, route, fares, others) { costs_at_most(result, rival) }
+    if is_made_from(rival, way, route, fares, others, stays) { costs_at_most(result, rival) }
   }
 
   var best: Trip? = none
   for fare_at, own_fare in fares {
-    invariant if best is some(found) { is_made_from(found, way, route, fares, others) }
+    invariant if best is some(found) { is_made_from(found, way, route, fares, others, stays) }
     invariant every rival: Trip {
-      if is_made_from(rival, way, route, fares[..fare_at], others) { costs_at_most(best, rival) }
+      if is_made_from(rival, way, route, fares[..fare_at], others, stays) {
+        costs_at_most(best, rival)
+      }
     }
 
     if not own_fare.allows_journey(route) { continue }
     for shelf_at, shelf in others {
-      invariant if best is some(found) { is_made_from(found, way, route, fares, others) }
+      invariant if best is some(found) { is_made_from(found, way, route, fares, others, stays) }
       invariant every rival: Trip {
-        if is_made_from(rival, way, route, fares[..fare_at], others) { costs_at_most(best, rival) }
+        if is_made_from(rival, way, route, fares[..fare_at], others, stays) {
+          costs_at_most(best, rival)
+        }
       }
 
       invariant every rival: Trip {
-        if is_made_from(rival, way, route, [own_fare], others[..shelf_at]) {
+        if is_made_from(rival, way, route, [own_fare], others[..shelf_at], stays) {
           costs_at_most(best, rival)
         }
       }
 
       if best is some(found) and found.price() <= own_fare.price + shelf.fare.price { continue }
-      if shelf.complete(way, Half { journey: route, fare: own_fare }) is some(cheaper) {
+      if shelf.complete(way, Half { journey: route, fare: own_fare }, stays) is some(cheaper) {
         best = cheaper
       }
     }
@@ -221,47 +241,49 @@ fn record(edit offers: Offers, way: Way, found: Trip) {
   }
 }
 
-spec fn is_candidate(whole: Trip, chosen: [Choice], way: Way, own: Route, other: Route) -> Bool {
-  choice.all_in(chosen, whole)
+spec fn is_candidate(whole: Trip, wishes: [Wish], way: Way, own: Route, other: Route) -> Bool {
+  wish.all_met(wishes, whole)
     and own.sells(whole.half(way))
     and other.sells(whole.half(way.other()))
 }
 
 // Adds the options that are about one way of one market.
-fn add_offers(edit offers: Offers, chosen: [Choice], way: Way, own: Route, other: Route) {
+fn add_offers(edit offers: Offers, wishes: [Wish], way: Way, own: Route, other: Route) {
   claim never_dearer(offers, old offers)
   claim every option, whole in offers {
     identical((old offers).get(option), some(whole))
-      or (option.is_in(whole) and is_candidate(whole, chosen, way, own, other))
+      or (option.is_in(whole) and is_candidate(whole, wishes, way, own, other))
   }
 
   claim every rival: Trip {
-    if is_candidate(rival, chosen, way, own, other) { covers(offers, way, rival) }
+    if is_candidate(rival, wishes, way, own, other) { covers(offers, way, rival) }
   }
 
-  if not own.journeys.any(route => choice.all_allow(chosen, way, route)) { return }
+  if not own.journeys.any(route => wish.all_allow(wishes, way, route)) { return }
 
-  partners = other.journeys.filter(route => choice.all_allow(chosen, way.other(), route))
+  partners = other.journeys.filter(route => wish.all_allow(wishes, way.other(), route))
   if partners.is_empty() { return }
 
   others = shelves(way.other(), partners, other.fares)
+  stays = wish.nights_for(wishes)
   for at, route in own.journeys {
     invariant every rival: Trip {
-      if is_candidate(rival, chosen, way, own, other)
+      if is_candidate(rival, wishes, way, own, other)
           and is_among(rival.half(way).journey, own.journeys[..at]) {
         covers(offers, way, rival)
       }
     }
 
     prove every rival: Trip {
-      if is_candidate(rival, chosen, way, own, other)
+      if is_candidate(rival, wishes, way, own, other)
           and identical(rival.half(way).journey, route) {
-        choice.all_allow(chosen, way, route) and is_made_from(rival, way, route, own.fares, others)
+        wish.all_allow(wishes, way, route)
+          and is_made_from(rival, way, route, own.fares, others, stays)
       }
     }
 
-    if not choice.all_allow(chosen, way, route) { continue }
-    if cheapest_with(way, route, own.fares, others) is some(found) {
+    if not wish.all_allow(wishes, way, route) { continue }
+    if cheapest_with(way, route, own.fares, others, stays) is some(found) {
       spec before = offers
       record(edit offers, way, found)
       proof stays_covered(offers, before)  // No price went up, so earlier journeys still count.
@@ -269,37 +291,37 @@ fn add_offers(edit offers: Offers, chosen: [Choice], way: Way, own: Route, other
   }
 }
 
-// Each option comes with a trip that's on sale, and that has it and every choice.
-pub spec fn has_no_dead_end(offers: Offers, markets: [Market], chosen: [Choice]) -> Bool {
+// Each option comes with a trip that's on sale, and that has it and meets every wish.
+pub spec fn has_no_dead_end(offers: Offers, markets: [Market], wishes: [Wish]) -> Bool {
   every option, whole in offers {
-    airline.sells(markets, whole) and choice.all_in(chosen, whole) and option.is_in(whole)
+    airline.sells(markets, whole) and wish.all_met(wishes, whole) and option.is_in(whole)
   }
 }
 
-// Each trip that has every choice has all of its options offered, at its price or less.
-pub spec fn hides_nothing(offers: Offers, markets: [Market], chosen: [Choice]) -> Bool {
+// Each trip that meets every wish has all of its options offered, at its price or less.
+pub spec fn hides_nothing(offers: Offers, markets: [Market], wishes: [Wish]) -> Bool {
   every rival: Trip {
-    if airline.sells(markets, rival) and choice.all_in(chosen, rival) {
+    if airline.sells(markets, rival) and wish.all_met(wishes, rival) {
       covers(offers, :out, rival) and covers(offers, :home, rival)
     }
   }
 }
 
-// Returns each option that can be added to `chosen`, with the cheapest trip that has them all.
-pub fn offers_for(markets: [Market], chosen: [Choice]) -> Offers {
-  claim has_no_dead_end(result, markets, chosen)
-  claim hides_nothing(result, markets, chosen)
+// Returns each option of the trips that meet these wishes, with the cheapest of them that has it.
+pub fn offers_for(markets: [Market], wishes: [Wish]) -> Offers {
+  claim has_no_dead_end(result, markets, wishes)
+  claim hides_nothing(result, markets, wishes)
 
   var offers = Offers()
   for at, market in markets {
-    invariant hides_nothing(offers, markets[..at], chosen)
+    invariant hides_nothing(offers, markets[..at], wishes)
 
     spec before = offers
-    add_offers(edit offers, chosen, :out, market.out.value, market.home.value)
+    add_offers(edit offers, wishes, :out, market.out.value, market.home.value)
     proof stays_covered(offers, before)
 
     spec between = offers
-    add_offers(edit offers, chosen, :home, market.home.value, market.out.value)
+    add_offers(edit offers, wishes, :home, market.home.value, market.out.value)
     proof stays_covered(offers, between)
   }
 
@@ -309,12 +331,12 @@ pub fn offers_for(markets: [Market], chosen: [Choice]) -> Offers {
 // Choosing an option leaves its price as it was quoted.
 pub proof fn price_holds_when_chosen(
   markets: [Market],
-  chosen: [Choice],
+  wishes: [Wish],
   option: Choice,
-  narrower: [Choice],
+  narrower: [Wish],
 ) {
-  require narrower == chosen + [option]
-  claim if offers_for(markets, chosen).get(option) is some(quoted) {
+  require narrower == wishes + [:choice(option)]
+  claim if offers_for(markets, wishes).get(option) is some(quoted) {
     offers_for(markets, narrower).get(option) is some(kept) and kept.price() == quoted.price()
   }
 }

@@ -1,8 +1,8 @@
 import random
 import ./airline { Airline }
-import ./fixtures { airline_in, airline_of, on_march, single_spaced }
+import ./fixtures { airline_in, airline_of, limit_of, on_march, single_spaced }
 import ./itinerary
-import ./model { World }
+import ./model { RoundTrip, Rule, World }
 
 // The cheap fare needs three nights, so only the 2nd to the 5th has it. Nothing comes home after
 // the flight out on the 9th.
@@ -25,7 +25,7 @@ fn flight_named(carrier: Airline, way: Way, number: Str) -> Choice {
 }
 
 fn flight_prices(carrier: Airline, chosen: [Choice], way: Way) -> List<Text> {
-  offers = offers_for(carrier.markets, chosen)
+  offers = offers_for(carrier.markets, chosen.map(option => Wish.choice(option)))
   carrier.flights.filter_map(
     each => "{each.number} {(try offers.get(:flight(way, each.id))).price()}"
   )
@@ -86,17 +86,16 @@ test "at one price, each journey gets its shortest stay, and both ways count as 
 
 fn stay_and_time(whole: Trip) -> (Int, Duration) { (whole.stay().nights(), whole.travel_time()) }
 
-fn check_completions(way: Way, own: Route, other: Route) {
+fn check_completions(way: Way, own: Route, other: Route, stays: Nights) {
   for shelf in shelves(way.other(), other.journeys, other.fares) {
     for paid in own.fares {
       for route in own.journeys {
         half = Half { journey: route, fare: paid }
-        all = other.journeys.filter_map(each => join(way, half, Half {
-          journey: each,
-          fare: shelf.fare,
-        }))
+        all = other.journeys
+          .filter_map(each => join(way, half, Half { journey: each, fare: shelf.fare }))
+          .filter(each => stays.fewest <= each.stay().nights() <= stays.most)
 
-        expect shelf.complete(way, half).map(found => stay_and_time(found))
+        expect shelf.complete(way, half, stays).map(found => stay_and_time(found))
           == all.map(each => stay_and_time(each)).min()
       }
     }
@@ -106,9 +105,10 @@ fn check_completions(way: Way, own: Route, other: Route) {
 test "a journey is shown with its fares' shortest stay, and then the quickest other way" (
   seed: u64,
 ) {
+  stays = each(wish.nights_for([]), Nights { fewest: 1, most: 3 })
   for market in airline_in(World.new(seed)).markets {
-    check_completions(:out, market.out.value, market.home.value)
-    check_completions(:home, market.home.value, market.out.value)
+    check_completions(:out, market.out.value, market.home.value, stays)
+    check_completions(:home, market.home.value, market.out.value, stays)
   }
 }
 
@@ -129,6 +129,16 @@ fn options_of(carrier: Airline, found: Trip) -> Set<Text> {
   Set.of(options.map(option => in_words(carrier, option)))
 }
 
+fn check_offers(carrier: Airline, offers: Offers, trips: [RoundTrip]) {
+  prices = offers.map((option, found) => (in_words(carrier, option), found.price().units))
+  expect Map.of_pairs(prices) == model.lowest_prices(trips)
+  for option, found in offers {
+    shown = options_of(carrier, found)
+    expect trips.any(each => each.price == found.price().units and each.options == shown)
+    expect shown.has(in_words(carrier, option))
+  }
+}
+
 // Makes random choices until there are none left, and compares every option with the model's after
 // each one. Returns the last trip.
 fn walk(seed: u64) -> Trip? {
@@ -136,14 +146,8 @@ fn walk(seed: u64) -> Trip? {
   carrier = airline_in(world)
   var trips = world.round_trips(), chosen = List<Choice>(), rng = random.new(seed)
   loop {
-    offers = offers_for(carrier.markets, chosen)
-    prices = offers.map((option, found) => (in_words(carrier, option), found.price().units))
-    expect Map.of_pairs(prices) == model.lowest_prices(trips)
-    for option, found in offers {
-      shown = options_of(carrier, found)
-      expect trips.any(each => each.price == found.price().units and each.options == shown)
-      expect shown.has(in_words(carrier, option))
-    }
+    offers = offers_for(carrier.markets, chosen.map(option => Wish.choice(option)))
+    check_offers(carrier, offers, trips)
 
     open = offers.keys().filter(option => not chosen.has(option))
     if open.is_empty() { return offers[try chosen.last()] }
@@ -155,6 +159,18 @@ fn walk(seed: u64) -> Trip? {
 }
 
 test "the options and prices are those of a list of every trip" (seed: u64) { _ = walk(seed) }
+
+test "within limits, they're those of the trips on that list that are within them" (seed: u64) {
+  world = World.new(seed)
+  carrier = airline_in(world)
+  var trips = world.round_trips(), wishes = List<Wish>(), rng = random.new(seed)
+  while not trips.is_empty() and wishes.size < 8 {
+    rule = Rule.near(edit rng, trips[rng.below(trips.size)])
+    wishes.push(:limit(limit_of(rule.typed())))
+    trips.retain(each => rule.allows(each))
+    check_offers(carrier, offers_for(carrier.markets, wishes), trips)
+  }
+}
 
 test "the model's airlines have trips of every length, both ways" {
   ends = List.filled_by(60, seed => walk(u64(seed))).filter_map(each => each)

@@ -81,7 +81,7 @@ fn in_words(reason: Lapse) -> Text {
 }
 
 fn help(state: Picker) -> Text {
-  enter = if state.chosen.has(state.highlighted()) { "let go" } else { "choose" }
+  enter = if state.is_chosen(state.highlighted()) { "let go" } else { "choose" }
   "1-8 open  ↑↓ move  Enter {enter}  s sort  u undo  r restart  p print  q quit"
 }
 
@@ -96,7 +96,7 @@ fn field_row(state: Picker, title: Str, fields: [Field]) {
     ui.label(title, style: heading, width: :fixed(4))
     for column, field in fields {
       width: ui.Length = if column == fields.size - 1 { :fill } else { :fixed([24, 18][column]) }
-      is_chosen = state.chosen.any(option => picker.field_of(option) == field)
+      is_chosen = state.chosen().any(option => picker.field_of(option) == field)
       style = Style {
         bold: is_chosen,
         color: if is_chosen { :yellow } else { :usual },
@@ -115,8 +115,8 @@ fn field_row(state: Picker, title: Str, fields: [Field]) {
 // What's chosen in this field, or else what's left to choose from.
 fn field_summary(state: Picker, field: Field) -> Text {
   options = state.options(field)
-  if state.chosen.any(option => picker.field_of(option) == field) {
-    chosen = options.filter(option => state.chosen.has(option))
+  if state.chosen().any(option => picker.field_of(option) == field) {
+    chosen = options.filter(option => state.is_chosen(option))
     return chosen.map(option => short_name(state.airline.value, option)).join(" ")
   }
 
@@ -179,7 +179,7 @@ fn option_list(edit state: Picker) {
 }
 
 fn option_row(state: Picker, option: Choice) {
-  is_chosen = state.chosen.has(option)
+  is_chosen = state.is_chosen(option)
   price = state.trip_with(option).price()
   ui.row(gap: 1, style: Style { bold: is_chosen }, () => {
     ui.label(if is_chosen { "✓" } else { " " }, width: :fixed(1))
@@ -208,7 +208,7 @@ fn trip_preview(state: Picker) {
       })
 
       for leg in half.journey.flights() {
-        mark = if state.chosen.has(:flight(way, leg.id)) { "✓" } else { " " }
+        mark = if state.is_chosen(:flight(way, leg.id)) { "✓" } else { " " }
         ui.label("{mark} {itinerary.flight_line(leg.value)}")
       }
     },

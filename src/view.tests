@@ -159,7 +159,7 @@ test "any keys, at any size, leave a trip with every choice on show" (
     events = session.active_events()
     session.send_event(events[pick % events.size])
     _ = render(edit session, edit state)
-    expect state.chosen.all(option => option.is_in(state.shown_trip()))
+    expect state.wishes.all(each => each.is_met_by(state.shown_trip()))
   }
 }
 

@@ -1,0 +1,47 @@
+// All that narrows the trips: the options that the agent has chosen, and the limits that they've
+// set. Those share one list, since an undo and an update go by the order that they were made in.
+import ./choice { Choice }
+import ./journey { Journey }
+import ./limit { Limit, Nights }
+import ./trip { Trip, Way }
+
+pub type Wish = choice(Choice) | limit(Limit)
+
+pub fn Wish.is_met_by(self, whole: Trip) -> Bool {
+  match self {
+    :choice(option) => option.is_in(whole)
+    :limit(rule) => rule.allows(whole)
+  }
+}
+
+pub spec fn all_met(wishes: [Wish], whole: Trip) -> Bool {
+  every each in wishes { each.is_met_by(whole) }
+}
+
+fn Wish.allows(self, way: Way, route: Journey) -> Bool {
+  match self {
+    :choice(option) => option.way() != way or option.describes(route)
+    :limit(:bound(bound)) => bound.way != way or bound.allows(route)
+    :limit(:nights(_)) => true
+  }
+}
+
+// Returns whether a trip that meets all of these wishes could take `route` this way.
+pub fn all_allow(wishes: [Wish], way: Way, route: Journey) -> Bool {
+  wishes.all(each => each.allows(way, route))
+}
+
+// The stays that these wishes allow. That's all that they say about both journeys together.
+pub fn nights_for(wishes: [Wish]) -> Nights {
+  var allowed = Nights { fewest: 0, most: Int.max_value() }
+  for each in wishes {
+    if each is :limit(:nights(range)) {
+      allowed = Nights {
+        fewest: max(allowed.fewest, range.fewest),
+        most: min(allowed.most, range.most),
+      }
+    }
+  }
+
+  allowed
+}
