@@ -3,6 +3,7 @@
 import ./airline { Airline, Market, sells }
 import ./choice { Choice }
 import ./fare { Money }
+import ./limit { Limit, Prefix }
 import ./search { Offers }
 import ./trip { Lapse, Trip, Way }
 import ./wish { Wish }
@@ -177,6 +178,10 @@ pub fn Picker.chosen(self) -> List<Choice> {
   @wishes.filter_map(each => if each is :choice(option) { some(option) } else { none })
 }
 
+pub fn Picker.limits(self) -> List<Limit> {
+  @wishes.filter_map(each => if each is :limit(rule) { some(rule) } else { none })
+}
+
 pub fn Picker.field(self) -> Field { @menu.field }
 pub fn Picker.cursor(self) -> Size { @menu.cursor }
 pub fn Picker.is_by_price(self) -> Bool { @menu.is_by_price }
@@ -258,6 +263,16 @@ fn Picker.narrow_to(edit self, take wishes: List<Wish>) {
   @menu.rearrange(@offers.value)
 }
 
+// Returns false, and changes nothing, if no trip meets these wishes.
+fn Picker.try_narrowing_to(edit self, take wishes: List<Wish>) -> Bool {
+  offers = search.offers_for(@airline.markets, wishes)
+  if offers.is_empty() { return false }
+
+  (@wishes, @offers) = (wishes, Frozen.of(offers))
+  @menu.rearrange(@offers.value)
+  true
+}
+
 spec fn Picker.price_of(self, option: Choice) -> Money? { (try @offers.value.get(option)).price() }
 
 // Chooses the highlighted option, or lets it go if it's already chosen.
@@ -285,6 +300,24 @@ pub fn Picker.toggle(edit self) {
     }
   )
   prove if quoted is some(whole) { @is_left(whole) and @offers.value.has(option) }
+}
+
+// Returns false if no trip would be left.
+pub fn Picker.set_limit(edit self, rule: Limit) -> Bool {
+  if @wishes.has(:limit(rule)) { return true }
+
+  before = @wishes
+  others = before.filter(each => not (each is :limit(earlier) and rule.replaces(earlier)))
+  if not @try_narrowing_to(others + [:limit(rule)]) { return false }
+  @past.push(before)
+  true
+}
+
+pub fn Picker.let_go_of_limits(edit self, prefix: Prefix) {
+  others = @wishes.filter(each => not (each is :limit(rule) and rule.begins_with(prefix)))
+  if others == @wishes { return }
+  @past.push(@wishes)
+  @narrow_to(others)
 }
 
 pub fn Picker.start_over(edit self) {
@@ -360,7 +393,7 @@ spec fn can_add(next: Wish, wishes: [Wish], markets: [Market]) -> Bool {
   }
 }
 
-fn Picker.choose_each(edit self, wanted: [Wish]) {
+fn Picker.add_each(edit self, wanted: [Wish]) {
   proved require @wishes.is_empty()
   claim @wishes == kept_of(wanted, @airline.markets) and @past == old @past
 
@@ -368,11 +401,13 @@ fn Picker.choose_each(edit self, wanted: [Wish]) {
     invariant identical(@airline, old @airline) and @past == old @past
     invariant @wishes == kept_of(wanted[..at], @airline.markets)
 
-    if next is :choice(option) and @offers.value.has(option) { @narrow_to(@wishes + [next]) }
+    // The offers already tell whether a choice can be had, which saves a search.
+    if next is :choice(option) and not @offers.value.has(option) { continue }
+    _ = @try_narrowing_to(@wishes + [next])
   }
 }
 
-// Starts afresh at `now`, with the choices that can still be had and the same view of them. Returns
+// Starts afresh at `now`, with the wishes that can still be had and the same view of them. Returns
 // none if no round trip is left.
 pub fn Picker.updated(self, now: Moment) -> Picker? {
   claim (result is not none) == any whole: Trip { sells(@airline.as_of(now).markets, whole) }
@@ -386,7 +421,7 @@ pub fn Picker.updated(self, now: Moment) -> Picker? {
 
   var fresh = try Picker.new(@airline.as_of(now))
   later = fresh.airline
-  fresh.choose_each(@wishes_in(later.value))
+  fresh.add_each(@wishes_in(later.value))
 
   if @is_by_price() { fresh.switch_order() }
   fresh.open(@field())

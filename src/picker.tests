@@ -1,4 +1,4 @@
-import ./fixtures { airline_in, airline_of, on_march }
+import ./fixtures { airline_in, airline_of, limit_of, on_march }
 import ./itinerary
 import ./model { World }
 
@@ -156,4 +156,57 @@ test "an update tells apart two flights with one number that leave together" {
   choose(edit picker, :out_flights, each(0, 1))
   fresh = picker.updated(at("2027-03-02T00:00:00Z")) else panic("trips are left")
   expect itinerary.printed(fresh.shown_trip()) == itinerary.printed(picker.shown_trip())
+}
+
+test "a limit reprices the options, and one that leaves no trip changes nothing" {
+  var picker = shuttle()
+  expect picker.set_limit(limit_of("nights 0-2")) and prices(picker, :out_day) == [610, 610]
+  expect not picker.set_limit(limit_of("nights 4"))
+  expect not picker.set_limit(limit_of("out leaves from 4 Mar"))
+  expect picker.limits() == [limit_of("nights 0-2")] and prices(picker, :out_day) == [610, 610]
+  picker.undo()
+  expect picker.wishes.is_empty() and prices(picker, :out_day) == [210, 610]
+}
+
+test "a replacement goes last, and a line that changes nothing leaves nothing to undo" {
+  var picker = shuttle()
+  (short, long, early) =
+    (limit_of("nights 1"), limit_of("nights 3"), limit_of("out lands by 12:00"))
+  for rule in [short, early, long, early] { expect picker.set_limit(rule) }
+  picker.let_go_of_limits(:bounds(:home, none, none))
+  expect picker.limits() == [early, long]
+  picker.undo()
+  expect picker.limits() == [short, early]
+}
+
+test "a limit keeps the highlighted option, or else the field opens at its cheapest" {
+  var picker = shuttle()
+  picker.open(:home_flights)
+  picker.move_to(0)
+  expect picker.set_limit(limit_of("nights 2-3"))
+  expect picker.shown_trip().home.journey.first.number == "HOME4"
+  expect picker.set_limit(limit_of("nights 3")) and picker.field() == :home_flights
+  expect picker.shown_trip().home.journey.first.number == "HOME5"
+}
+
+test "of a limit and a choice that no longer go together, an update keeps the earlier" {
+  // Only OUT2 makes three nights.
+  var picker = Picker.new(
+    airline_of(
+      [
+        on_march(2, "OUT2,BOS,ORD,08:00,150"),
+        on_march(3, "OUT3,BOS,ORD,08:00,150"),
+        "HOME,ORD,BOS,18:00,150,,2027-03-05,2027-03-06",
+      ],
+      ["Y,BOS,ORD,300", "Y,ORD,BOS,300"],
+    )
+  ) else panic("it has trips")
+  is_limit_first = each(true, false)
+  if is_limit_first { expect picker.set_limit(limit_of("nights 3")) }
+  choose(edit picker, :home_day, 0)
+  if not is_limit_first { expect picker.set_limit(limit_of("nights 3")) }
+
+  fresh = picker.updated(at("2027-03-02T18:00:00Z")) else panic("trips are left")
+  expect fresh.status is :updated(1) and fresh.wishes == picker.wishes[..1]
+  expect fresh.shown_trip().stay().nights() == if is_limit_first { 3 } else { 2 }
 }
