@@ -1,10 +1,12 @@
-// What the screen shows, and what each key does. From the top, it has the fields, the options of
-// the one that's open, and the cheapest trip with the option that's highlighted.
+// What the screen shows, and what each key does. From the top, it has the fields, any limits, the
+// options of the field that's open, and the cheapest trip with the option that's highlighted.
+import bytes { Bytes, encode_to, try_decode }
 import extra/term_ui as ui
 import extra/tui { Style }
 import ./airline { Airline }
 import ./choice { Choice }
 import ./itinerary
+import ./limit_text
 import ./picker { Field, Picker }
 import ./trip { Lapse, Way }
 
@@ -15,18 +17,40 @@ const trip_rows = 8
 const heading = Style { color: :cyan, bold: true }
 const notice = Style { color: :yellow, bold: true }
 
+// What the keys are for just now.
+type Mode = picking | typing(Draft)
+
+Mode is Bytes
+
+// A limit that's being typed, and what was wrong with it at the last Enter.
+data Draft { text: Text = "", complaint: Text? = none }
+
 // Only a key's handler may read `clock`, so that the screen never changes by itself.
 pub fn show(edit state: Picker, clock: fn() -> Moment) {
+  ui.with_state("mode", "", Mode.picking, try_decode<Mode>, encode_to<Mode>, (edit mode) => {
+    fields_and_limits(state)
+    option_list(edit state, is_typing: mode is :typing(_))
+    trip_preview(state)
+    match mode {
+      :picking => {
+        handle_keys(edit state, edit mode, clock)
+        bottom_line(state)
+      }
+      :typing(draft) => mode = limit_line(edit state, draft)
+    }
+  })
+}
+
+fn fields_and_limits(state: Picker) {
   field_row(state, "Trip", [:origin, :destination])
   field_row(state, "Out", [:out_day, :out_via, :out_flights])
   field_row(state, "Home", [:home_day, :home_via, :home_flights])
-  option_list(edit state)
-  trip_preview(state)
-  handle_keys(edit state, clock)
-  bottom_line(state)
+
+  limits = state.limits().map(rule => limit_text.in_words(rule))
+  if not limits.is_empty() { ui.text("Limits: {limits.join("; ")}", style: notice) }
 }
 
-fn handle_keys(edit state: Picker, clock: fn() -> Moment) {
+fn handle_keys(edit state: Picker, edit mode: Mode, clock: fn() -> Moment) {
   if ui.is_pressed(:char('q')) { ui.quit() }
   if state.status is :refused(_) {
     if ui.is_pressed(:enter) { update(edit state, clock()) }
@@ -46,6 +70,7 @@ fn handle_keys(edit state: Picker, clock: fn() -> Moment) {
   if ui.is_pressed(:right) { state.open(field_beside(state.field(), 1)) }
   if ui.is_pressed(:left) { state.open(field_beside(state.field(), -1)) }
   if ui.is_pressed(:enter) { state.toggle() }
+  if ui.is_pressed(:char('l')) { mode = :typing(Draft {}) }
   if ui.is_pressed(:char('s')) { state.switch_order() }
   if ui.is_pressed(:char('u')) { state.undo() }
   if ui.is_pressed(:char('r')) { state.start_over() }
@@ -53,6 +78,43 @@ fn handle_keys(edit state: Picker, clock: fn() -> Moment) {
     state.accept(clock())
     if state.status is :accepted(_) { ui.quit() }
   }
+}
+
+const examples = "home lands by 22 Apr 18:00, or nights 5-8"
+
+// Returns the mode that follows.
+fn limit_line(edit state: Picker, take draft: Draft) -> Mode {
+  var text = draft.text, is_entered = false
+  ui.row(gap: 1, () => {
+    ui.label("Limit:", style: heading)
+    is_entered = ui.text_input("limit", edit text)
+  })
+
+  if draft.complaint is some(complaint) {
+    ui.label(complaint, style: notice)
+  } else {
+    ui.label("Enter set  Esc cancel  Example: {examples}", style: Style { dim: true })
+  }
+
+  if ui.is_pressed(:escape) { return :picking }
+  if is_entered {
+    complaint = enter_limit(edit state, text) else return :picking
+    return :typing(Draft { text, complaint })
+  }
+
+  :typing(if text == draft.text { draft } else { Draft { text } })
+}
+
+// Does what the line says, or else returns why it can't.
+fn enter_limit(edit state: Picker, line: Str) -> Text? {
+  if line.is_blank() { return none }
+  match limit_text.parse(line, state.airline.sale.now) {
+    none => return "That isn't a limit. Example: {examples}"
+    some(:set(rule)) => if not state.set_limit(rule) { return "No trip fits that limit." }
+    some(:let_go(prefix)) => state.let_go_of_limits(prefix)
+  }
+
+  none
 }
 
 fn update(edit state: Picker, now: Moment) {
@@ -82,7 +144,7 @@ fn in_words(reason: Lapse) -> Text {
 
 fn help(state: Picker) -> Text {
   enter = if state.is_chosen(state.highlighted()) { "let go" } else { "choose" }
-  "1-8 open  ↑↓ move  Enter {enter}  s sort  u undo  r restart  p print  q quit"
+  "1-8 open  ↑↓ Enter {enter}  l limit  s sort  u undo  r restart  p print  q quit"
 }
 
 fn key_for(field: Field) -> Char { Char(u8('1') + u8(Int(field))) }
@@ -153,7 +215,7 @@ fn section(left: Str, right: Str) {
   })
 }
 
-fn option_list(edit state: Picker) {
+fn option_list(edit state: Picker, is_typing: Bool) {
   field = state.field()
   section(
     field.title,
@@ -164,16 +226,27 @@ fn option_list(edit state: Picker) {
     },
   )
 
-  // The list handles its own keys, wheel and clicks. After a refusal, none may move or scroll it.
-  is_locked = state.status is :refused(_)
+  // The list handles its own keys, wheel and clicks. After a refusal, or while a limit is being
+  // typed, none may move or scroll it. Home and End then belong to the limit's text.
+  is_locked = is_typing or state.status is :refused(_)
   if is_locked {
-    ui.intercept_keys(event => event is :key(:up | :down | :page_up | :page_down | :home | :end, _))
+    ui.intercept_keys(event => match event {
+      :key(:up | :down | :page_up | :page_down, _) => true
+      :key(:home | :end, _) => not is_typing
+      else => false
+    })
   }
 
-  row = ui.list(field.name, state.options(field).size, state.cursor(), at => {
-    option_row(state, state.options(field)[at])
-    if is_locked { ui.on_event(event => event is :mouse(_)) }
-  })
+  row = ui.list(
+    field.name,
+    state.options(field).size,
+    state.cursor(),
+    takes_focus: not is_typing,
+    at => {
+      option_row(state, state.options(field)[at])
+      if is_locked { ui.on_event(event => event is :mouse(_)) }
+    },
+  )
 
   if not is_locked { state.move_to(row) }
 }

@@ -57,7 +57,7 @@ test "the flight home can be chosen first, and it narrows and reprices the rest"
 
 
 
-    1-8 open  ↑↓ move  Enter choose  s sort  u undo  r restart  p print  q quit
+    1-8 open  ↑↓ Enter choose  l limit  s sort  u undo  r restart  p print  q quit
     """
   expect not screen_after("8{up}\r5").contains("550.00")
 }
@@ -226,4 +226,85 @@ test "after a refusal, no other key or click does anything, even if the clock is
   session.send_keys("q")
   _ = render(edit session, edit state)
   expect session.has_quit() and state.status is :refused(_)
+}
+
+test "limits are listed under the fields, and one that's refused stays on its line" {
+  expect screen_after("8lnights 2\rlhome lands by 7 Mar 9:00\r").trim_end() == """
+    Trip 1 From: (ORD)            2 To: (LHR)
+    Out  3 Day: 2 options         4 Via: 2 options   5 Flights: 3 options
+    Home 6 Day: 2 options         7 Via: (nonstop)   8 Flights: 2 options
+    Limits: nights 2
+    Flights home ─────────────────────────────────────────── Lowest round-trip price
+      K4     LHR Sun 07 Mar 2027 12:40 > ORD Sun 07 Mar 2027 15:25         1,700.00
+      K5     LHR Mon 08 Mar 2027 12:40 > ORD Mon 08 Mar 2027 15:25         1,700.00
+    Cheapest trip with this option ──────────────────────── 2 nights, total 1,700.00
+    Out: Chicago to London, nonstop, 7h50                                   Y 900.00
+      K3     ORD Fri 05 Mar 2027 18:10 > LHR Sat 06 Mar 2027 08:00 +1
+    Home: London to Chicago, nonstop, 8h45                                  Y 800.00
+      K5     LHR Mon 08 Mar 2027 12:40 > ORD Mon 08 Mar 2027 15:25
+
+
+
+
+    Limit: home lands by 7 Mar 9:00
+    No trip fits that limit.
+    """
+}
+
+test "Backspace corrects a line, and its complaint goes with the first change" {
+  expect screen_after("lnights 2x\r")
+    .contains("That isn't a limit. Example: home lands by 22 Apr 18:00, or nights 5-8")
+  expect screen_after("lnights 2x\r\x7f") == screen_after("lnights 2")
+  expect screen_after("lnights 2x\r\x7f\r") == screen_after("lnights 2\r")
+}
+
+test "Esc, an empty line and a line that changes nothing all just close it" {
+  keys = each("lnights 3\x1b", "l\r", "l  \r", "lhome any\r", "lNIGHTS 2-2\r")
+  expect screen_after("8lnights 2\r{keys}") == screen_after("8lnights 2\r")
+}
+
+test "while a limit is typed, no key or click reaches the options, and afterward they do" {
+  var state = with_hubs(each(30, 4)), session = ui.Session.new((80, 24))
+  session.send_keys("1\r4{"\x1b[B".repeat(each(0, 9, 20))}")
+  before = render(edit session, edit state)
+  session.send_keys("l")
+  opened = render(edit session, edit state)
+  session.send_keys("\t{up}\x1b[B\x1b[5~\x1b[6~\x1b[H\x1b[F{left}{right}")
+  for row in 0..24 {
+    for act in [tui.MouseAction.scroll_up, :scroll_down, :press(:left), :release(:left)] {
+      session.send_event(at_row(row, act))
+    }
+  }
+
+  session.send_keys("pqrsul18")
+  typed = render(edit session, edit state)
+  expect typed.runs()[..22] == opened.runs()[..22] and not session.has_quit()
+  expect typed.text().lines()[22].trim_end() == "Limit: pqrsul18"
+
+  session.send_keys("\x1b")
+  expect ui.highlighted_text(render(edit session, edit state)) == ui.highlighted_text(before)
+  session.send_keys("\x1b[H")
+  _ = render(edit session, edit state)
+  expect state.cursor() == 0
+}
+
+test "all the limits that can be set together fit at 80 by 24, with an option and the whole trip" {
+  var state = with_two_stops(), session = ui.Session.new((80, 24)), shown = List<Text>()
+  for start in ["out leaves", "out lands", "home leaves", "home lands"] {
+    for (typed, in_words) in [
+      ("from 1 Mar 0:00", "from Mon 01 Mar 2027 00:00"),
+      ("from 0:00", "from 00:00"),
+      ("by 31 Mar 23:59", "by Wed 31 Mar 2027 23:59"),
+      ("by 23:59", "by 23:59"),
+    ] {
+      session.send_keys("l{start} {typed}\r")
+      shown.push("{start} {in_words}")
+    }
+  }
+
+  session.send_keys("lnights 1-{Int.max_value()}\r{each("", "lx\r")}")
+  screen = render(edit session, edit state).text()
+  expect fixtures.single_spaced(screen)
+    .contains("Limits: {shown.join("; ")}; nights 1-{Int.max_value()} Flying from")
+  expect screen.contains("BOS Boston") and screen.contains("KE1006") and not screen.contains("…")
 }
