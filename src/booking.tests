@@ -207,9 +207,15 @@ fn Agent.check_screen(self, frame: tui.Frame, all: [RoundTrip]) -> (Text, List<R
 fn press(edit session: ui.Session, edit state: Picker, keys: Str, world: World) -> tui.Frame {
   now = fixtures.sale(world.booking_time()).now
   session.send_keys(keys)
-  session.render((edit provider) => with ui.View = edit provider {
-    view.show(edit state, () => now)
-  })
+  loop {
+    frame = session.render((edit provider) => with ui.View = edit provider {
+      view.show(edit state, () => now)
+    })
+
+    // An update takes a few beats of a timer.
+    if session.has_quit() { return frame }
+    session.advance(session.next_timeout() else return frame)
+  }
 }
 
 // Makes the choices again among these trips, and returns how many are let go.

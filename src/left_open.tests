@@ -153,6 +153,34 @@ test "without --now, p goes by the real clock, and an update by the files as fir
     write_file("shuttle/fares.csv", "")
     scenarios.move_clock(3h)
     expect press(app, "p")[23] == k1_has_left
-    expect printed_after(app, "\rp") == [k3_on_march_1, k2_on_march_8] + flex_and_saver
+    _ = press(app, "\r")
+    expect printed_after(app, "p") == [k3_on_march_1, k2_on_march_8] + flex_and_saver
+  })
+}
+
+test "keys that are typed before the updated screen are dropped" with scenarios {
+  scenarios.run(main.main, autostart: false, () => {
+    app = start_shuttle("--now 2027-03-01T11:59:55Z")
+    _ = press(app, first_flight)
+    wait(10s)
+    app.type_text("p\r")
+    keys = each("p", "\r", "r", "8", "lnights 9\r", "\x1b", "\x1a", "\x1b[200~p\x1b[201~")
+    if each(true, false) { wait(25ms) }
+    updated = press(app, keys)
+    expect updated[23] == "Updated. Choices let go: 1" and updated[3].starts_with("Flights out")
+    expect printed_after(app, "p") == [k3_on_march_1, k2_on_march_8] + flex_and_saver
+  })
+}
+
+test "q and Ctrl-C still quit during an update" with scenarios {
+  scenarios.run(main.main, autostart: false, () => {
+    app = start_shuttle("--now 2027-03-01T11:59:55Z")
+    _ = press(app, first_flight)
+    wait(10s)
+    app.type_text("p\r")
+    (key, exit_code) = each(("q", 0), ("\x03", 130))
+    if each(true, false) { wait(25ms) }
+    app.type_text("p{key}")
+    expect app.wait_for_exit(1s) == exit_code and app.stdout() == ""
   })
 }

@@ -18,27 +18,44 @@ const heading = Style { color: :cyan, bold: true }
 const notice = Style { color: :yellow, bold: true }
 
 // What the keys are for just now.
-type Mode = picking | typing(Draft)
+type Mode =
+  | picking
+  | typing(Draft)
+  | about_to_update
+  | holding_update(quiet_beats: Int)  // The update is done, but isn't on show yet.
 
 Mode is Bytes
 
 // A limit that's being typed, and what was wrong with it at the last Enter.
 data Draft { text: Text = "", complaint: Text? = none }
 
-// Only a key's handler may read `clock`, so that the screen never changes by itself.
+// Only p and an update may read `clock`, so that the screen never changes by itself.
 pub fn show(edit state: Picker, clock: fn() -> Moment) {
-  ui.with_state("mode", "", Mode.picking, try_decode<Mode>, encode_to<Mode>, (edit mode) => {
-    fields_and_limits(state)
-    option_list(edit state, is_typing: mode is :typing(_))
-    trip_preview(state)
-    match mode {
+  ui.with_state(
+    "mode",
+    "",
+    Mode.picking,
+    try_decode<Mode>,
+    encode_to<Mode>,
+    (edit mode) => match mode {
       :picking => {
+        trips(edit state, is_typing: false)
         handle_keys(edit state, edit mode, clock)
         bottom_line(state)
       }
-      :typing(draft) => mode = limit_line(edit state, draft)
-    }
-  })
+      :typing(draft) => {
+        trips(edit state, is_typing: true)
+        mode = limit_line(edit state, draft)
+      }
+      :about_to_update | :holding_update(_) => updating(edit state, edit mode, clock)
+    },
+  )
+}
+
+fn trips(edit state: Picker, is_typing: Bool) {
+  fields_and_limits(state)
+  option_list(edit state, is_typing)
+  trip_preview(state)
 }
 
 fn fields_and_limits(state: Picker) {
@@ -53,7 +70,7 @@ fn fields_and_limits(state: Picker) {
 fn handle_keys(edit state: Picker, edit mode: Mode, clock: fn() -> Moment) {
   if ui.is_pressed(:char('q')) { ui.quit() }
   if state.status is :refused(_) {
-    if ui.is_pressed(:enter) { update(edit state, clock()) }
+    if ui.is_pressed(:enter) { mode = :about_to_update }
     return
   }
 
@@ -115,6 +132,32 @@ fn enter_limit(edit state: Picker, line: Str) -> Text? {
   }
 
   none
+}
+
+// Keys that are typed during an update wait in the terminal, and can't be told from later ones. So
+// the new prices are held back until those have been read and dropped, which is once no key has
+// come for a few beats. One timer wouldn't do, since the update's own time would count toward it.
+// The beats also outlast the 50 ms for which the library holds back an Esc.
+const beat = 20ms
+const beats_to_hold = 4
+
+fn updating(edit state: Picker, edit mode: Mode, clock: fn() -> Moment) {
+  ui.spacer()
+  ui.label("Updating…", style: notice)
+
+  if ui.is_pressed(:char('q')) { ui.quit() }
+  ui.intercept_keys(event => {
+    if mode is :holding_update(_) { mode = :holding_update(0) }
+    event is not :key(:char('q'), :plain) | :key(:char('c'), :ctrl)
+  })
+
+  if not ui.every("beat", beat) { return }
+  if mode is :holding_update(beats) {
+    mode = if beats + 1 < beats_to_hold { :holding_update(beats + 1) } else { :picking }
+  } else {
+    update(edit state, clock())
+    mode = :holding_update(0)
+  }
 }
 
 fn update(edit state: Picker, now: Moment) {

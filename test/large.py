@@ -2,8 +2,8 @@
 """Books a trip on a mid-sized airline, with a year of flights on sale, through the built program.
 
 The airline has 60 airports, 3 hubs, about 400 flights a day and 3 fares between any two airports.
-The script first tries to print a flight that has left, and updates. Then it takes the last flight
-home first, and checks that the price that it saw is printed.
+The script first tries to print a flight that has left, and updates, typing keys that have to be
+dropped. Then it takes the last flight home first, and checks that the price that it saw is printed.
 """
 import fcntl, os, pty, random, re, select, struct, subprocess, termios, time
 
@@ -77,7 +77,9 @@ try:
     press(terminal, "5\x1b[H\r", "Flights: SOON.*Enter let go")
     time.sleep(1)
     press(terminal, "p", "Flights out", "Not printed: SOON has left. Press Enter to update.")
-    press(terminal, "\r", "Flights out", "Updated. Choices let go: 1")
+    press(terminal, "\rp", "", "Updating…")
+    time.sleep(1)  # The program is busy now, and these keys wait in the terminal.
+    press(terminal, "p3" * 500, "Flights out", "Updated. Choices let go: 1")
     screen = press(terminal, "8\x1b[F", "Flights home.* 2028 ")
     price = re.findall(r"total ([\d,.]+)", screen)[-1]
     press(terminal, "\r", "Enter let go")
