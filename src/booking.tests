@@ -7,7 +7,7 @@ import ./fixtures { airline_in, single_spaced }
 import ./itinerary
 import ./model { Hop, RoundTrip, Tariff, World }
 import ./picker { Picker }
-import ./view
+import ./view { App }
 
 fn money(cents: Int) -> Text { "{(cents / 100).with_commas()}.{(cents % 100).zero_pad(2)}" }
 fn hours(minutes: Int) -> Text { "{minutes / 60}h{(minutes % 60).zero_pad(2)}" }
@@ -204,7 +204,7 @@ fn Agent.check_screen(self, frame: tui.Frame, all: [RoundTrip]) -> (Text, List<R
   (option, alike)
 }
 
-fn press(edit session: ui.Session, edit state: Picker, keys: Str, world: World) -> tui.Frame {
+fn press(edit session: ui.Session, edit state: App, keys: Str, world: World) -> tui.Frame {
   now = fixtures.sale(world.booking_time()).now
   session.send_keys(keys)
   loop {
@@ -236,13 +236,13 @@ fn bottom_line(frame: tui.Frame) -> Text {
 
 fn check_call(seed: u64) {
   var world = World.new(seed), all = world.round_trips()
-  var state = Picker.new(airline_in(world)) else {
+  var state = App(Picker.new(airline_in(world)) else {
     expect all.is_empty()
     return
-  }
+  })
 
   // The screen is tall enough that no list scrolls.
-  var session = ui.Session.new((80, 24 + 2 * state.airline.flights.size))
+  var session = ui.Session.new((80, 24 + 2 * state.picker.airline.flights.size))
   var agent = Agent {}, rng = random.new(seed)
 
   // No time passes in the last round, so its p has to print.
@@ -257,9 +257,9 @@ fn check_call(seed: u64) {
       expect bottom_line(frame).ends_with("q quit")
     }
 
-    expect state.status is :choosing
+    expect state.picker.status is :choosing
     refusal = bottom_line(press(edit session, edit state, "p", world))
-    if state.status is :accepted(whole) {
+    if state.picker.status is :accepted(whole) {
       page = plain_lines(itinerary.printed(whole))
       expect on_show.any(each => printout(each) == page and world.too_late_for(each) is none)
       return
@@ -271,7 +271,8 @@ fn check_call(seed: u64) {
     world = world.after(30 * rng.below(12))
     all = world.round_trips()
     frame = press(edit session, edit state, "\r", world)
-    expect session.has_quit() == all.is_empty() and (state.status is :sold_out) == all.is_empty()
+    expect session.has_quit() == all.is_empty()
+      and (state.picker.status is :sold_out) == all.is_empty()
     if all.is_empty() { return }
 
     let_go = agent.update(all)
@@ -295,10 +296,11 @@ test "however long the agent waits, what prints is a trip that's still on sale" 
   half_hours: u8,
 ) {
   world = World.new(seed)
-  var state = Picker.new(airline_in(world)) else return
+  var state = App(Picker.new(airline_in(world)) else return)
   var session = ui.Session.new((80, 24))
   later = world.after(30 * Int(half_hours))
-  shown = plain_lines(itinerary.printed(state.shown_trip()))
+  shown = plain_lines(itinerary.printed(state.picker.shown_trip()))
   _ = press(edit session, edit state, "p", later)
-  expect (state.status is :accepted(_)) == later.round_trips().any(each => printout(each) == shown)
+  expect (state.picker.status is :accepted(_))
+    == later.round_trips().any(each => printout(each) == shown)
 }

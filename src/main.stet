@@ -13,7 +13,7 @@ import ./flight { Sale }
 import ./itinerary
 import ./load
 import ./picker { Picker }
-import ./view
+import ./view { App }
 
 // Picks a round trip from the airline whose files are in FOLDER.
 data Options {
@@ -33,11 +33,11 @@ Options is cli.Cli { folder as "FOLDER", now as "--now TIME" }
 const time_to_stop = 5s
 
 // Takes over the terminal, runs the view until it ends, and then puts the terminal back.
-fn run_on_screen(edit state: Picker, clock_offset: Duration) -> ui.Ending {
+fn run_on_screen(edit app: App, clock_offset: Duration) -> ui.Ending {
   // Esc cancels a limit even if the next key is typed right behind it.
   options = ui.Options { uses_alt: false }
   (ending, received) = terminal.full_screen(time_to_stop, screen => with ScreenIo = screen.io() {
-    ui.run(edit state, options, (edit draft, edit provider) => with ui.View = edit provider {
+    ui.run(edit app, options, (edit draft, edit provider) => with ui.View = edit provider {
       view.show(edit draft, () => Clock.now() + clock_offset)
     })
   })
@@ -63,16 +63,16 @@ fn main() -> u8 {
     return io.report(1, "roundtrip: {system.unquoted_line("{e}")}")
   }
 
-  var state = Picker.new(airline) else return report_sold_out(sale)
+  var app = App(Picker.new(airline) else return report_sold_out(sale))
 
   // The screen stays on the terminal even if the itinerary goes to a file or a printer.
-  ending = terminal.take_over_output(() => run_on_screen(edit state, clock_offset)) catch e {
+  ending = terminal.take_over_output(() => run_on_screen(edit app, clock_offset)) catch e {
     return io.report(1, "roundtrip: can't use the terminal: {e}")
   }
 
   if ending is :interrupted { return 130 }  // as a shell reports Ctrl-C
-  if state.status is :sold_out { return report_sold_out(sale) }
-  if state.status is :accepted(whole) {
+  if app.picker.status is :sold_out { return report_sold_out(sale) }
+  if app.picker.status is :accepted(whole) {
     io.write_stdout(itinerary.printed(whole)) catch e {
       return io.report(1, "roundtrip: the itinerary wasn't printed: {e}")
     }

@@ -1,6 +1,5 @@
 // What the screen shows, and what each key does. From the top, it has the fields, any limits, the
 // options of the field that's open, and the cheapest trip with the option that's highlighted.
-import bytes { Bytes, encode_to, try_decode }
 import extra/term_ui as ui
 import extra/tui { Style }
 import ./airline { Airline }
@@ -17,6 +16,10 @@ const trip_rows = 8
 const heading = Style { color: :cyan, bold: true }
 const notice = Style { color: :yellow, bold: true }
 
+pub type App { pub readonly picker: Picker, mode: Mode = :picking }
+
+pub fn App.new(take start: Picker) -> App { App { picker: start } }
+
 // What the keys are for just now.
 type Mode =
   | picking
@@ -24,32 +27,23 @@ type Mode =
   | about_to_update
   | holding_update(quiet_beats: Int)  // The update is done, but isn't on show yet.
 
-Mode is Bytes
-
 // A limit that's being typed, and what was wrong with it at the last Enter.
 data Draft { text: Text = "", complaint: Text? = none }
 
 // Only p and an update may read `clock`, so that the screen never changes by itself.
-pub fn show(edit state: Picker, clock: fn() -> Moment) {
-  ui.with_state(
-    "mode",
-    "",
-    Mode.picking,
-    try_decode<Mode>,
-    encode_to<Mode>,
-    (edit mode) => match mode {
-      :picking => {
-        trips(edit state, is_typing: false)
-        handle_keys(edit state, edit mode, clock)
-        bottom_line(state)
-      }
-      :typing(draft) => {
-        trips(edit state, is_typing: true)
-        mode = limit_line(edit state, draft)
-      }
-      :about_to_update | :holding_update(_) => updating(edit state, edit mode, clock)
-    },
-  )
+pub fn show(edit app: App, clock: fn() -> Moment) {
+  match app.mode {
+    :picking => {
+      trips(edit app.picker, is_typing: false)
+      handle_keys(edit app.picker, edit app.mode, clock)
+      bottom_line(app.picker)
+    }
+    :typing(draft) => {
+      trips(edit app.picker, is_typing: true)
+      app.mode = limit_line(edit app.picker, draft)
+    }
+    :about_to_update | :holding_update(_) => updating(edit app.picker, edit app.mode, clock)
+  }
 }
 
 fn trips(edit state: Picker, is_typing: Bool) {

@@ -6,27 +6,29 @@ const up = "\x1b[A"
 const right = "\x1b[C"
 const left = "\x1b[D"
 
-fn to_london() -> Picker {
-  Picker.new(
-    airline_of(
-      [
-        on_march(4, "K1,ORD,BOS,16:00,135"),
-        on_march(4, "K2,BOS,LHR,21:30,390"),
-        on_march(5, "K3,ORD,LHR,18:10,470"),
-        on_march(7, "K4,LHR,ORD,12:40,525"),
-        on_march(8, "K5,LHR,ORD,12:40,525"),
-      ],
-      [
-        "Y,ORD,LHR,900", "Y,LHR,ORD,800", "Q,ORD,LHR,300;min_nights=3",
-        "Q,LHR,ORD,250;min_nights=3",
-      ],
-    )
-  ) else panic("it has trips")
+fn to_london() -> App {
+  App(
+    Picker.new(
+      airline_of(
+        [
+          on_march(4, "K1,ORD,BOS,16:00,135"),
+          on_march(4, "K2,BOS,LHR,21:30,390"),
+          on_march(5, "K3,ORD,LHR,18:10,470"),
+          on_march(7, "K4,LHR,ORD,12:40,525"),
+          on_march(8, "K5,LHR,ORD,12:40,525"),
+        ],
+        [
+          "Y,ORD,LHR,900", "Y,LHR,ORD,800", "Q,ORD,LHR,300;min_nights=3",
+          "Q,LHR,ORD,250;min_nights=3",
+        ],
+      )
+    ) else panic("it has trips")
+  )
 }
 
 fn render(
   edit session: ui.Session,
-  edit state: Picker,
+  edit state: App,
   now: Moment = fixtures.sale().now,
 ) -> tui.Frame {
   session.render((edit provider) => with ui.View = edit provider { show(edit state, () => now) })
@@ -86,7 +88,7 @@ test "a field names all that's chosen in it, and Nonstop is the first way to go"
 }
 
 // A trip from Boston to London and back can connect at any of this many hubs.
-fn with_hubs(count: Int) -> Picker {
+fn with_hubs(count: Int) -> App {
   hubs = List.filled_by(count, at => "H{at.zero_pad(2)}")
   var airports = "code,city,time_zone,min_connection,max_connection\n"
   var flights = "flight,from,to,departs,minutes,weekdays,first_date,last_date\n"
@@ -102,7 +104,7 @@ fn with_hubs(count: Int) -> Picker {
   fares =
     load.fares("{fixtures.fare_columns}\nY,BOS,LHR,900,,,,,,,,,,\nY,LHR,BOS,900,,,,,,,,,,", known)
   carrier = Airline.new(known, load.services(flights, known), fares, fixtures.sale(days: 1))
-  Picker.new(carrier) else panic("it has trips")
+  App(Picker.new(carrier) else panic("it has trips"))
 }
 
 test "ten or more connections are counted in full at 80 columns" {
@@ -111,7 +113,7 @@ test "ten or more connections are counted in full at 80 columns" {
 }
 
 // Each journey has three flights, with numbers as long as an airline's get.
-fn with_two_stops() -> Picker {
+fn with_two_stops() -> App {
   rows = [
     on_march(5, "KE1001,BOS,ORD,06:00,150"),
     on_march(5, "KE1002,ORD,DEN,09:00,150"),
@@ -120,7 +122,9 @@ fn with_two_stops() -> Picker {
     on_march(9, "KE1005,DEN,ORD,11:00,150"),
     on_march(9, "KE1006,ORD,BOS,16:00,150"),
   ]
-  Picker.new(airline_of(rows, ["Y,BOS,SFO,30000", "Y,SFO,BOS,30000"])) else panic("it has trips")
+  App(
+    Picker.new(airline_of(rows, ["Y,BOS,SFO,30000", "Y,SFO,BOS,30000"])) else panic("it has trips")
+  )
 }
 
 test "nothing is cut off at 80 columns, from the first screen until everything is chosen" {
@@ -159,7 +163,7 @@ test "any keys, at any size, leave a trip with every choice on show" (
     events = session.active_events()
     session.send_event(events[pick % events.size])
     _ = render(edit session, edit state)
-    expect state.wishes.all(each => each.is_met_by(state.shown_trip()))
+    expect state.picker.wishes.all(each => each.is_met_by(state.picker.shown_trip()))
   }
 }
 
@@ -167,7 +171,7 @@ test "p accepts the trip on show, and a key behind it changes nothing" {
   var state = to_london(), session = ui.Session.new((80, 24))
   session.send_keys("8{up}p8p")
   _ = render(edit session, edit state)
-  :accepted(accepted) = state.status else panic("it was accepted")
+  :accepted(accepted) = state.picker.status else panic("it was accepted")
   expect session.has_quit() and accepted.home.journey.first.number == "K4"
   expect accepted.price() == 1700
 }
@@ -175,12 +179,14 @@ test "p accepts the trip on show, and a key behind it changes nothing" {
 // Presses p at this time on K1, which leaves Boston at 12:00 UTC on March 8, and K2 of March 9.
 fn bottom_line_at(time: Str) -> Text {
   var session = ui.Session.new((80, 24))
-  var state = Picker.new(
-    airline_of(
-      [on_march(8, "K1,BOS,ORD,07:00,150"), on_march(9, "K2,ORD,BOS,18:00,135")],
-      ["OUT,BOS,ORD,100;advance_days=3", "HOME,ORD,BOS,100;advance_days=6"],
-    )
-  ) else panic("it has a trip")
+  var state = App(
+    Picker.new(
+      airline_of(
+        [on_march(8, "K1,BOS,ORD,07:00,150"), on_march(9, "K2,ORD,BOS,18:00,135")],
+        ["OUT,BOS,ORD,100;advance_days=3", "HOME,ORD,BOS,100;advance_days=6"],
+      )
+    ) else panic("it has a trip")
+  )
   session.send_keys("p")
   frame = render(edit session, edit state, fixtures.sale(time).now)
   if session.has_quit() { "printed" } else { frame.text().lines()[23].trim_end() }
@@ -225,7 +231,7 @@ test "after a refusal, no other key or click does anything, even if the clock is
 
   session.send_keys("q")
   _ = render(edit session, edit state)
-  expect session.has_quit() and state.status is :refused(_)
+  expect session.has_quit() and state.picker.status is :refused(_)
 }
 
 test "limits are listed under the fields, and one that's refused stays on its line" {
@@ -285,7 +291,7 @@ test "while a limit is typed, no key or click reaches the options, and afterward
   expect ui.highlighted_text(render(edit session, edit state)) == ui.highlighted_text(before)
   session.send_keys("\x1b[H")
   _ = render(edit session, edit state)
-  expect state.cursor() == 0
+  expect state.picker.cursor() == 0
 }
 
 test "all the limits that can be set together fit at 80 by 24, with an option and the whole trip" {
