@@ -1,8 +1,8 @@
 // An agent leaves the real program open on a simulated machine, while a flight leaves or a day
 // ends.
-import extra/tui
 import server/scenarios { HostProcess, start_command, wait, write_file }
-import ./fixtures { single_spaced }
+import ./fixtures
+import ./keyboard { choose, press, printed_after }
 import ./main
 
 // The flights of the small airline below, which leave every day.
@@ -33,26 +33,6 @@ fn start_shuttle(options: Str, flights: [Str] = [k1, k2, k3]) -> HostProcess {
   )
   start_command("shuttle --days 14 {options}", has_piped_output: true, has_terminal: true)
 }
-
-// Types the keys, and returns the screen's lines a moment later.
-fn press(app: HostProcess, keys: Str) -> List<Text> {
-  app.type_text(keys)
-  wait(200ms)
-  var pane = tui.Pane.new(80, 24, 0)
-  _ = pane.push(app.terminal_output().bytes)
-  pane.frame(0).text().lines().map(line => single_spaced(line.replace("─", "")))
-}
-
-// The flights, fares and total that these last keys print.
-fn printed_after(app: HostProcess, keys: Str) -> List<Text> {
-  app.type_text(keys)
-  expect app.wait_for_exit(1s) == 0
-  lines = app.stdout().lines().map(line => single_spaced(line))
-  lines.filter(line => line.contains(">") or line.ends_with(".00"))
-}
-
-// The keys that choose an option, by its field's key and its row from 0.
-fn choose(field: Int, row: Int) -> Text { "{field}\x1b[H{"\x1b[B".repeat(row)}\r" }
 
 const from_boston = choose(1, 0)
 const first_flight = from_boston + choose(3, 0) + choose(5, 0)
