@@ -5,7 +5,7 @@ import extra/term_ui as ui
 import extra/tui
 import ./fixtures { airline_in, single_spaced }
 import ./itinerary
-import ./model { Hop, RoundTrip, Tariff, World }
+import ./model { Hop, RoundTrip, Rule, Tariff, World }
 import ./picker { Picker }
 import ./view { App }
 
@@ -95,34 +95,64 @@ const fields = [
   "from ", "to ", "out day ", "out via ", "out flight ", "home day ", "home via ", "home flight ",
 ]
 
+type Step = option(Text) | rule(Rule)
+
+fn trips_within(all: [RoundTrip], steps: [Step]) -> List<RoundTrip> {
+  all.filter(whole => steps.all(step => match step {
+    :option(option) => whole.options.has(option)
+    :rule(rule) => rule.allows(whole)
+  }))
+}
+
 // What README.md says that the keys have done so far.
 type Agent {
   field: Size = 0,
-  chosen: List<Text> = [],
-  past: List<List<Text>> = [],
+  steps: List<Step> = [],
+  past: List<List<Step>> = [],
   is_by_price: Bool = false,
   has_just_opened: Bool = true,
 }
 
-fn Agent.change_to(edit self, take chosen: List<Text>) {
-  if chosen != @chosen { @past.push(replace(edit @chosen, chosen)) }
+fn Agent.chosen(self) -> List<Text> {
+  @steps.filter_map(step => if step is :option(option) { some(option) } else { none })
+}
+
+fn Agent.change_to(edit self, take steps: List<Step>) {
+  if steps != @steps { @past.push(replace(edit @steps, steps)) }
+}
+
+// Types a limit, and returns the keys for it. They end with Esc if it should be refused.
+fn Agent.type_limit(edit self, edit rng: random.Rng, all: [RoundTrip]) -> Text {
+  near = if rng.below(3) == 0 { all } else { trips_within(all, @steps) }
+  rule = Rule.near(edit rng, near[rng.below(near.size)])
+  if rng.below(5) == 0 {
+    start = rule.words.words().list().first_items(1 + rng.below(3)).join(" ")
+    @change_to(@steps.filter(step => not (step is :rule(each) and each.words.starts_with(start))))
+    return "l{start} any\r"
+  }
+
+  steps = @steps.filter(step => not (step is :rule(each) and rule.replaces(each))) + [:rule(rule)]
+  if trips_within(all, steps).is_empty() { return "l{rule.typed()}\r\x1b" }
+  if not @steps.has(:rule(rule)) { @change_to(steps) }
+  "l{rule.typed()}\r"
 }
 
 // Does something at random, and returns the keys for it.
-fn Agent.act(edit self, edit rng: random.Rng, highlighted: Text) -> Text {
+fn Agent.act(edit self, edit rng: random.Rng, highlighted: Text, all: [RoundTrip]) -> Text {
   @has_just_opened = false
-  match rng.below(12) {
+  match rng.below(16) {
     0..=2 => {
       (@field, @has_just_opened) = (rng.below(8), true)
       "{@field + 1}"
     }
     3..=5 => {
-      others = @chosen.filter(option => option != highlighted)
-      @change_to(if @chosen.has(highlighted) { others } else { others + [highlighted] })
+      step = Step.option(highlighted)
+      others = @steps.filter(each => each != step)
+      @change_to(if @steps.has(step) { others } else { others + [step] })
       "\r"
     }
     6 => {
-      @chosen = @past.pop() else @chosen
+      @steps = @past.pop() else @steps
       "u"
     }
     7 => {
@@ -132,6 +162,11 @@ fn Agent.act(edit self, edit rng: random.Rng, highlighted: Text) -> Text {
     8 => {
       @is_by_price = not @is_by_price
       "s"
+    }
+    9..=12 => {
+      keys = @type_limit(edit rng, all)
+      @has_just_opened = trips_within(all, @steps + [:option(highlighted)]).is_empty()
+      keys
     }
     else => "\x1b[H" + "\x1b[B".repeat(rng.below(12))
   }
@@ -149,7 +184,7 @@ fn short_name(field: Str, option: Str) -> Text {
 // `left` has the options that are left, with each trip's flights in the order that they're flown.
 fn Agent.summary(self, field: Str, left: [Text]) -> Text {
   options = left.filter(option => option.starts_with(field))
-  names = options.filter(option => @chosen.has(option)).map(option => short_name(field, option))
+  names = options.filter(option => @chosen().has(option)).map(option => short_name(field, option))
   if not names.is_empty() {
     return (if field.contains("via") { names.sorted() } else { names }).join(" ")
   }
@@ -157,8 +192,10 @@ fn Agent.summary(self, field: Str, left: [Text]) -> Text {
   if options is [only] { "({short_name(field, only)})" } else { "{options.size} options" }
 }
 
-// The fields and a title are above the options.
-const first_row = 4
+// The fields, any limits and a title are above the options.
+fn first_row(lines: [Text]) -> Size {
+  1 + (lines.find_where(line => line.contains("Lowest round-trip")) else panic("there's a title"))
+}
 
 // Returns the option that's highlighted.
 fn Agent.check_options(self, frame: tui.Frame, lowest: Map<Text, Int>) -> Text {
@@ -166,11 +203,11 @@ fn Agent.check_options(self, frame: tui.Frame, lowest: Map<Text, Int>) -> Text {
   var unseen = Map<Text, Text>(), prices = List<Int>(), highlighted = List<Text>()
   for option, price in lowest {
     label = option.strip_prefix(fields[@field]) else continue
-    mark = if @chosen.has(option) { "✓ " } else { "" }
+    mark = if @chosen().has(option) { "✓ " } else { "" }
     unseen["{mark}{label} {money(price)}"] = option
   }
 
-  for row in first_row..first_row + unseen.size {
+  for row in first_row(lines)..first_row(lines) + unseen.size {
     option = unseen.swap_remove(lines[row]) else panic("{lines[row]} isn't one of {unseen.keys()}")
     prices.push(lowest[option])
     is_green = runs[row].any(run => run.style.color == :green)
@@ -187,7 +224,7 @@ fn Agent.check_options(self, frame: tui.Frame, lowest: Map<Text, Int>) -> Text {
 // Returns the highlighted option, and the trips that look like the one on show. There can be more
 // than one, since two fares may have the same code and price.
 fn Agent.check_screen(self, frame: tui.Frame, all: [RoundTrip]) -> (Text, List<RoundTrip>) {
-  left = all.filter(each => @chosen.all(option => each.options.has(option)))
+  left = trips_within(all, @steps)
   lowest = model.lowest_prices(left)
   option = @check_options(frame, lowest)
 
@@ -195,11 +232,16 @@ fn Agent.check_screen(self, frame: tui.Frame, all: [RoundTrip]) -> (Text, List<R
   summaries = List.filled_by(8, at => "{field_labels[at]}: {@summary(fields[at], lowest.keys())}")
   expect lines[..3].join(" ") == summaries.join(" ")
 
-  shown =
-    lines[first_row + lowest.count((each, _) => each.starts_with(fields[@field]))..lines.size - 1]
+  limits = @steps.filter_map(step => if step is :rule(rule) { some(rule.in_words()) } else { none })
+  expect lines[3..first_row(lines) - 1].join(" ")
+    == if limits.is_empty() { "" } else { "Limits: {limits.join("; ")}" }
+
+  shown = lines[
+    first_row(lines) + lowest.count((each, _) => each.starts_with(fields[@field]))..lines.size - 1
+  ]
   is_final = left.all(each => each.out == left[0].out and each.home == left[0].home)
   cheapest = left.filter(each => each.options.has(option) and each.price == lowest[option])
-  alike = cheapest.filter(each => preview(each, @chosen, is_final) == shown)
+  alike = cheapest.filter(each => preview(each, @chosen(), is_final) == shown)
   if alike.is_empty() { panic("{shown} isn't a cheapest trip with {option}") }
   (option, alike)
 }
@@ -218,15 +260,15 @@ fn press(edit session: ui.Session, edit state: App, keys: Str, world: World) -> 
   }
 }
 
-// Makes the choices again among these trips, and returns how many are let go.
+// Takes the steps again among these trips, and returns how many are let go.
 fn Agent.update(edit self, all: [RoundTrip]) -> Int {
-  var kept = List<Text>()
-  for option in @chosen {
-    if all.any(each => each.options.has_all(Set.of(kept + [option]))) { kept.push(option) }
+  var kept = List<Step>()
+  for step in @steps {
+    if not trips_within(all, kept + [step]).is_empty() { kept.push(step) }
   }
 
-  let_go = @chosen.size - kept.size
-  (@chosen, @past) = (kept, [])
+  let_go = @steps.size - kept.size
+  (@steps, @past) = (kept, [])
   let_go
 }
 
@@ -242,18 +284,25 @@ fn check_call(seed: u64) {
   })
 
   // The screen is tall enough that no list scrolls.
-  var session = ui.Session.new((80, 24 + 2 * state.picker.airline.flights.size))
+  var session = ui.Session.new((80, 32 + 2 * state.picker.airline.flights.size))
   var agent = Agent {}, rng = random.new(seed)
 
   // No time passes in the last round, so its p has to print.
   for pace in [rng.below(12), rng.below(12), 0] {
     var frame = press(edit session, edit state, "", world)
     var (highlighted, on_show) = agent.check_screen(frame, all)
-    for _ in 0..19 {
+    for _ in 0..25 {
       // Time passes, and changes nothing on the screen.
       world = world.after(30 * rng.below(pace + 1))
-      frame = press(edit session, edit state, agent.act(edit rng, highlighted), world)
+      (keys, was_on) = (agent.act(edit rng, highlighted, all), highlighted)
+      frame = press(edit session, edit state, keys.trim_suffix("\x1b"), world)
+      if keys.ends_with("\x1b") {
+        expect bottom_line(frame) == "No trip fits that limit."
+        frame = press(edit session, edit state, "\x1b", world)
+      }
+
       (highlighted, on_show) = agent.check_screen(frame, all)
+      if keys.starts_with("l") and not agent.has_just_opened { expect highlighted == was_on }
       expect bottom_line(frame).ends_with("q quit")
     }
 
@@ -277,7 +326,7 @@ fn check_call(seed: u64) {
 
     let_go = agent.update(all)
     expect bottom_line(frame) == "Updated. Choices let go: {let_go}"
-    is_still_there = all.any(each => each.options.has_all(Set.of(agent.chosen + [highlighted])))
+    is_still_there = not trips_within(all, agent.steps + [:option(highlighted)]).is_empty()
     agent.has_just_opened = not is_still_there
     if is_still_there { expect agent.check_screen(frame, all).0 == highlighted }
   }

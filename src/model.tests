@@ -362,6 +362,10 @@ pub fn Rule.allows(self, whole: RoundTrip) -> Bool {
   }
 }
 
+pub fn Rule.replaces(self, earlier: Rule) -> Bool {
+  @words == earlier.words and (@day is none) == (earlier.day is none)
+}
+
 pub fn Rule.in_words(self) -> Text {
   if @words == "nights" {
     return if @fewest == @most { "nights {@most}" } else { "nights {@fewest}-{@most}" }
