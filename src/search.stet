@@ -9,7 +9,7 @@ import ./choice { Choice }
 import ./fare { Fare }
 import ./journey { Journey }
 import ./limit { Nights }
-import ./trip { Half, Trip, Way }
+import ./trip { BorrowedHalf, Half, Pairing, Trip, Way }
 import ./wish { Wish }
 
 pub type Offers = Map<Choice, Trip>
@@ -35,16 +35,21 @@ fn can_replace(way: Way, one: Journey, other: Journey) -> Bool {
 // The journeys that one fare can pay for. `kept` has them in order of rank, and the quickest first
 // within a rank, but leaves out any that a quicker one can replace. That's just a few for each day,
 // so a search can step through the days to a Saturday night, however busy the route is.
-type Shelf { way: Way, fare: Frozen<Fare>, journeys: ProofOnly<List<Journey>>, kept: List<Journey> }
+type Shelf {
+  way: Way,
+  fare: Frozen<Fare>,
+  journeys: ProofOnly<List<read Journey>>,
+  kept: List<read Journey>,
+}
   claim is_ranked(@way, @kept)
   claim every route in @kept { is_among(route, @journeys) and @fare.allows_journey(route) }
   claim every route in @journeys { has_replacement(@way, @kept, route) }
 
-spec fn has_replacement(way: Way, kept: [Journey], route: Journey) -> Bool {
+spec fn has_replacement(way: Way, kept: [read Journey], route: Journey) -> Bool {
   any each in kept { can_replace(way, each, route) }
 }
 
-spec fn is_ranked(way: Way, journeys: [Journey]) -> Bool {
+spec fn is_ranked(way: Way, journeys: [read Journey]) -> Bool {
   every i in 0..journeys.size {
     every j in i..journeys.size { rank(way, journeys[i]) <= rank(way, journeys[j]) }
   }
@@ -58,7 +63,7 @@ spec fn is_shelved(half: Half, all: [Shelf]) -> Bool {
   any shelf in all { shelf.has(half) }
 }
 
-fn Shelf.new(way: Way, paid: Frozen<Fare>, ranked: [Journey]) -> Shelf {
+fn Shelf.new(way: Way, paid: Frozen<Fare>, ranked: [read Journey]) -> Shelf {
   proved require is_ranked(way, ranked)
   claim result.way == way and identical(result.fare, paid)
   claim every route: Journey {
@@ -66,7 +71,7 @@ fn Shelf.new(way: Way, paid: Frozen<Fare>, ranked: [Journey]) -> Shelf {
   }
 
   allowed = ranked.filter(route => paid.allows_journey(route))
-  var kept = List<Journey>()
+  var kept = List<read Journey>()
   for at, route in allowed {
     invariant is_ranked(way, kept)
     invariant every each in kept { is_among(each, allowed[..at]) }
@@ -79,7 +84,7 @@ fn Shelf.new(way: Way, paid: Frozen<Fare>, ranked: [Journey]) -> Shelf {
   Shelf { way, fare: paid, journeys: proof_only(allowed), kept }
 }
 
-fn shelves(way: Way, journeys: [Journey], fares: [Frozen<Fare>]) -> List<Shelf> {
+fn shelves(way: Way, journeys: [read Journey], fares: [Frozen<Fare>]) -> List<Shelf> {
   claim every shelf in result { shelf.way == way }
   claim every half: Half {
     is_shelved(half, result)
@@ -92,24 +97,28 @@ fn shelves(way: Way, journeys: [Journey], fares: [Frozen<Fare>]) -> List<Shelf> 
   fares.map(paid => Shelf.new(way, paid, ranked))
 }
 
-fn join(way: Way, own: Half, other: Half) -> Trip? {
+fn join(way: Way, own: BorrowedHalf, other: BorrowedHalf) -> Pairing? {
   match way {
-    :out => Trip.of(own, other)
-    :home => Trip.of(other, own)
+    :out => Pairing.of(own, other)
+    :home => Pairing.of(other, own)
   }
 }
 
+fn is_too_long(nights: Int, one: Fare, other: Fare, stays: Nights) -> Bool {
+  nights > stays.most or one.is_too_long(nights) or other.is_too_long(nights)
+}
+
 // Completes `own` with the journey on this shelf that makes the shortest stay that's allowed.
-fn Shelf.complete(self, way: Way, own: Half, stays: Nights) -> Trip? {
+fn Shelf.complete(self, way: Way, own: BorrowedHalf, stays: Nights) -> Pairing? {
   proved require @way == way.other()
-  claim if result is some(found) {
-    identical(found.half(way), own)
+  claim if result?.trip() is some(found) {
+    identical(found.half(way), own.owned())
       and @has(found.half(way.other()))
       and stays.has(found.stay().nights())
   }
 
   claim every rival: Trip {
-    if identical(rival.half(way), own)
+    if identical(rival.half(way), own.owned())
         and @has(rival.half(way.other()))
         and stays.has(rival.stay().nights()) {
       result is not none
@@ -120,11 +129,13 @@ fn Shelf.complete(self, way: Way, own: Half, stays: Nights) -> Trip? {
 
   own_rank = rank(way, own.journey)
   fewest_nights = max(stays.fewest, max(own.fare.min_nights, @fare.min_nights))
+  if is_too_long(fewest_nights, own.fare.value, @fare.value, stays) { return none }
+
   start = @kept.partition_point(other => own_rank + rank(way.other(), other) < fewest_nights)
   for other in @kept[start..] {
     nights = own_rank + rank(way.other(), other)
-    if nights > stays.most or own.fare.is_too_long(nights) or @fare.is_too_long(nights) { break }
-    if join(way, own, Half { journey: other, fare: @fare }) is some(found) { return found }
+    if is_too_long(nights, own.fare.value, @fare.value, stays) { break }
+    if join(way, own, BorrowedHalf { journey: other, fare: @fare }) is some(found) { return found }
   }
 
   none
@@ -156,39 +167,48 @@ fn cheapest_with(
   fares: [Frozen<Fare>],
   others: [Shelf],
   stays: Nights,
-) -> Trip? {
+) -> Pairing? {
   proved require every shelf in others { shelf.way == way.other() }
-  claim if result is some(found) { is_made_from(found, way, route, fares, others, stays) }
+  claim if result is some(found) { is_made_from(found.trip(), way, route, fares, others, stays) }
   claim every rival: Trip {
-    if is_made_from(rival, way, route, fares, others, stays) { costs_at_most(result, rival) }
+    if is_made_from(rival, way, route, fares, others, stays) {
+      costs_at_most(result?.trip(), rival)
+    }
   }
 
-  var best: Trip? = none
+  var best: Pairing? = none
   for fare_at, own_fare in fares {
-    invariant if best is some(found) { is_made_from(found, way, route, fares, others, stays) }
+    invariant if best is some(found) {
+      is_made_from(found.trip(), way, route, fares, others, stays)
+    }
+
     invariant every rival: Trip {
       if is_made_from(rival, way, route, fares[..fare_at], others, stays) {
-        costs_at_most(best, rival)
+        costs_at_most(best?.trip(), rival)
       }
     }
 
     if not own_fare.allows_journey(route) { continue }
     for shelf_at, shelf in others {
-      invariant if best is some(found) { is_made_from(found, way, route, fares, others, stays) }
+      invariant if best is some(found) {
+        is_made_from(found.trip(), way, route, fares, others, stays)
+      }
+
       invariant every rival: Trip {
         if is_made_from(rival, way, route, fares[..fare_at], others, stays) {
-          costs_at_most(best, rival)
+          costs_at_most(best?.trip(), rival)
         }
       }
 
       invariant every rival: Trip {
         if is_made_from(rival, way, route, [own_fare], others[..shelf_at], stays) {
-          costs_at_most(best, rival)
+          costs_at_most(best?.trip(), rival)
         }
       }
 
       if best is some(found) and found.price() <= own_fare.price + shelf.fare.price { continue }
-      if shelf.complete(way, Half { journey: route, fare: own_fare }, stays) is some(cheaper) {
+      if shelf.complete(way, BorrowedHalf { journey: route, fare: own_fare }, stays)
+          is some(cheaper) {
         best = cheaper
       }
     }
@@ -225,19 +245,24 @@ proof fn stays_covered(after: Offers, before: Offers) {
 }
 
 // Offers `found` for each option about this way of it, unless there's a better trip for that one.
-fn record(edit offers: Offers, way: Way, found: Trip) {
-  claim covers(offers, way, found) and never_dearer(offers, old offers)
+fn record(edit offers: Offers, way: Way, route: Journey, found: Pairing) {
+  proved require identical(route, found.trip().half(way).journey)
+  claim covers(offers, way, found.trip()) and never_dearer(offers, old offers)
   claim every option, whole in offers {
     identical((old offers).get(option), some(whole))
-      or (identical(whole, found) and option.is_in(found))
+      or (identical(whole, found.trip()) and option.is_in(found.trip()))
   }
 
-  options = choice.describing(way, found.half(way).journey)
+  options = choice.describing(way, route)
+  merit = (found.price(), found.travel_time())
   for at, option in options {
-    invariant every done in options[..at] { costs_at_most(offers.get(done), found) }
+    invariant every done in options[..at] { costs_at_most(offers.get(done), found.trip()) }
 
-    if offers.get(option) is some(known) and not is_better(found, known) { continue }
-    offers[option] = found
+    if offers.get(option) is some(known) and merit >= (known.price(), known.travel_time()) {
+      continue
+    }
+
+    offers[option] = found.trip()
   }
 }
 
@@ -245,6 +270,15 @@ spec fn is_candidate(whole: Trip, wishes: [Wish], way: Way, own: Route, other: R
   wish.all_met(wishes, whole)
     and own.sells(whole.half(way))
     and other.sells(whole.half(way.other()))
+}
+
+fn allowed_by(wishes: [Wish], way: Way, journeys: [Journey]) -> List<read Journey> {
+  var allowed = List<read Journey>()
+  for route in journeys {
+    if wish.all_allow(wishes, way, route) { allowed.push(route) }
+  }
+
+  allowed
 }
 
 // Adds the options that are about one way of one market.
@@ -261,7 +295,7 @@ fn add_offers(edit offers: Offers, wishes: [Wish], way: Way, own: Route, other: 
 
   if not own.journeys.any(route => wish.all_allow(wishes, way, route)) { return }
 
-  partners = other.journeys.filter(route => wish.all_allow(wishes, way.other(), route))
+  partners = allowed_by(wishes, way.other(), other.journeys)
   if partners.is_empty() { return }
 
   others = shelves(way.other(), partners, other.fares)
@@ -285,7 +319,7 @@ fn add_offers(edit offers: Offers, wishes: [Wish], way: Way, own: Route, other: 
     if not wish.all_allow(wishes, way, route) { continue }
     if cheapest_with(way, route, own.fares, others, stays) is some(found) {
       spec before = offers
-      record(edit offers, way, found)
+      record(edit offers, way, route, found)
       proof stays_covered(offers, before)  // No price went up, so earlier journeys still count.
     }
   }

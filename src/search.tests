@@ -87,15 +87,17 @@ test "at one price, each journey gets its shortest stay, and both ways count as 
 fn stay_and_time(whole: Trip) -> (Int, Duration) { (whole.stay().nights(), whole.travel_time()) }
 
 fn check_completions(way: Way, own: Route, other: Route, stays: Nights) {
-  for shelf in shelves(way.other(), other.journeys, other.fares) {
+  for shelf in shelves(way.other(), allowed_by([], way.other(), other.journeys), other.fares) {
     for paid in own.fares {
       for route in own.journeys {
-        half = Half { journey: route, fare: paid }
+        half = BorrowedHalf { journey: route, fare: paid }
         all = other.journeys
-          .filter_map(each => join(way, half, Half { journey: each, fare: shelf.fare }))
+          .filter_map(
+            each => join(way, half, BorrowedHalf { journey: each, fare: shelf.fare })?.trip()
+          )
           .filter(each => stays.fewest <= each.stay().nights() <= stays.most)
 
-        expect shelf.complete(way, half, stays).map(found => stay_and_time(found))
+        expect shelf.complete(way, half, stays).map(found => stay_and_time(found.trip()))
           == all.map(each => stay_and_time(each)).min()
       }
     }

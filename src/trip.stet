@@ -44,7 +44,12 @@ fn is_round_trip(out: Journey, home: Journey) -> Bool {
     and home.departure().at - out.arrival().at >= out.to().min_connection
 }
 
-fn is_allowed(out: Half, home: Half) -> Bool {
+// A Half that borrows its parts.
+pub data BorrowedHalf { journey: read Journey, fare: read Frozen<Fare> }
+
+pub fn BorrowedHalf.owned(self) -> Half { Half { journey: @journey, fare: @fare } }
+
+fn is_allowed(out: BorrowedHalf, home: BorrowedHalf) -> Bool {
   stay = stay_between(out.journey, home.journey)
   is_round_trip(out.journey, home.journey)
     and out.fare.allows_stay(stay)
@@ -54,13 +59,32 @@ fn is_allowed(out: Half, home: Half) -> Bool {
     and out.fare.combines_with(home.fare.value)
 }
 
-pub fn Trip.of(take out: Half, take home: Half) -> Trip? {
-  claim (result is not none) == is_valid(old out, old home)
+// A Trip that borrows its parts. A search looks at millions of trips and keeps few of them. Sharing
+// a Frozen is slow in the task that runs the screen, so only those that it keeps become Trips.
+pub type Pairing { out: BorrowedHalf, home: BorrowedHalf }
+  claim is_valid(@out.owned(), @home.owned())
+
+pub fn Pairing.of(out: BorrowedHalf, home: BorrowedHalf) -> Pairing? {
+  claim (result is not none) == is_valid(out.owned(), home.owned())
   claim if result is some(made) {
-    identical(made.out, old out) and identical(made.home, old home)
+    identical(made.trip().out, out.owned()) and identical(made.trip().home, home.owned())
   }
 
-  if is_allowed(out, home) { Trip { out, home } } else { none }
+  if is_allowed(out, home) { Pairing { out, home } } else { none }
+}
+
+pub fn Pairing.trip(self) -> Trip { Trip { out: @out.owned(), home: @home.owned() } }
+
+pub fn Pairing.price(self) -> Money {
+  claim result == @trip().price()
+
+  Money(@out.fare.price) + Money(@home.fare.price)
+}
+
+pub fn Pairing.travel_time(self) -> Duration {
+  claim result == @trip().travel_time()
+
+  @out.journey.duration() + @home.journey.duration()
 }
 
 pub fn Trip.half(self, way: Way) -> read Half {

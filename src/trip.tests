@@ -1,5 +1,12 @@
 import ./fixtures { fares, flights, on_march }
 
+fn Trip.of(out: Half, home: Half) -> Trip? {
+  Pairing.of(
+    BorrowedHalf { journey: out.journey, fare: out.fare },
+    BorrowedHalf { journey: home.journey, fare: home.fare },
+  )?.trip()
+}
+
 fn half(legs: [Text], fare_row: Str) -> Half {
   all = flights(legs)
   var route = Journey.nonstop(all[0])

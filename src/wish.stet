@@ -27,7 +27,7 @@ fn Wish.allows(self, way: Way, route: Journey) -> Bool {
 }
 
 // Returns whether a trip that meets all of these wishes could take `route` this way.
-pub fn all_allow(wishes: [Wish], way: Way, route: Journey) -> Bool {
+pub inline fn all_allow(wishes: [Wish], way: Way, route: Journey) -> Bool {
   wishes.all(each => each.allows(way, route))
 }
 
