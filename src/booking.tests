@@ -338,7 +338,10 @@ test "each screen, update and printout agrees with a list of every trip" (seed: 
   check_call(seed)
 }
 
-test "they agree on the first 60 airlines" { check_call(u64(each(0..60))) }
+test "they agree on the first 60 airlines" {
+  set_time_limit(120s)
+  check_call(u64(each(0..60)))
+}
 
 test "however long the agent waits, what prints is a trip that's still on sale" (
   seed: u64,

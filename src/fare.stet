@@ -81,6 +81,26 @@ pub fn Fare.allows_journey(self, route: Journey) -> Bool {
 
 pub fn Fare.is_too_long(self, nights: Int) -> Bool { @max_nights is some(most) and nights > most }
 
+// No stay that begins on this day, and that the fare allows, is shorter than this.
+pub fn Fare.fewest_nights_from(self, arrives: Day) -> Int {
+  claim every leaves: Day {
+    if @allows_stay(Stay { arrives, leaves }) { leaves - arrives >= result }
+  }
+
+  to_sunday = (6 - calendar.weekday(arrives)).floor_mod(7) + 1
+  if @needs_saturday_night { max(@min_nights, to_sunday) } else { @min_nights }
+}
+
+// The same, for a stay that ends on this day.
+pub fn Fare.fewest_nights_until(self, leaves: Day) -> Int {
+  claim every arrives: Day {
+    if @allows_stay(Stay { arrives, leaves }) { leaves - arrives >= result }
+  }
+
+  since_saturday = calendar.weekday(leaves) % 7 + 1
+  if @needs_saturday_night { max(@min_nights, since_saturday) } else { @min_nights }
+}
+
 pub fn Fare.allows_stay(self, stay: Stay) -> Bool {
   if @is_too_long(stay.nights()) { return false }
   stay.nights() >= @min_nights and (stay.has_saturday_night() or not @needs_saturday_night)

@@ -104,6 +104,14 @@ fn join(way: Way, own: BorrowedHalf, other: BorrowedHalf) -> Pairing? {
   }
 }
 
+// The fewest nights of any stay that this fare allows, if it begins or ends with `route`.
+fn fewest_nights(paid: Fare, way: Way, route: Journey) -> Int {
+  match way {
+    :out => paid.fewest_nights_from(route.arrival().day)
+    :home => paid.fewest_nights_until(route.departure().day)
+  }
+}
+
 fn is_too_long(nights: Int, one: Fare, other: Fare, stays: Nights) -> Bool {
   nights > stays.most or one.is_too_long(nights) or other.is_too_long(nights)
 }
@@ -128,10 +136,16 @@ fn Shelf.complete(self, way: Way, own: BorrowedHalf, stays: Nights) -> Pairing? 
   if not own.fare.combines_with(@fare.value) { return none }
 
   own_rank = rank(way, own.journey)
-  fewest_nights = max(stays.fewest, max(own.fare.min_nights, @fare.min_nights))
-  if is_too_long(fewest_nights, own.fare.value, @fare.value, stays) { return none }
+  fewest = max(
+    stays.fewest,
+    max(
+      fewest_nights(own.fare.value, way, own.journey),
+      fewest_nights(@fare.value, way, own.journey),
+    ),
+  )
+  if is_too_long(fewest, own.fare.value, @fare.value, stays) { return none }
 
-  start = @kept.partition_point(other => own_rank + rank(way.other(), other) < fewest_nights)
+  start = @kept.partition_point(other => own_rank + rank(way.other(), other) < fewest)
   for other in @kept[start..] {
     nights = own_rank + rank(way.other(), other)
     if is_too_long(nights, own.fare.value, @fare.value, stays) { break }
@@ -188,6 +202,9 @@ fn cheapest_with(
       }
     }
 
+    // A limit on nights can rule out most fares, and they needn't be tried with every shelf.
+    fewest = max(stays.fewest, fewest_nights(own_fare.value, way, route))
+    if fewest > stays.most or own_fare.is_too_long(fewest) { continue }
     if not own_fare.allows_journey(route) { continue }
     for shelf_at, shelf in others {
       invariant if best is some(found) {
@@ -281,6 +298,20 @@ fn allowed_by(wishes: [Wish], way: Way, journeys: [Journey]) -> List<read Journe
   allowed
 }
 
+fn ranks_of(way: Way, journeys: [read Journey]) -> List<Int> {
+  var ranks = journeys.map(route => rank(way, route))
+  ranks.dedup()
+  ranks.sort()
+  ranks
+}
+
+// Returns whether any of `ranks` makes one of these stays with `own_rank`. Limits can leave most
+// journeys with no day for the other way, which would otherwise be found for each pair of fares.
+fn has_stay(own_rank: Int, ranks: [Int], stays: Nights) -> Bool {
+  at = ranks.partition_point(other => own_rank + other < stays.fewest)
+  ranks.get(at) is some(other) and own_rank + other <= stays.most
+}
+
 // Adds the options that are about one way of one market.
 fn add_offers(edit offers: Offers, wishes: [Wish], way: Way, own: Route, other: Route) {
   claim never_dearer(offers, old offers)
@@ -299,6 +330,7 @@ fn add_offers(edit offers: Offers, wishes: [Wish], way: Way, own: Route, other: 
   if partners.is_empty() { return }
 
   others = shelves(way.other(), partners, other.fares)
+  ranks = ranks_of(way.other(), partners)
   stays = wish.nights_for(wishes)
   for at, route in own.journeys {
     invariant every rival: Trip {
@@ -316,7 +348,10 @@ fn add_offers(edit offers: Offers, wishes: [Wish], way: Way, own: Route, other: 
       }
     }
 
-    if not wish.all_allow(wishes, way, route) { continue }
+    if not wish.all_allow(wishes, way, route) or not has_stay(rank(way, route), ranks, stays) {
+      continue
+    }
+
     if cheapest_with(way, route, own.fares, others, stays) is some(found) {
       spec before = offers
       record(edit offers, way, route, found)

@@ -18,7 +18,7 @@ pub spec fn all_met(wishes: [Wish], whole: Trip) -> Bool {
   every each in wishes { each.is_met_by(whole) }
 }
 
-fn Wish.allows(self, way: Way, route: Journey) -> Bool {
+inline fn Wish.allows(self, way: Way, route: Journey) -> Bool {
   match self {
     :choice(option) => option.way() != way or option.describes(route)
     :limit(:bound(bound)) => bound.way != way or bound.allows(route)

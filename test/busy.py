@@ -1,5 +1,6 @@
 #!/usr/bin/env python3
-"""Checks that a fare's conditions don't make the built program much slower to start.
+"""Checks that a fare's conditions don't make the built program much slower to start, and
+that a limit takes about as long as the start at most, however many fares it rules out.
 
 The airline has 10 flights a day between any two of its 6 airports, so each route has hundreds of
 journeys a day. Times are of the processor, and are only compared with each other, so that the
@@ -12,6 +13,7 @@ ROUTES = list(itertools.permutations(PLACES, 2))
 CONDITIONS = ["weekdays", "first_date", "last_date", "advance_days", "max_stops", "via",
               "min_nights", "max_nights", "saturday_night", "mixes"]
 MOST_TIMES_SLOWER = 4
+MOST_NOISE = 1.5  # how much two timings of the same work can differ
 
 
 def save(name, header, rows):
@@ -29,27 +31,36 @@ def write_timetable():
           f"{rng.randrange(50, 120)},,," for start, end in ROUTES for hour in range(4, 24, 2)])
 
 
-def seconds_to_start(**conditions):
-    """Gives every route one fare with these conditions, and quits at the first screen."""
-    cells = ",".join(str(conditions.get(name, "")) for name in CONDITIONS)
+def write_fares(*fares):
+    """Gives every route a fare for each set of conditions. The first is the cheapest."""
     save("fares", "fare,from,to,price," + ",".join(CONDITIONS),
-         [f"Y,{start},{end},100,{cells}" for start, end in ROUTES])
+         [f"F{at},{start},{end},{100 + 20 * at},"
+          + ",".join(str(conditions.get(name, "")) for name in CONDITIONS)
+          for start, end in ROUTES for at, conditions in enumerate(fares)])
 
+
+def seconds_to_start(**conditions):
+    write_fares(conditions)
+    return seconds_to_run("q", days=42)
+
+
+def seconds_to_run(keys, days):
+    """Types these keys at the first screen. The last of them has to quit."""
     terminal, other_end = pty.openpty()
     fcntl.ioctl(other_end, termios.TIOCSWINSZ, struct.pack("HHHH", 24, 80, 0, 0))
     before, deadline, drawn = os.times().children_user, time.monotonic() + 120, b""
     program = subprocess.Popen(
-        [os.environ["PROGRAM"], "busy", "--now", "2027-03-01T12:00:00Z", "--days", "42"],
+        [os.environ["PROGRAM"], "busy", "--now", "2027-03-01T12:00:00Z", "--days", str(days)],
         stdin=other_end, stdout=other_end, start_new_session=True,
         preexec_fn=lambda: fcntl.ioctl(0, termios.TIOCSCTTY, 0))
     try:
         while program.poll() is None:
-            assert time.monotonic() < deadline, f"{conditions}: it didn't start"
+            assert time.monotonic() < deadline, "it didn't finish"
             if select.select([terminal], [], [], 0.05)[0]:
                 drawn += os.read(terminal, 1 << 16)
-            if b"200.00" in drawn:
-                os.write(terminal, b"q")
-                drawn = b""
+            if keys and b"200.00" in drawn:
+                os.write(terminal, keys.encode())
+                keys = ""
         assert program.returncode == 0
     finally:
         program.kill()
@@ -77,5 +88,20 @@ for conditions in [
     report = f"{conditions}: {seconds:.2f} s, against {usual:.2f} s"
     print(report)
     if seconds > MOST_TIMES_SLOWER * usual:
+        too_slow.append(report)
+
+write_fares(*[{"min_nights": max(7 - at, 0), "max_nights": 14 + 3 * at, "saturday_night": "yes"}
+              for at in range(9)], {})
+for limit in ["nights 0", "nights 2", "nights 17", "home lands by 7 Mar", "home lands by 23:00"]:
+    # Noise only adds time, so a slow run is repeated, and the best one counts.
+    start = both = float("inf")
+    for _ in range(4):
+        start = min(start, seconds_to_run("q", days=21))
+        both = min(both, seconds_to_run(f"l{limit}\rq", days=21))
+        if both - start <= MOST_NOISE * start:
+            break
+    report = f"{limit}: {both - start:.2f} s, against {start:.2f} s"
+    print(report)
+    if both - start > MOST_NOISE * start:
         too_slow.append(report)
 assert not too_slow, too_slow

@@ -2,8 +2,9 @@
 """Books a trip on a mid-sized airline, with a year of flights on sale, through the built program.
 
 The airline has 60 airports, 3 hubs, about 400 flights a day and 3 fares between any two airports.
-The script first tries to print a flight that has left, and updates, typing keys that have to be
-dropped. Then it takes the last flight home first, and checks that the price that it saw is printed.
+The script first sets a limit on nights, tries to print a flight that has left, and updates, typing
+keys that have to be dropped. Then it takes the last flight home first, and checks that the price
+that it saw is printed, for a stay within the limit.
 """
 import fcntl, os, pty, random, re, select, struct, subprocess, termios, time
 
@@ -57,7 +58,7 @@ def press(terminal, keys, expected, bottom_line="q quit"):
         screen = re.sub(r"\x1b\[[0-9;?]*[A-Za-z]", " ", drawn.decode(errors="ignore"))
         screen = " ".join(screen.split())
         if re.search(f"{expected}.*{bottom_line}$", screen):
-            print(f"{keys!r}: {time.monotonic() - start:.2f} s")
+            print(f"{keys[:20]!r}: {time.monotonic() - start:.2f} s")
             return screen
         assert select.select([terminal], [], [], 120)[0], f"no {expected} in {screen}"
         drawn += os.read(terminal, 1 << 16)
@@ -74,6 +75,7 @@ try:
     press(terminal, "", "Flying from")
     press(terminal, "6\r", "Day home.*Enter let go")
     press(terminal, "u", "Day home.*Enter choose")
+    press(terminal, "lnights 5-8\r", "Limits: nights 5-8")
     press(terminal, "5\x1b[H\r", "Flights: SOON.*Enter let go")
     time.sleep(1)
     press(terminal, "p", "Flights out", "Not printed: SOON has left. Press Enter to update.")
@@ -90,5 +92,6 @@ try:
     printed = program.communicate(timeout=120)[0].decode()
     assert program.returncode == 0
     assert printed.startswith("Round trip from") and printed.split()[-2:] == ["Total", price], printed
+    assert re.search(", [5-8] nights$", printed.splitlines()[0]), printed
 finally:
     program.kill()
