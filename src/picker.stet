@@ -60,11 +60,19 @@ pub type Picker {
   claim search.has_no_dead_end(@all_offers.value, @airline.markets, [])
   claim search.hides_nothing(@all_offers.value, @airline.markets, [])
 
+  // Neither a change nor an undo ever leads to a dead end.
+  claim has_trip(@wishes, @airline.markets)
+  claim every earlier in @past { has_trip(earlier, @airline.markets) }
+
   // The menu is never out of date.
   claim is_arranged(@menu.lists.value, @offers.value)
 
   // Nothing that the agent does changes what's on sale. An update makes a new Picker.
   claim every method { identical(@airline, old @airline) }
+
+spec fn has_trip(wishes: [Wish], markets: [Market]) -> Bool {
+  any whole: Trip { sells(markets, whole) and wish.all_met(wishes, whole) }
+}
 
 // The options of every field, in the order that they're shown, and the one that's highlighted.
 type Menu {
@@ -179,6 +187,8 @@ pub fn Picker.chosen(self) -> List<Choice> {
 }
 
 pub fn Picker.limits(self) -> List<Limit> {
+  claim every rule: Limit { result.has(rule) == @wishes.has(:limit(rule)) }
+
   @wishes.filter_map(each => if each is :limit(rule) { some(rule) } else { none })
 }
 
@@ -201,6 +211,9 @@ pub spec fn Picker.is_cheapest_with(self, option: Choice, whole: Trip) -> Bool {
 
 pub fn Picker.trip_with(self, option: Choice) -> read Trip {
   claim @is_cheapest_with(option, result)
+
+  // The caller is never quoted a trip that they can't take.
+  claim every rule in @limits() { rule.allows(result) }
 
   @offers.value.get(option) else panic("an option comes from the menu")
 }
@@ -251,6 +264,7 @@ pub fn Picker.switch_order(edit self) {
 }
 
 fn Picker.narrow_to(edit self, take wishes: List<Wish>) {
+  proved require has_trip(wishes, @airline.markets)
   claim identical(@wishes, old wishes) and identical(@airline, old @airline) and @past == old @past
 
   offers = if wishes.is_empty() {
@@ -265,7 +279,20 @@ fn Picker.narrow_to(edit self, take wishes: List<Wish>) {
 
 // Returns false, and changes nothing, if no trip meets these wishes.
 fn Picker.try_narrowing_to(edit self, take wishes: List<Wish>) -> Bool {
+  claim result == has_trip(old wishes, @airline.markets)
+  claim if result {
+    identical(@wishes, old wishes) and @past == old @past
+  } else {
+    identical(self, old self)
+  }
+
   offers = search.offers_for(@airline.markets, wishes)
+  prove every whole: Trip {
+    if sells(@airline.markets, whole) and wish.all_met(wishes, whole) {
+      offers.has(:origin(whole.out.journey.from().id))
+    }
+  }
+
   if offers.is_empty() { return false }
 
   (@wishes, @offers) = (wishes, Frozen.of(offers))
@@ -302,8 +329,19 @@ pub fn Picker.toggle(edit self) {
   prove if quoted is some(whole) { @is_left(whole) and @offers.value.has(option) }
 }
 
+spec fn with_limit(wishes: [Wish], rule: Limit) -> [Wish] {
+  wishes.filter(each => not (each is :limit(earlier) and rule.replaces(earlier))) + [:limit(rule)]
+}
+
 // Returns false if no trip would be left.
 pub fn Picker.set_limit(edit self, rule: Limit) -> Bool {
+  claim result == has_trip(with_limit(old @wishes, rule), @airline.markets)
+  claim if result and not (old @wishes).has(:limit(rule)) {
+    @wishes == with_limit(old @wishes, rule) and @past == old @past + [old @wishes]
+  } else {
+    identical(self, old self)
+  }
+
   if @wishes.has(:limit(rule)) { return true }
 
   before = @wishes
@@ -314,6 +352,10 @@ pub fn Picker.set_limit(edit self, rule: Limit) -> Bool {
 }
 
 pub fn Picker.let_go_of_limits(edit self, prefix: Prefix) {
+  claim @wishes
+    == (old @wishes).filter(each => not (each is :limit(rule) and rule.begins_with(prefix)))
+  claim @past == if @wishes == old @wishes { old @past } else { old @past + [old @wishes] }
+
   others = @wishes.filter(each => not (each is :limit(rule) and rule.begins_with(prefix)))
   if others == @wishes { return }
   @past.push(@wishes)
@@ -384,13 +426,7 @@ fn Picker.wishes_in(self, later: Airline) -> List<Wish> {
 spec fn kept_of(wanted: [Wish], markets: [Market]) -> [Wish] {
   last = wanted.last() else return []
   before = kept_of(wanted[..wanted.size - 1], markets)
-  if can_add(last, before, markets) { before + [last] } else { before }
-}
-
-spec fn can_add(next: Wish, wishes: [Wish], markets: [Market]) -> Bool {
-  any whole: Trip {
-    sells(markets, whole) and wish.all_met(wishes, whole) and next.is_met_by(whole)
-  }
+  if has_trip(before + [last], markets) { before + [last] } else { before }
 }
 
 fn Picker.add_each(edit self, wanted: [Wish]) {

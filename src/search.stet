@@ -1,10 +1,12 @@
 // Finds the options that are left, and the cheapest trip that has each one.
 //
 // There are too many trips to list, since nearly any journey out goes with any later journey home.
-// But each option is about one journey. So it's enough to find the cheapest trip for each journey,
-// which takes a binary search and a few steps for each pair of fares.
+// But each option is about one journey, and so is each limit except the one on nights. So it's
+// enough to find the cheapest trip for each journey, which takes a binary search and a few steps
+// for each pair of fares.
 import ./airline { Market, Route }
 import ./among { is_among }
+import ./calendar
 import ./choice { Choice }
 import ./fare { Fare }
 import ./journey { Journey }
@@ -16,7 +18,9 @@ pub type Offers = Map<Choice, Trip>
 
 // Where a journey meets the stay, as a day that counts backward for the way out. The nights of a
 // stay are then the sum of its two journeys' ranks, whichever of them is being looked for.
-fn rank(way: Way, route: Journey) -> Int {
+type Rank = Int where -calendar.latest <= it <= calendar.latest
+
+fn rank(way: Way, route: Journey) -> Rank {
   match way {
     :out => -Int(route.arrival().day)
     :home => route.departure().day
@@ -143,6 +147,15 @@ fn Shelf.complete(self, way: Way, own: BorrowedHalf, stays: Nights) -> Pairing? 
       fewest_nights(@fare.value, way, own.journey),
     ),
   )
+  prove every rival: Trip {
+    if identical(rival.half(way), own.owned())
+        and @has(rival.half(way.other()))
+        and stays.has(rival.stay().nights()) {
+      fewest <= rival.stay().nights()
+        and not is_too_long(rival.stay().nights(), own.fare.value, @fare.value, stays)
+    }
+  }
+
   if is_too_long(fewest, own.fare.value, @fare.value, stays) { return none }
 
   start = @kept.partition_point(other => own_rank + rank(way.other(), other) < fewest)
@@ -271,7 +284,7 @@ fn record(edit offers: Offers, way: Way, route: Journey, found: Pairing) {
   }
 
   options = choice.describing(way, route)
-  merit = (found.price(), found.travel_time())
+  merit = (found.price(), found.travel_time())  // as `is_better` compares them
   for at, option in options {
     invariant every done in options[..at] { costs_at_most(offers.get(done), found.trip()) }
 
@@ -290,24 +303,41 @@ spec fn is_candidate(whole: Trip, wishes: [Wish], way: Way, own: Route, other: R
 }
 
 fn allowed_by(wishes: [Wish], way: Way, journeys: [Journey]) -> List<read Journey> {
+  claim every route: Journey {
+    is_among(route, result) == (is_among(route, journeys) and wish.all_allow(wishes, way, route))
+  }
+
   var allowed = List<read Journey>()
-  for route in journeys {
+  for at, route in journeys {
+    invariant every each: Journey {
+      is_among(each, allowed)
+        == (is_among(each, journeys[..at]) and wish.all_allow(wishes, way, each))
+    }
+
     if wish.all_allow(wishes, way, route) { allowed.push(route) }
   }
 
   allowed
 }
 
-fn ranks_of(way: Way, journeys: [read Journey]) -> List<Int> {
+fn ranks_of(way: Way, journeys: [read Journey]) -> List<Rank> {
+  claim result.is_sorted()
+  claim every route in journeys { result.has(rank(way, route)) }
+
   var ranks = journeys.map(route => rank(way, route))
-  ranks.dedup()
+  ranks.dedup()  // They're nearly in order already, so this leaves few to sort.
   ranks.sort()
   ranks
 }
 
 // Returns whether any of `ranks` makes one of these stays with `own_rank`. Limits can leave most
 // journeys with no day for the other way, which would otherwise be found for each pair of fares.
-fn has_stay(own_rank: Int, ranks: [Int], stays: Nights) -> Bool {
+fn has_stay(own_rank: Rank, ranks: [Rank], stays: Nights) -> Bool {
+  proved require ranks.is_sorted()
+  claim every other in ranks {
+    if stays.fewest <= own_rank + other <= stays.most { result }
+  }
+
   at = ranks.partition_point(other => own_rank + other < stays.fewest)
   ranks.get(at) is some(other) and own_rank + other <= stays.most
 }
@@ -344,6 +374,7 @@ fn add_offers(edit offers: Offers, wishes: [Wish], way: Way, own: Route, other: 
       if is_candidate(rival, wishes, way, own, other)
           and identical(rival.half(way).journey, route) {
         wish.all_allow(wishes, way, route)
+          and has_stay(rank(way, route), ranks, stays)
           and is_made_from(rival, way, route, own.fares, others, stays)
       }
     }

@@ -33,8 +33,21 @@ pub inline fn all_allow(wishes: [Wish], way: Way, route: Journey) -> Bool {
 
 // The stays that these wishes allow. That's all that they say about both journeys together.
 pub fn nights_for(wishes: [Wish]) -> Nights {
+  claim every whole: Trip {
+    all_met(wishes, whole)
+      == (all_allow(wishes, :out, whole.out.journey)
+        and all_allow(wishes, :home, whole.home.journey)
+        and result.has(whole.stay().nights()))
+  }
+
   var allowed = Nights { fewest: 0, most: Int.max_value() }
-  for each in wishes {
+  for at, each in wishes {
+    invariant every whole: Trip {
+      allowed.has(whole.stay().nights()) == every earlier in wishes[..at] {
+        if earlier is :limit(:nights(range)) { range.has(whole.stay().nights()) }
+      }
+    }
+
     if each is :limit(:nights(range)) {
       allowed = Nights {
         fewest: max(allowed.fewest, range.fewest),
