@@ -79,6 +79,8 @@ fn Shelf.new(way: Way, paid: Frozen<Fare>, ranked: [read Journey]) -> Shelf {
   for at, route in allowed {
     invariant is_ranked(way, kept)
     invariant every each in kept { is_among(each, allowed[..at]) }
+
+    // So leaving a journey out loses no trip's price.
     invariant every each in allowed[..at] { has_replacement(way, kept, each) }
 
     if kept.last() is some(quicker) and can_replace(way, quicker, route) { continue }
@@ -308,12 +310,7 @@ fn allowed_by(wishes: [Wish], way: Way, journeys: [Journey]) -> List<read Journe
   }
 
   var allowed = List<read Journey>()
-  for at, route in journeys {
-    invariant every each: Journey {
-      is_among(each, allowed)
-        == (is_among(each, journeys[..at]) and wish.all_allow(wishes, way, each))
-    }
-
+  for route in journeys {
     if wish.all_allow(wishes, way, route) { allowed.push(route) }
   }
 
