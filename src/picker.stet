@@ -415,11 +415,14 @@ fn Picker.carried_to(self, later: Airline, option: Choice) -> Choice? {
 }
 
 // A limit stays as it is, so its date keeps its year.
-fn Picker.wishes_in(self, later: Airline) -> List<Wish> {
-  @wishes.filter_map(each => match each {
-    :choice(option) => some(Wish.choice(try @carried_to(later, option)))
-    :limit(_) => some(each)
-  })
+fn Picker.wish_in(self, later: Airline, earlier: Wish) -> Wish? {
+  claim match earlier {
+    :choice(option) => result == @carried_to(later, option).map(found => Wish.choice(found))
+    :limit(_) => result == earlier
+  }
+
+  :choice(option) = earlier else return earlier
+  :choice(try @carried_to(later, option))
 }
 
 // Taken in order, each wish is kept if some trip meets it along with those kept before it.
@@ -449,7 +452,10 @@ pub fn Picker.updated(self, now: Moment) -> Picker? {
   claim (result is not none) == any whole: Trip { sells(@airline.as_of(now).markets, whole) }
   claim if result is some(made) {
     identical(made.airline.value, @airline.as_of(now))
-      and made.wishes == kept_of(@wishes_in(made.airline.value), made.airline.markets)
+      and made.wishes == kept_of(
+        @wishes.filter_map(each => @wish_in(made.airline.value, each)),
+        made.airline.markets,
+      )
       and made.status is :updated(let_go)
       and let_go == @wishes.size - made.wishes.size
       and made.past.is_empty()
@@ -457,7 +463,7 @@ pub fn Picker.updated(self, now: Moment) -> Picker? {
 
   var fresh = try Picker.new(@airline.as_of(now))
   later = fresh.airline
-  fresh.add_each(@wishes_in(later.value))
+  fresh.add_each(@wishes.filter_map(each => @wish_in(later.value, each)))
 
   if @is_by_price() { fresh.switch_order() }
   fresh.open(@field())
