@@ -47,6 +47,7 @@ None.
   rules out no trip is still listed, and can be undone.
 - `29 Feb` with no year is the next leap day. A year has four digits, and a month three letters.
 - While a limit is being typed, the list of options doesn't move. Ctrl-C still quits.
+- Esc with another key right behind it counts as both keys. So Alt and a letter is Esc and that letter.
 - Ctrl-L, which redraws the screen, doesn't count as the key that clears `Updated`.
 - A fare's `advance_days` count from the date of booking at the airport where its journey starts.
 - `--days` limits every flight of a trip, including the last one home.

@@ -33,8 +33,9 @@ Home: Auckland to Boston, 2 stops, 22h45                          VALUE 1,033.50
 | 1 to 8, Left, Right | Opens a field, at its cheapest option |
 | Up, Down, Page Up, Page Down, Home, End | Moves through the options. The lowest prices are green |
 | Enter | Chooses the option, or lets it go if it's already chosen |
+| l | Opens a line for typing one of the caller's limits |
 | s | Sorts by price, or back to the usual order |
-| u, r | Undoes the last change, or starts over |
+| u, r | Undoes the last change, or starts over with no choice and no limit |
 | p | Quits, and prints the trip at the bottom of the screen with its fares, if it can still be booked |
 | q | Quits without printing |
 
@@ -46,10 +47,32 @@ late for one of its fares' `advance_days`, nothing prints and the bottom line sa
 quitting and Enter work.
 
 Enter updates the options and prices to those of a fresh start, from the files as first read. Each choice
-is kept, in the order that they were made, if some trip has it along with those kept before it. The
-bottom line counts the ones that were let go. The open field and the sort order stay, and so does the
+or limit is kept, in the order that they were made, if some trip has it along with those kept before it.
+The bottom line counts the ones that were let go. The open field and the sort order stay, and so does the
 highlighted option if it's still there. Nothing from before the update can be undone. If no round trip
-is left, the program says so and exits with 1.
+is left, the program says so and exits with 1. Keys that are typed while the screen says `Updating…` are
+dropped, except q and Ctrl-C.
+
+## The caller's limits
+After l, type a limit. Backspace corrects it, Enter sets it, and Esc cancels. Case and extra spaces
+don't matter.
+
+| Type | For |
+|-|-|
+| `home lands by 22 Apr 18:00` | `out` or `home`, `leaves` or `lands`, `from` or `by`, and then a date, a time or both |
+| `out leaves from 5 Mar 2027` | A date alone, which includes that whole day |
+| `out leaves from 9:30` | A time alone, which applies on every date. So a landing at 00:30 is `by 18:00` |
+| `nights 5-8`, `nights 7` | The length of the stay, as the screen counts it |
+| `home lands any`, `nights any` | Letting go of every limit that begins with those words |
+
+`leaves` is about the journey's first flight and `lands` its last, each by its own airport's date and
+time. Both bounds are included. A date with no year is the first on or after yesterday in UTC, as of the
+start or the last update.
+
+The limits are listed under the fields, and every option, count, price and trip is of the trips within
+all of them. A new `nights` replaces the old one. Another limit replaces one with the same first three
+words, if both have a date or neither does. A line that isn't a limit, or that no trip would fit, changes
+nothing and stays for correcting. u undoes a line in one step.
 
 ## The airline's files
 The folder has three CSV files in UTF-8, each with exactly these columns, in any order. A mistake is
@@ -82,8 +105,8 @@ Long connections are slow, since every journey is listed. With 400 flights a day
 minutes and gigabytes. The way round that is a smaller `--days`, which cuts both in proportion.
 
 ## What's proved
-These hold for any timetable and fares that have been read, after any choices, undos, restarts and
-updates.
+These hold for any timetable and fares that have been read, after any choices, limits, undos,
+restarts and updates.
 
 - The flights on sale are exactly the timetable's that hadn't left at the start or the last update,
   from yesterday's date to `--days` ahead. Each end of one has the date and time that its own airport's
@@ -94,36 +117,42 @@ updates.
   last update. Its price is their sum.
 - The trips on sale are exactly those that the flights and fares make up under these rules, with up
   to two stops each way.
-- The fields list exactly the options of the trips on sale that have everything that's been chosen.
-  So no option is a dead end, and no trip is hidden.
+- The fields list exactly the options of the trips on sale that have everything that's been chosen
+  and are within every limit that's set. So no option is a dead end, and no trip is hidden.
+- There's always such a trip. A limit is refused exactly if there would be none, once any limit that it
+  replaces is gone. Otherwise it goes last. One that's refused, or already set, changes nothing.
 - Each option comes with the cheapest such trip that has it, and choosing the option doesn't change
   that price. The lowest price is that of the cheapest trip that's left.
-- Choosing or letting go changes just the highlighted option, undoing brings back the choices from
-  before the last change, and starting over leaves none. Opening, moving and sorting choose nothing.
+- Choosing or letting go changes just the highlighted option, undoing brings back the choices and
+  limits from before the last change, and starting over leaves none. Opening, moving and sorting choose
+  nothing. `any` lets go of just the limits that it names, in one change.
 - The trip that's accepted for printing is the highlighted option's. It's accepted exactly if, at the
   time that's given for p, none of its flights has left and both fares meet their `advance_days`.
-- An update sells what a fresh start would, from the same files. Taking the choices in order, it keeps
-  each just if some trip has it along with those kept before it. It counts the rest, and leaves nothing
-  to undo.
+- An update sells what a fresh start would, from the same files. Taking the choices and limits in order,
+  it keeps each just if some trip has it along with those kept before it. It counts the rest, and leaves
+  nothing to undo.
 - The test for whether two lines of the timetable share a date is exact.
 
-The proofs start after the files are read, and stop before anything is put into words. They take five
-things from the code as given: the dates that a timetable line's weekdays stand for (and any date's
-weekday), the instant that a local departure time stands for, which field an option belongs in, which
-option is highlighted, and which flight after an update is the same as one before it. They also trust
-the time zone library and its data.
+The proofs start after the files and a typed limit are read, and stop before anything is put into words.
+They take seven things from the code as given: the dates that a timetable line's weekdays stand for (and
+any date's weekday), the instant that a local departure time stands for, which field an option belongs
+in, which option is highlighted, which flight after an update is the same as one before it, which limits
+a new one replaces, and which ones `any` names. They also trust the time zone library and its data.
 
 They don't say that the program can't panic. That the cursor is on an option, and that indexes and sums
 are in range, is checked as it runs.
 
 ## What's only tested
-src/model.tests lists every round trip of small generated airlines, and shares no code with the program.
-Those have clock changes, the date line, long flights, lines that run on several dates and every kind of
-fare condition. src/booking.tests presses random keys on them as time passes, and compares each screen,
-refusal, update and printout with that list. Between them, that and fixed examples cover:
+src/model.tests lists every round trip of small generated airlines, and shares no code with the
+program. Those have clock changes, the date line, long flights, lines that run on several dates and
+every kind of fare condition. src/booking.tests presses random keys and types random limits on them as
+time passes, and compares each screen, refusal, update and printout with that list. Between them, that
+and fixed examples cover:
 
 - Reading the files and the command line, refusing mistakes, and passing on what was read.
-- The five things that the proofs take as given, and that no flight is listed twice.
+- The seven things that the proofs take as given, and that no flight is listed twice.
+- Reading a typed limit and finding its year, the list of limits on screen, and that all of them fit.
+- That keys typed during an update are dropped.
 - Which key does what, the words and prices on the screen, which prices are green, and
   the printed itinerary.
 - That the clock runs, and is read at p and at an update. Which reason a refusal gives, that only
@@ -132,7 +161,8 @@ refusal, update and printout with that list. Between them, that and fixed exampl
 - Where a field opens, and sorting by price. The usual order, and which trip is shown among several at
   one price, have examples. src/search.tests also checks ties on one pair of fares against a plain search.
 - Speed. With 60 airports and 400 flights a day for a year, it starts in about 7 seconds and 200 MB.
-  A first choice of a day takes about 3 seconds, and choices after a flight about a tenth of one.
-  An update takes about one and a half times as long as the start, plus the time of the choices that it
-  keeps, and twice the memory. That's all with a `max_connection` of 4 hours. test/busy.py checks that no
-  fare condition makes the start much slower.
+  A first choice of a day takes about a second, and choices after a flight about a fifth of one. A limit
+  that rules out little takes about as long as the start, and `home lands by` a date seven weeks off
+  takes under 2 seconds. An update takes as long as the start, plus the time of the choices and limits
+  that it keeps, and twice the memory. That's all with a `max_connection` of 4 hours. test/busy.py checks
+  that no fare condition makes the start much slower, and that a limit isn't much slower than the start.
