@@ -1,7 +1,10 @@
 # Notes
 
 ## Open questions
-None.
+- What should happen if a limit that's set later rules out the marked trip? The ticket has b keep my
+  limits, and the `Marked:` line give a total, but rules 9 and 11 forbid pricing that trip or going back
+  to it. For now the rules win: the line has `outside the limits` in place of the total, and b says so
+  and changes nothing. The mark is kept, and both work again once the limit is gone.
 
 ## What must always hold
 1. I'm never offered a dead end. Every option is part of a whole round trip that has everything
@@ -19,6 +22,8 @@ None.
 10. No trip within my limits and choices is hidden, and each price is the lowest among those trips.
 11. No limit leads me to a dead end, whatever order I work in.
 12. All of these still hold after an update, and I see the new price before I can print it.
+13. Going back gives me the very flights that I marked.
+14. Marking changes no choice, option or price.
 
 ## Other rules
 - A stay is counted in nights at the destination, from the local date of landing to the local date of
@@ -37,6 +42,11 @@ None.
   the very moment of its departure.
 - If p is refused for several reasons, it names the flight first, then the fare out, then the fare home.
 - After a refusal, the mouse does nothing either. Ctrl-C still quits.
+- An update keeps the mark on the same flights, at their lowest price now. If one has left, or no fares
+  cover them any more, the mark goes and the bottom line says so. It isn't counted as a choice.
+- The mark is of flights. If two pairs of fares cost the same on them, b may show the other pair.
+- For an update, the choices that b makes come after all the limits that were set then. If I've already
+  chosen just those, in any order, b leaves their order alone.
 - An update counts `--days` from its own date.
 - Keys typed between the Enter that updates and the updated screen are dropped, except q and Ctrl-C.
   Everywhere else, keys can be typed ahead.
@@ -48,7 +58,7 @@ None.
 - `29 Feb` with no year is the next leap day. A year has four digits, and a month three letters.
 - While a limit is being typed, the list of options doesn't move. Ctrl-C still quits.
 - Esc with another key right behind it counts as both keys. So Alt and a letter is Esc and that letter.
-- Ctrl-L, which redraws the screen, doesn't count as the key that clears `Updated`.
+- Ctrl-L, which redraws the screen, doesn't count as the key that clears `Updated` or `Can't go back`.
 - A fare's `advance_days` count from the date of booking at the airport where its journey starts.
 - `--days` limits every flight of a trip, including the last one home.
 - A departure in an hour that the clocks skip is put off by that hour. One in an hour that they
