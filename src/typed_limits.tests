@@ -1,47 +1,9 @@
 // An agent types a caller's limits into the real program, on a simulated machine.
-import server/scenarios { HostProcess, start_command, wait, write_file }
-import ./fixtures
+import server/scenarios { HostProcess, wait }
+import ./coast { start_from_boston }
 import ./keyboard { choose, press, printed_after }
 import ./main
 import ./model
-
-// Starts the program on a small airline, and chooses From BOS.
-fn start_from_boston(now: Str = "2027-03-01T12:00:00Z") -> HostProcess {
-  write_file(
-    "coast/airports.csv",
-    """
-      code,city,time_zone,min_connection,max_connection
-      BOS,Boston,America/New_York,45,240
-      ORD,Chicago,America/Chicago,45,240
-      SFO,San Francisco,America/Los_Angeles,45,240
-      """,
-  )
-  write_file(
-    "coast/flights.csv",
-    """
-      {fixtures.flight_columns}
-      K1,BOS,SFO,08:00,390,,,
-      K3,BOS,SFO,17:00,390,,,
-      K2,SFO,BOS,08:00,330,,,
-      K4,SFO,BOS,22:00,330,,,
-      K6,SFO,ORD,09:00,240,,,
-      K8,ORD,BOS,16:00,135,,,
-      """,
-  )
-  write_file(
-    "coast/fares.csv",
-    """
-      {fixtures.fare_columns}
-      FLEX,BOS,SFO,300,,,,,,,,,,
-      FLEX,SFO,BOS,300,,,,,,,,,,
-      SAVER,BOS,SFO,100,,,,,,,3,,yes,
-      SAVER,SFO,BOS,100,,,,,,,3,,yes,
-      """,
-  )
-  app = start_command("coast --days 21 --now {now}", has_piped_output: true, has_terminal: true)
-  _ = press(app, choose(1, 0))
-  app
-}
 
 // Types each line as a limit, and returns the screen.
 fn set(app: HostProcess, lines: [Str]) -> List<Text> {

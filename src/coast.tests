@@ -1,0 +1,42 @@
+// A small airline that flies between Boston and San Francisco, for tests of the real program.
+import server/scenarios { HostProcess, start_command, write_file }
+import ./fixtures
+import ./keyboard { choose, press }
+
+// Starts the program on it, and chooses From BOS.
+pub fn start_from_boston(now: Str = "2027-03-01T12:00:00Z") -> HostProcess {
+  write_file(
+    "coast/airports.csv",
+    """
+      code,city,time_zone,min_connection,max_connection
+      BOS,Boston,America/New_York,45,240
+      ORD,Chicago,America/Chicago,45,240
+      SFO,San Francisco,America/Los_Angeles,45,240
+      """,
+  )
+  write_file(
+    "coast/flights.csv",
+    """
+      {fixtures.flight_columns}
+      K1,BOS,SFO,08:00,390,,,
+      K3,BOS,SFO,17:00,390,,,
+      K2,SFO,BOS,08:00,330,,,
+      K4,SFO,BOS,22:00,330,,,
+      K6,SFO,ORD,09:00,240,,,
+      K8,ORD,BOS,16:00,135,,,
+      """,
+  )
+  write_file(
+    "coast/fares.csv",
+    """
+      {fixtures.fare_columns}
+      FLEX,BOS,SFO,300,,,,,,,,,,
+      FLEX,SFO,BOS,300,,,,,,,,,,
+      SAVER,BOS,SFO,100,,,,,,,3,,yes,
+      SAVER,SFO,BOS,100,,,,,,,3,,yes,
+      """,
+  )
+  app = start_command("coast --days 21 --now {now}", has_piped_output: true, has_terminal: true)
+  _ = press(app, choose(1, 0))
+  app
+}
