@@ -51,6 +51,8 @@ pub type Picker {
   all_offers: Frozen<Offers>,
   // What `wishes` was before each change.
   past: List<List<Wish>> = [],
+  // The trip to go back to. It needn't meet the wishes.
+  pub readonly marked: Trip? = none,
   menu: Menu,
   pub readonly status: Status = :choosing,
 }
@@ -190,6 +192,10 @@ pub fn Picker.limits(self) -> List<Limit> {
   claim every rule: Limit { result.has(rule) == @wishes.has(:limit(rule)) }
 
   @wishes.filter_map(each => if each is :limit(rule) { some(rule) } else { none })
+}
+
+pub fn Picker.is_within_limits(self, whole: Trip) -> Bool {
+  @limits().all(rule => rule.allows(whole))
 }
 
 pub fn Picker.field(self) -> Field { @menu.field }
@@ -380,6 +386,8 @@ pub fn Picker.undo(edit self) {
 
   if @past.pop() is some(earlier) { @narrow_to(earlier) }
 }
+
+pub fn Picker.mark(edit self) { @marked = @shown_trip() }
 
 // A caller who is flexible about the rest can take the trip on show at any point.
 pub fn Picker.accept(edit self, now: Moment) {

@@ -1,5 +1,5 @@
-// What the screen shows, and what each key does. From the top, it has the fields, any limits, the
-// options of the field that's open, and the cheapest trip with the option that's highlighted.
+// What the screen shows, and what each key does. From the top, it has the fields, any limits, any
+// mark, the options of the field that's open, and the cheapest trip with the highlighted option.
 import extra/term_ui as ui
 import extra/tui { Style }
 import ./airline { Airline }
@@ -7,7 +7,7 @@ import ./choice { Choice }
 import ./itinerary
 import ./limit_text
 import ./picker { Field, Picker }
-import ./trip { Lapse, Way }
+import ./trip { Lapse, Trip, Way }
 
 // Each way takes a heading and up to three flights. The height is fixed, so that the list above
 // stays still as the cursor moves.
@@ -48,6 +48,7 @@ pub fn show(edit app: App, clock: fn() -> Moment) {
 
 fn trips(edit state: Picker, is_typing: Bool) {
   fields_and_limits(state)
+  if state.marked is some(whole) { marked_line(state, whole) }
   option_list(edit state, is_typing)
   trip_preview(state)
 }
@@ -59,6 +60,19 @@ fn fields_and_limits(state: Picker) {
 
   limits = state.limits().map(rule => limit_text.in_words(rule))
   if not limits.is_empty() { ui.text("Limits: {limits.join("; ")}", style: notice) }
+}
+
+// A trip that the caller can't take isn't priced, even here.
+fn marked_line(state: Picker, whole: Trip) {
+  out = whole.out.journey
+  total = if state.is_within_limits(whole) {
+    itinerary.money(whole.price())
+  } else {
+    "outside the limits"
+  }
+
+  dates = "{itinerary.date(out.departure().day)}, {itinerary.nights(whole.stay().nights())}"
+  ui.text("Marked: {out.from().code} to {out.to().code}, {dates}, {total}", style: notice)
 }
 
 fn handle_keys(edit state: Picker, edit mode: Mode, clock: fn() -> Moment) {
@@ -82,6 +96,7 @@ fn handle_keys(edit state: Picker, edit mode: Mode, clock: fn() -> Moment) {
   if ui.is_pressed(:left) { state.open(field_beside(state.field(), -1)) }
   if ui.is_pressed(:enter) { state.toggle() }
   if ui.is_pressed(:char('l')) { mode = :typing(Draft {}) }
+  if ui.is_pressed(:char('m')) { state.mark() }
   if ui.is_pressed(:char('s')) { state.switch_order() }
   if ui.is_pressed(:char('u')) { state.undo() }
   if ui.is_pressed(:char('r')) { state.start_over() }

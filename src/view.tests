@@ -308,9 +308,27 @@ test "all the limits that can be set together fit at 80 by 24, with an option an
     }
   }
 
+  is_marked = each(false, true)
+  if is_marked { session.send_keys("m") }
   session.send_keys("lnights 1-{Int.max_value()}\r{each("", "lx\r")}")
+  mark = if is_marked { " Marked: BOS to SFO, Fri 05 Mar 2027, 4 nights, 60,000.00" } else { "" }
   screen = render(edit session, edit state).text()
   expect fixtures.single_spaced(screen)
-    .contains("Limits: {shown.join("; ")}; nights 1-{Int.max_value()} Flying from")
+    .contains("Limits: {shown.join("; ")}; nights 1-{Int.max_value()}{mark} Flying from")
   expect screen.contains("BOS Boston") and screen.contains("KE1006") and not screen.contains("…")
+}
+
+test "the mark goes between the limits and the options, and moves nothing but the list" {
+  before = screen_after("8lnights 3\r").lines().map(line => "{line}")
+  after = screen_after("8lnights 3\rm").lines().map(line => "{line}")
+  expect after[4].trim_end() == "Marked: ORD to LHR, Thu 04 Mar 2027, 3 nights, 550.00"
+  expect after[..4] == before[..4] and after[5..7] == before[4..6] and after[8..] == before[8..]
+}
+
+test "an option on the list's last row stays in sight when the mark takes a row" {
+  var state = with_hubs(30), session = ui.Session.new((80, 24))
+  session.send_keys("1\r4{"\x1b[B".repeat(each(10, 29))}")
+  before = ui.highlighted_text(render(edit session, edit state))
+  session.send_keys("m")
+  expect ui.highlighted_text(render(edit session, edit state)) == before
 }
