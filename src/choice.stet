@@ -73,3 +73,15 @@ pub fn describing(way: Way, route: Journey) -> List<Choice> {
 
   found
 }
+
+// The choices that leave just this trip's flights: its From, its To, its flights out and then its
+// flights home.
+pub fn pinning(whole: Trip) -> List<Choice> {
+  out = whole.out.journey
+  ends: List<Choice> = [:origin(out.from().id), :destination(out.to().id)]
+  ends + flights_of(:out, out) + flights_of(:home, whole.home.journey)
+}
+
+fn flights_of(way: Way, route: Journey) -> List<Choice> {
+  route.flights().map(leg => Choice.flight(way, leg.id))
+}

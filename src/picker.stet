@@ -39,6 +39,7 @@ pub type Status =
   | choosing
   | refused(Lapse)        // The agent tried to accept the trip on show, too late.
   | updated(let_go: Int)  // The agent hasn't pressed a key since an update.
+  | mark_is_ruled_out     // The agent has just tried to go back to a trip outside the limits.
   | sold_out              // An update found no round trip.
   | accepted(Trip)        // This is the trip to print.
 
@@ -389,6 +390,20 @@ pub fn Picker.undo(edit self) {
 
 pub fn Picker.mark(edit self) { @marked = @shown_trip() }
 
+// Replaces the choices with those of the marked trip. The limits stay, so it has to be within them.
+pub fn Picker.go_back(edit self) {
+  whole = @marked else return
+  if not @is_within_limits(whole) {
+    @status = :mark_is_ruled_out
+    return
+  }
+
+  wanted = @wishes.filter(each => each is :limit(_)) + wish.pinning(whole)
+  if wanted.all(each => @wishes.has(each)) and @wishes.all(each => wanted.has(each)) { return }
+  @past.push(@wishes)
+  @narrow_to(wanted)
+}
+
 // A caller who is flexible about the rest can take the trip on show at any point.
 pub fn Picker.accept(edit self, now: Moment) {
   claim if (old @shown_trip()).can_be_booked(now) {
@@ -484,8 +499,8 @@ pub fn Picker.updated(self, now: Moment) -> Picker? {
   fresh
 }
 
-pub fn Picker.dismiss_update(edit self) {
-  if @status is :updated(_) { @status = :choosing }
+pub fn Picker.dismiss_news(edit self) {
+  if @status is :updated(_) | :mark_is_ruled_out { @status = :choosing }
 }
 
 pub fn Picker.sell_out(edit self) { @status = :sold_out }

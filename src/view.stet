@@ -1,7 +1,7 @@
 // What the screen shows, and what each key does. From the top, it has the fields, any limits, any
 // mark, the options of the field that's open, and the cheapest trip with the highlighted option.
 import extra/term_ui as ui
-import extra/tui { Style }
+import extra/tui { Run, Style }
 import ./airline { Airline }
 import ./choice { Choice }
 import ./itinerary
@@ -82,9 +82,10 @@ fn handle_keys(edit state: Picker, edit mode: Mode, clock: fn() -> Moment) {
     return
   }
 
-  // A key clears the news of an update, and then does what it usually does. Ctrl-L only redraws.
+  // A key clears any news on the bottom line, and then does what it usually does. Ctrl-L only
+  // redraws.
   ui.intercept_keys(event => {
-    if event is :key(_, _) and event is not :key(:char('l'), :ctrl) { state.dismiss_update() }
+    if event is :key(_, _) and event is not :key(:char('l'), :ctrl) { state.dismiss_news() }
     false
   })
 
@@ -97,6 +98,7 @@ fn handle_keys(edit state: Picker, edit mode: Mode, clock: fn() -> Moment) {
   if ui.is_pressed(:enter) { state.toggle() }
   if ui.is_pressed(:char('l')) { mode = :typing(Draft {}) }
   if ui.is_pressed(:char('m')) { state.mark() }
+  if ui.is_pressed(:char('b')) { state.go_back() }
   if ui.is_pressed(:char('s')) { state.switch_order() }
   if ui.is_pressed(:char('u')) { state.undo() }
   if ui.is_pressed(:char('r')) { state.start_over() }
@@ -183,7 +185,9 @@ fn bottom_line(state: Picker) {
     :refused(reason) =>
       ui.label("Not printed: {in_words(reason)}. Press Enter to update.", style: notice)
     :updated(let_go) => ui.label("Updated. Choices let go: {let_go}", style: notice)
-    :choosing | :sold_out | :accepted(_) => ui.label(help(state), style: Style { dim: true })
+    :mark_is_ruled_out =>
+      ui.label("Can't go back: the marked trip is outside the limits.", style: notice)
+    :choosing | :sold_out | :accepted(_) => help_line(state)
   }
 }
 
@@ -194,10 +198,20 @@ fn in_words(reason: Lapse) -> Text {
   }
 }
 
-fn help(state: Picker) -> Text {
+// There's room for just one space between keys, so it's the dim words that set them apart.
+fn help_line(state: Picker) {
   enter = if state.is_chosen(state.highlighted()) { "let go" } else { "choose" }
-  "1-8 open  ↑↓ Enter {enter}  l limit  s sort  u undo  r restart  p print  q quit"
+  var runs: List<Run> = [Run { text: "1-8 ↑↓ Enter " }, dim(enter)]
+  for hint in [
+    "l limit", "m mark", "b back", "s sort", "u undo", "r restart", "p print", "q quit",
+  ] {
+    runs.extend([Run { text: " {hint[..1]}" }, dim(hint[1..])])
+  }
+
+  ui.styled_text(runs, wraps: false)
 }
+
+fn dim(text: Str) -> Run { Run { text, style: Style { dim: true } } }
 
 fn key_for(field: Field) -> Char { Char(u8('1') + u8(Int(field))) }
 

@@ -59,7 +59,7 @@ test "the flight home can be chosen first, and it narrows and reprices the rest"
 
 
 
-    1-8 open  ↑↓ Enter choose  l limit  s sort  u undo  r restart  p print  q quit
+    1-8 ↑↓ Enter choose l limit m mark b back s sort u undo r restart p print q quit
     """
   expect not screen_after("8{up}\r5").contains("550.00")
 }

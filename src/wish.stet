@@ -18,6 +18,10 @@ pub spec fn all_met(wishes: [Wish], whole: Trip) -> Bool {
   every each in wishes { each.is_met_by(whole) }
 }
 
+pub fn pinning(whole: Trip) -> List<Wish> {
+  choice.pinning(whole).map(option => Wish.choice(option))
+}
+
 inline fn Wish.allows(self, way: Way, route: Journey) -> Bool {
   match self {
     :choice(option) => option.way() != way or option.describes(route)
