@@ -164,3 +164,42 @@ test "q and Ctrl-C still quit during an update" with scenarios {
     expect app.wait_for_exit(1s) == exit_code and app.stdout() == ""
   })
 }
+
+test "the mark stays on its own flights when an earlier one leaves" with scenarios {
+  scenarios.run(main.main, autostart: false, () => {
+    app = start_shuttle("--now 2027-03-01T11:59:55Z")
+    _ = press(app, "{from_boston}5\x1b[H\x1b[Bmr{first_flight}")
+    wait(10s)
+    updated = press(app, "p\r")
+    expect updated[3] == "Marked: BOS to ORD, Mon 01 Mar 2027, 7 nights, 400.00"
+    expect updated[23] == "Updated. Choices let go: 1"
+    expect printed_after(app, "rbp") == [k3_on_march_1, k2_on_march_8] + flex_and_saver
+  })
+}
+
+test "a marked flight that has left doesn't print, and an update lets the mark go" with scenarios {
+  scenarios.run(main.main, autostart: false, () => {
+    app = start_shuttle("--now 2027-03-01T11:59:55Z")
+    _ = press(app, "{first_flight}mr")
+    wait(10s)
+    expect press(app, "bp")[23] == k1_has_left
+    updated = press(app, "\r")
+    expect updated[23] == "Updated. Choices let go: 1. The marked trip is no longer on sale."
+    expect updated[3].starts_with("Flights out") and press(app, "b")[..23] == updated[..23]
+  })
+}
+
+test "an update reprices the mark, even while a limit rules it out" with scenarios {
+  scenarios.run(main.main, autostart: false, () => {
+    app = start_shuttle("--now 2027-03-02T04:59:55Z")
+    mark = "Marked: BOS to ORD, Mon 08 Mar 2027, 0 nights"
+    expect press(app, "{from_boston}{choose(3, 6)}m")[3] == "{mark}, 200.00"
+    _ = press(app, "lnights 2\r")
+    wait(10s)
+    updated = press(app, "p\r")
+    expect updated[4] == "{mark}, outside the limits"
+      and updated[23] == "Updated. Choices let go: 0"
+    expect press(app, "r")[3] == "{mark}, 400.00"
+    expect printed_after(app, "bp")[1..] == [k2_on_march_8] + flex_and_saver
+  })
+}

@@ -37,11 +37,11 @@ pub fn field_of(option: Choice) -> Field { position(option).0 }
 
 pub type Status =
   | choosing
-  | refused(Lapse)        // The agent tried to accept the trip on show, too late.
-  | updated(let_go: Int)  // The agent hasn't pressed a key since an update.
-  | mark_is_ruled_out     // The agent has just tried to go back to a trip outside the limits.
-  | sold_out              // An update found no round trip.
-  | accepted(Trip)        // This is the trip to print.
+  | refused(Lapse)  // The agent tried to accept the trip on show, too late.
+  | updated(let_go: Int, has_lost_mark: Bool)  // The agent hasn't pressed a key since an update.
+  | mark_is_ruled_out  // The agent has just tried to go back to a trip outside the limits.
+  | sold_out  // An update found no round trip.
+  | accepted(Trip)  // This is the trip to print.
 
 // The screen copies its state at each key, so whatever is large is Frozen.
 pub type Picker {
@@ -448,6 +448,15 @@ fn Picker.wish_in(self, later: Airline, earlier: Wish) -> Wish? {
   :choice(try @carried_to(later, option))
 }
 
+// Returns the cheapest trip that `later` sells on the same flights, whatever the limits are.
+fn Picker.trip_in(self, later: Airline, earlier: Trip) -> Trip? {
+  var wishes = List<Wish>()
+  for each in wish.pinning(earlier) { wishes.push(try @wish_in(later, each)) }
+
+  offers = search.offers_for(later.markets, wishes)
+  try offers.get(:origin(earlier.out.journey.from().id))
+}
+
 // Taken in order, each wish is kept if some trip meets it along with those kept before it.
 spec fn kept_of(wanted: [Wish], markets: [Market]) -> [Wish] {
   last = wanted.last() else return []
@@ -469,8 +478,8 @@ fn Picker.add_each(edit self, wanted: [Wish]) {
   }
 }
 
-// Starts afresh at `now`, with the wishes that can still be had and the same view of them. Returns
-// none if no round trip is left.
+// Starts afresh at `now`, with the wishes and the mark that can still be had, and the same view of
+// them. Returns none if no round trip is left.
 pub fn Picker.updated(self, now: Moment) -> Picker? {
   claim (result is not none) == any whole: Trip { sells(@airline.as_of(now).markets, whole) }
   claim if result is some(made) {
@@ -479,7 +488,7 @@ pub fn Picker.updated(self, now: Moment) -> Picker? {
         @wishes.filter_map(each => @wish_in(made.airline.value, each)),
         made.airline.markets,
       )
-      and made.status is :updated(let_go)
+      and made.status is :updated(let_go, _)
       and let_go == @wishes.size - made.wishes.size
       and made.past.is_empty()
   }
@@ -487,6 +496,7 @@ pub fn Picker.updated(self, now: Moment) -> Picker? {
   var fresh = try Picker.new(@airline.as_of(now))
   later = fresh.airline
   fresh.add_each(@wishes.filter_map(each => @wish_in(later.value, each)))
+  if @marked is some(whole) { fresh.marked = @trip_in(later.value, whole) }
 
   if @is_by_price() { fresh.switch_order() }
   fresh.open(@field())
@@ -495,12 +505,13 @@ pub fn Picker.updated(self, now: Moment) -> Picker? {
     fresh.move_to(row)
   }
 
-  fresh.status = :updated(@wishes.size - fresh.wishes.size)
+  has_lost_mark = @marked is not none and fresh.marked is none
+  fresh.status = :updated(@wishes.size - fresh.wishes.size, has_lost_mark)
   fresh
 }
 
 pub fn Picker.dismiss_news(edit self) {
-  if @status is :updated(_) | :mark_is_ruled_out { @status = :choosing }
+  if @status is :updated(_, _) | :mark_is_ruled_out { @status = :choosing }
 }
 
 pub fn Picker.sell_out(edit self) { @status = :sold_out }

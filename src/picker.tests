@@ -122,7 +122,7 @@ test "of two choices that no longer go together, an update keeps the earlier" {
 
   fresh = picker.updated(at("2027-03-02T12:00:00Z")) else panic("trips are left")
   whole = fresh.shown_trip()
-  expect fresh.status is :updated(1) and fresh.wishes.size == 2
+  expect fresh.status is :updated(1, false) and fresh.wishes.size == 2
   expect "{whole.out.journey.first.number} {whole.home.journey.first.number}"
     == if is_out_first { "K2 K4" } else { "K1 K3" }
 }
@@ -134,7 +134,7 @@ test "a chosen or highlighted flight stays the same flight when an earlier one l
   picker.move_to(1)
 
   var fresh = picker.updated(at("2027-03-02T18:00:00Z")) else panic("trips are left")
-  expect fresh.status is :updated(0) and fresh.field() == :home_flights
+  expect fresh.status is :updated(0, false) and fresh.field() == :home_flights
   expect itinerary.printed(fresh.shown_trip()) == itinerary.printed(picker.shown_trip())
   fresh.start_over()
   expect prices(fresh, :out_flights) == [610]
@@ -207,6 +207,24 @@ test "of a limit and a choice that no longer go together, an update keeps the ea
   if not is_limit_first { expect picker.set_limit(limit_of("nights 3")) }
 
   fresh = picker.updated(at("2027-03-02T18:00:00Z")) else panic("trips are left")
-  expect fresh.status is :updated(1) and fresh.wishes == picker.wishes[..1]
+  expect fresh.status is :updated(1, false) and fresh.wishes == picker.wishes[..1]
   expect fresh.shown_trip().stay().nights() == if is_limit_first { 3 } else { 2 }
+}
+
+test "an update lets the mark go if its flights are left but no fare covers them" {
+  var picker = Picker.new(
+    airline_of(
+      [
+        on_march(5, "K1,BOS,ORD,08:00,150"),
+        on_march(5, "K2,ORD,BOS,18:00,150"),
+        on_march(6, "K3,ORD,BOS,18:00,150"),
+      ],
+      ["Q,BOS,ORD,100;advance_days=4", "Y,BOS,ORD,300;min_nights=1", "Y,ORD,BOS,300"],
+    )
+  ) else panic("it has trips")
+  picker.mark()
+  expect picker.marked?.home.journey.first.number == "K2"
+
+  fresh = picker.updated(at("2027-03-02T12:00:00Z")) else panic("a trip is left")
+  expect fresh.marked is none and fresh.status is :updated(0, true)
 }

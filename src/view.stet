@@ -184,7 +184,10 @@ fn bottom_line(state: Picker) {
   match state.status {
     :refused(reason) =>
       ui.label("Not printed: {in_words(reason)}. Press Enter to update.", style: notice)
-    :updated(let_go) => ui.label("Updated. Choices let go: {let_go}", style: notice)
+    :updated(let_go, has_lost_mark) => {
+      loss = if has_lost_mark { ". The marked trip is no longer on sale." } else { "" }
+      ui.label("Updated. Choices let go: {let_go}{loss}", style: notice)
+    }
     :mark_is_ruled_out =>
       ui.label("Can't go back: the marked trip is outside the limits.", style: notice)
     :choosing | :sold_out | :accepted(_) => help_line(state)
