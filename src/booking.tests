@@ -109,6 +109,7 @@ type Agent {
   field: Size = 0,
   steps: List<Step> = [],
   past: List<List<Step>> = [],
+  marked: RoundTrip? = none,
   is_by_price: Bool = false,
   has_just_opened: Bool = true,
 }
@@ -137,10 +138,36 @@ fn Agent.type_limit(edit self, edit rng: random.Rng, all: [RoundTrip]) -> Text {
   "l{rule.typed()}\r"
 }
 
+fn Agent.limits(self) -> List<Step> { @steps.filter(step => step is :rule(_)) }
+
+fn Agent.is_mark_ruled_out(self) -> Bool {
+  @marked is some(whole) and trips_within([whole], @limits()).is_empty()
+}
+
+fn Agent.go_back(edit self) {
+  whole = @marked else return
+  (from, to) = (whole.out[0].from, whole.home[0].from)
+  var options: List<Text> = ["from {from.code} {from.city}", "to {to.code} {to.city}"]
+  for hop in whole.out { options.push("out flight {hop.in_words()}") }
+  for hop in whole.home { options.push("home flight {hop.in_words()}") }
+  if @is_mark_ruled_out() or options.sorted() == @chosen().sorted() { return }
+  @change_to(@limits() + options.map(option => Step.option(option)))
+}
+
+fn has_same_flights(one: RoundTrip, other: RoundTrip) -> Bool {
+  one.out == other.out and one.home == other.home
+}
+
 // Does something at random, and returns the keys for it.
-fn Agent.act(edit self, edit rng: random.Rng, highlighted: Text, all: [RoundTrip]) -> Text {
+fn Agent.act(
+  edit self,
+  edit rng: random.Rng,
+  highlighted: Text,
+  shown: RoundTrip,
+  all: [RoundTrip],
+) -> Text {
   @has_just_opened = false
-  match rng.below(16) {
+  match rng.below(20) {
     0..=2 => {
       (@field, @has_just_opened) = (rng.below(8), true)
       "{@field + 1}"
@@ -168,6 +195,15 @@ fn Agent.act(edit self, edit rng: random.Rng, highlighted: Text, all: [RoundTrip
       @has_just_opened = trips_within(all, @steps + [:option(highlighted)]).is_empty()
       keys
     }
+    13 | 14 => {
+      @marked = shown
+      "m"
+    }
+    15 | 16 => {
+      @go_back()
+      @has_just_opened = trips_within(all, @steps + [:option(highlighted)]).is_empty()
+      "b"
+    }
     else => "\x1b[H" + "\x1b[B".repeat(rng.below(12))
   }
 }
@@ -192,7 +228,13 @@ fn Agent.summary(self, field: Str, left: [Text]) -> Text {
   if options is [only] { "({short_name(field, only)})" } else { "{options.size} options" }
 }
 
-// The fields, any limits and a title are above the options.
+fn Agent.marked_line(self, whole: RoundTrip) -> Text {
+  (from, to) = (whole.out[0].from, whole.home[0].from)
+  total = if @is_mark_ruled_out() { "outside the limits" } else { money(whole.price) }
+  "Marked: {from.code} to {to.code}, {whole.out[0].date()}, {nights(whole.nights)}, {total}"
+}
+
+// The fields, any limits, any mark and a title are above the options.
 fn first_row(lines: [Text]) -> Size {
   1 + (lines.find_where(line => line.contains("Lowest round-trip")) else panic("there's a title"))
 }
@@ -233,13 +275,19 @@ fn Agent.check_screen(self, frame: tui.Frame, all: [RoundTrip]) -> (Text, List<R
   expect lines[..3].join(" ") == summaries.join(" ")
 
   limits = @steps.filter_map(step => if step is :rule(rule) { some(rule.in_words()) } else { none })
-  expect lines[3..first_row(lines) - 1].join(" ")
+  var limits_end = first_row(lines) - 1
+  if @marked is some(whole) {
+    limits_end -= 1
+    expect lines[limits_end] == @marked_line(whole)
+  }
+
+  expect lines[3..limits_end].join(" ")
     == if limits.is_empty() { "" } else { "Limits: {limits.join("; ")}" }
 
   shown = lines[
     first_row(lines) + lowest.count((each, _) => each.starts_with(fields[@field]))..lines.size - 1
   ]
-  is_final = left.all(each => each.out == left[0].out and each.home == left[0].home)
+  is_final = left.all(each => has_same_flights(each, left[0]))
   cheapest = left.filter(each => each.options.has(option) and each.price == lowest[option])
   alike = cheapest.filter(each => preview(each, @chosen(), is_final) == shown)
   if alike.is_empty() { panic("{shown} isn't a cheapest trip with {option}") }
@@ -260,16 +308,18 @@ fn press(edit session: ui.Session, edit state: App, keys: Str, world: World) -> 
   }
 }
 
-// Takes the steps again among these trips, and returns how many are let go.
-fn Agent.update(edit self, all: [RoundTrip]) -> Int {
+// Takes the steps again and finds the mark again among these trips. Returns the bottom line.
+fn Agent.update(edit self, all: [RoundTrip]) -> Text {
   var kept = List<Step>()
   for step in @steps {
     if not trips_within(all, kept + [step]).is_empty() { kept.push(step) }
   }
 
-  let_go = @steps.size - kept.size
+  news = "Updated. Choices let go: {@steps.size - kept.size}"
   (@steps, @past) = (kept, [])
-  let_go
+  earlier = @marked else return news
+  @marked = all.filter(each => has_same_flights(each, earlier)).min_by(each => each.price)
+  if @marked is none { "{news}. The marked trip is no longer on sale." } else { news }
 }
 
 fn bottom_line(frame: tui.Frame) -> Text {
@@ -291,10 +341,10 @@ fn check_call(seed: u64) {
   for pace in [rng.below(12), rng.below(12), 0] {
     var frame = press(edit session, edit state, "", world)
     var (highlighted, on_show) = agent.check_screen(frame, all)
-    for _ in 0..25 {
+    for _ in 0..31 {
       // Time passes, and changes nothing on the screen.
       world = world.after(30 * rng.below(pace + 1))
-      (keys, was_on) = (agent.act(edit rng, highlighted, all), highlighted)
+      (keys, was_on) = (agent.act(edit rng, highlighted, on_show[0], all), highlighted)
       frame = press(edit session, edit state, keys.trim_suffix("\x1b"), world)
       if keys.ends_with("\x1b") {
         expect bottom_line(frame) == "No trip fits that limit."
@@ -302,11 +352,20 @@ fn check_call(seed: u64) {
       }
 
       (highlighted, on_show) = agent.check_screen(frame, all)
-      if keys.starts_with("l") and not agent.has_just_opened { expect highlighted == was_on }
-      expect bottom_line(frame).ends_with("q quit")
+      if keys[0] is 'l' | 'm' | 'b' and not agent.has_just_opened { expect highlighted == was_on }
+      if keys == "b" and agent.is_mark_ruled_out() {
+        expect bottom_line(frame) == "Can't go back: the marked trip is outside the limits."
+        expect state.picker.status is :mark_is_ruled_out
+        continue
+      }
+
+      expect state.picker.status is :choosing and bottom_line(frame).ends_with("q quit")
+      if keys == "b" and agent.marked is some(whole) {
+        expect trips_within(all, agent.steps).all(each => has_same_flights(each, whole))
+        expect on_show[0].price == whole.price
+      }
     }
 
-    expect state.picker.status is :choosing
     refusal = bottom_line(press(edit session, edit state, "p", world))
     if state.picker.status is :accepted(whole) {
       page = plain_lines(itinerary.printed(whole))
@@ -324,8 +383,8 @@ fn check_call(seed: u64) {
       and (state.picker.status is :sold_out) == all.is_empty()
     if all.is_empty() { return }
 
-    let_go = agent.update(all)
-    expect bottom_line(frame) == "Updated. Choices let go: {let_go}"
+    news = agent.update(all)
+    expect bottom_line(frame) == news
     is_still_there = not trips_within(all, agent.steps + [:option(highlighted)]).is_empty()
     agent.has_just_opened = not is_still_there
     if is_still_there { expect agent.check_screen(frame, all).0 == highlighted }

@@ -106,6 +106,8 @@ fn place_and_time(place: Place, instant: Int) -> Text {
   "{place.code} {date(local_day(place, instant))} {clock(local_minutes(place, instant))}"
 }
 
+pub fn Hop.date(self) -> Text { date(local_day(@from, @leaves)) }
+
 pub fn Hop.in_words(self) -> Text {
   later = local_day(@to, @lands) - local_day(@from, @leaves)
   mark = [" -1", "", " +1", " +2"][later + 1]
