@@ -2,9 +2,10 @@
 """Books a trip on a mid-sized airline, with a year of flights on sale, through the built program.
 
 The airline has 60 airports, 3 hubs, about 400 flights a day and 3 fares between any two airports.
-The script first sets a limit on nights, tries to print a flight that has left, and updates, typing
-keys that have to be dropped. Then it takes the last flight home first, and checks that the price
-that it saw is printed, for a stay within the limit.
+The script first sets a limit on nights, marks a trip, tries to print a flight that has left, and
+updates, typing keys that have to be dropped. It goes back to the mark, and undoes that. Then it takes
+the last flight home first, and checks that the price that it saw is printed, for a stay within the
+limit.
 """
 import fcntl, os, pty, random, re, select, struct, subprocess, termios, time
 
@@ -64,6 +65,12 @@ def press(terminal, keys, expected, bottom_line="q quit"):
         drawn += os.read(terminal, 1 << 16)
 
 
+def flights_on_show(screen):
+    flights = re.findall(r"K\d+ \w+ \w+ \d+ \w+ \d+", screen.rpartition("Out: ")[2])
+    assert len(flights) >= 2, screen
+    return flights
+
+
 write_airline()
 terminal, other_end = pty.openpty()
 fcntl.ioctl(other_end, termios.TIOCSWINSZ, struct.pack("HHHH", 24, 80, 0, 0))
@@ -76,12 +83,15 @@ try:
     press(terminal, "6\r", "Day home.*Enter let go")
     press(terminal, "u", "Day home.*Enter choose")
     press(terminal, "lnights 5-8\r", "Limits: nights 5-8")
+    marked = flights_on_show(press(terminal, "6\x1b[Fm", "Marked: .* 2028, "))
     press(terminal, "5\x1b[H\r", "Flights: SOON.*Enter let go")
     time.sleep(1)
     press(terminal, "p", "Flights out", "Not printed: SOON has left. Press Enter to update.")
     press(terminal, "\rp", "", "Updating…")
     time.sleep(1)  # The program is busy now, and these keys wait in the terminal.
     press(terminal, "p3" * 500, "Flights out", "Updated. Choices let go: 1")
+    assert flights_on_show(press(terminal, "b", "Final itinerary")) == marked
+    press(terminal, "u", "Cheapest trip")
     screen = press(terminal, "8\x1b[F", "Flights home.* 2028 ")
     price = re.findall(r"total ([\d,.]+)", screen)[-1]
     press(terminal, "\r", "Enter let go")
