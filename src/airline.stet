@@ -23,16 +23,23 @@ pub spec fn sells(markets: [Market], whole: Trip) -> Bool {
 }
 
 // An AirportId or a FlightId is a position in one of these lists.
-pub data Airline {
-  airports: List<Frozen<Airport>>,
-  flights: List<Frozen<Flight>>,
-  markets: List<Market>,
+pub type Airline {
+  pub readonly airports: List<Frozen<Airport>>,
+  pub readonly flights: List<Frozen<Flight>>,
+  pub readonly markets: List<Market>,
 
   // These are kept for working out what's on sale at another time.
-  services: List<Service>,
-  fares: List<Frozen<Fare>>,
-  sale: Sale,
+  pub readonly services: List<Service>,
+  pub readonly fares: List<Frozen<Fare>>,
+  pub readonly sale: Sale,
 }
+  // In the trips on sale, an id stands for just one flight.
+  claim every at in 0..@flights.size { Int(@flights[at].id) == at }
+  claim every whole: Trip {
+    if sells(@markets, whole) {
+      whole.out.journey.is_made_of(@flights) and whole.home.journey.is_made_of(@flights)
+    }
+  }
 
 spec fn is_made_of(half: Half, flights: [Frozen<Flight>], fares: [Frozen<Fare>]) -> Bool {
   half.journey.is_made_of(flights) and is_among(half.fare, fares)

@@ -1,5 +1,6 @@
 // What an agent can choose. Each choice is a fact about one of a trip's two journeys, so they can
 // be made in any order.
+import ./airline { Airline, sells }
 import ./airport { AirportId }
 import ./calendar { Day }
 import ./flight { Flight, FlightId }
@@ -74,14 +75,55 @@ pub fn describing(way: Way, route: Journey) -> List<Choice> {
   found
 }
 
+pub spec fn Choice.pins(self, whole: Trip) -> Bool {
+  self is :origin(_) | :destination(_) | :flight(_, _) and @is_in(whole)
+}
+
 // The choices that leave just this trip's flights: its From, its To, its flights out and then its
 // flights home.
 pub fn pinning(whole: Trip) -> List<Choice> {
+  claim every option: Choice { result.has(option) == option.pins(whole) }
+
   out = whole.out.journey
   ends: List<Choice> = [:origin(out.from().id), :destination(out.to().id)]
   ends + flights_of(:out, out) + flights_of(:home, whole.home.journey)
 }
 
 fn flights_of(way: Way, route: Journey) -> List<Choice> {
+  claim every option: Choice {
+    result.has(option)
+      == (option is :flight(_, _) and option.way() == way and option.describes(route))
+  }
+
   route.flights().map(leg => Choice.flight(way, leg.id))
+}
+
+// Those choices leave no trip with other flights.
+pub proof fn pins_down(carrier: Airline, whole: Trip, rival: Trip) {
+  require sells(carrier.markets, whole) and sells(carrier.markets, rival)
+  require every option: Choice {
+    if option.pins(whole) { option.is_in(rival) }
+  }
+
+  claim rival.has_flights_of(whole)
+
+  prove Choice.origin(whole.out.journey.from().id).is_in(rival)
+  prove Choice.destination(whole.out.journey.to().id).is_in(rival)
+
+  pins_journey(carrier, :out, whole.out.journey, rival.out.journey)
+  pins_journey(carrier, :home, whole.home.journey, rival.home.journey)
+}
+
+proof fn pins_journey(carrier: Airline, way: Way, route: Journey, rival: Journey) {
+  require route.is_made_of(carrier.flights) and rival.is_made_of(carrier.flights)
+  require route.from().id == rival.from().id and route.to().id == rival.to().id
+  require every id: FlightId {
+    if Choice.flight(way, id).describes(route) { Choice.flight(way, id).describes(rival) }
+  }
+
+  claim identical(rival, route)
+
+  prove Choice.flight(way, route.first.id).describes(rival)
+  prove if route.second is some(leg) { Choice.flight(way, leg.id).describes(rival) }
+  prove if route.third is some(leg) { Choice.flight(way, leg.id).describes(rival) }
 }

@@ -12,7 +12,7 @@ pub data Service {
   departs: time.TimeOfDay,
   duration: Duration,
   season: Season,
-} where duration > 0s
+} where duration > 0s and from.id != to.id
 
 // An instant, with the date and time that an airport's clocks show then.
 pub data Stamp { at: Moment, day: Day, clock: time.TimeOfDay }
@@ -36,6 +36,9 @@ pub type Flight {
 
   // So if a trip's first flight hasn't left, none of its flights has.
   claim @departure.at <= @arrival.at
+
+  // So a journey's ends and its flights leave no room for another flight.
+  claim @from.id != @to.id
 
 spec fn is_local(when: Stamp, place: Airport) -> Bool {
   local = place.zone.to_local(when.at)

@@ -76,6 +76,34 @@ pub spec fn Journey.is_made_of(self, flights: [Frozen<Flight>]) -> Bool {
     and (@third is not some(third) or is_among(third, flights))
 }
 
+// Compares flights as `Flight.is_same_as` does, so they can be from different sales.
+pub spec fn Journey.is_same_as(self, other: Journey) -> Bool {
+  @first.is_same_as(other.first.value)
+    and is_same_leg(@second, other.second)
+    and is_same_leg(@third, other.third)
+}
+
+spec fn is_same_leg(one: Frozen<Flight>?, other: Frozen<Flight>?) -> Bool {
+  if one is some(leg) { other is some(twin) and leg.is_same_as(twin.value) } else { other is none }
+}
+
+pub spec fn Journey.takes(self, leg: Flight) -> Bool {
+  @first.is_same_as(leg) or @second?.is_same_as(leg) == true or @third?.is_same_as(leg) == true
+}
+
+pub spec fn Journey.takes_all_of(self, other: Journey) -> Bool {
+  @takes(other.first.value)
+    and (other.second is not some(second) or @takes(second.value))
+    and (other.third is not some(third) or @takes(third.value))
+}
+
+// No airport comes twice, so a journey's ends and flights leave no room for another flight.
+pub proof fn has_no_room(one: Journey, other: Journey) {
+  require one.from().id == other.from().id and one.to().id == other.to().id
+  require one.takes_all_of(other)
+  claim one.is_same_as(other)
+}
+
 // Each airport's flights.
 pub type Departures { by_airport: Map<AirportId, List<Frozen<Flight>>> }
   claim every _, board in @by_airport { flight.is_by_departure(board) }

@@ -4,6 +4,7 @@ import ./airline { Airline, Market, sells }
 import ./choice { Choice }
 import ./fare { Money }
 import ./limit { Limit, Prefix }
+import ./quote
 import ./search { Offers }
 import ./trip { Lapse, Trip, Way }
 import ./wish { Wish }
@@ -66,6 +67,9 @@ pub type Picker {
   // Neither a change nor an undo ever leads to a dead end.
   claim has_trip(@wishes, @airline.markets)
   claim every earlier in @past { has_trip(earlier, @airline.markets) }
+
+  // The marked trip can really be had at its price, and its flights can't be had for less.
+  claim if @marked is some(whole) { quote.is_lowest_fare(whole, @airline.markets) }
 
   // The menu is never out of date.
   claim is_arranged(@menu.lists.value, @offers.value)
@@ -149,6 +153,7 @@ pub fn Picker.new(take airline: Airline) -> Picker? {
     identical(made.airline.value, old airline)
       and made.wishes.is_empty()
       and made.past.is_empty()
+      and made.marked is none
       and made.status is :choosing
   }
 
@@ -196,6 +201,10 @@ pub fn Picker.limits(self) -> List<Limit> {
 }
 
 pub fn Picker.is_within_limits(self, whole: Trip) -> Bool {
+  claim result == every each in @wishes {
+    if each is :limit(rule) { rule.allows(whole) }
+  }
+
   @limits().all(rule => rule.allows(whole))
 }
 
@@ -273,6 +282,7 @@ pub fn Picker.switch_order(edit self) {
 fn Picker.narrow_to(edit self, take wishes: List<Wish>) {
   proved require has_trip(wishes, @airline.markets)
   claim identical(@wishes, old wishes) and identical(@airline, old @airline) and @past == old @past
+  claim identical(@marked, old @marked)
 
   offers = if wishes.is_empty() {
     @all_offers
@@ -287,6 +297,7 @@ fn Picker.narrow_to(edit self, take wishes: List<Wish>) {
 // Returns false, and changes nothing, if no trip meets these wishes.
 fn Picker.try_narrowing_to(edit self, take wishes: List<Wish>) -> Bool {
   claim result == has_trip(old wishes, @airline.markets)
+  claim identical(@marked, old @marked)
   claim if result {
     identical(@wishes, old wishes) and @past == old @past
   } else {
@@ -316,6 +327,7 @@ pub fn Picker.toggle(edit self) {
   }
 
   claim @past == old @past + [old @wishes]
+  claim identical(@marked, old @marked)
 
   // Choosing an option leaves its price as it was quoted.
   claim if @is_chosen(old @highlighted()) {
@@ -342,6 +354,7 @@ spec fn with_limit(wishes: [Wish], rule: Limit) -> [Wish] {
 
 // Returns false if no trip would be left.
 pub fn Picker.set_limit(edit self, rule: Limit) -> Bool {
+  claim identical(@marked, old @marked)
   claim result == has_trip(with_limit(old @wishes, rule), @airline.markets)
   claim if result and not (old @wishes).has(:limit(rule)) {
     @wishes == with_limit(old @wishes, rule) and @past == old @past + [old @wishes]
@@ -359,6 +372,7 @@ pub fn Picker.set_limit(edit self, rule: Limit) -> Bool {
 }
 
 pub fn Picker.let_go_of_limits(edit self, prefix: Prefix) {
+  claim identical(@marked, old @marked)
   claim @wishes
     == (old @wishes).filter(each => not (each is :limit(rule) and rule.begins_with(prefix)))
   claim @past == if @wishes == old @wishes { old @past } else { old @past + [old @wishes] }
@@ -370,6 +384,7 @@ pub fn Picker.let_go_of_limits(edit self, prefix: Prefix) {
 }
 
 pub fn Picker.start_over(edit self) {
+  claim identical(@marked, old @marked)
   claim @wishes.is_empty()
   claim @past == if (old @wishes).is_empty() { old @past } else { old @past + [old @wishes] }
 
@@ -379,6 +394,7 @@ pub fn Picker.start_over(edit self) {
 }
 
 pub fn Picker.undo(edit self) {
+  claim identical(@marked, old @marked)
   claim if (old @past).is_empty() {
     identical(self, old self)
   } else {
@@ -388,14 +404,53 @@ pub fn Picker.undo(edit self) {
   if @past.pop() is some(earlier) { @narrow_to(earlier) }
 }
 
-pub fn Picker.mark(edit self) { @marked = @shown_trip() }
+pub fn Picker.mark(edit self) {
+  claim @marked is some(whole) and identical(whole, old @shown_trip())
+
+  // No choice, option or price changes, and there's nothing new to undo.
+  claim identical(self, Picker { ..old self, marked: @marked })
+
+  @marked = @shown_trip()
+}
+
+spec fn has_just_choices_of(wishes: [Wish], whole: Trip) -> Bool {
+  every option: Choice { wishes.has(:choice(option)) == option.pins(whole) }
+}
 
 // Replaces the choices with those of the marked trip. The limits stay, so it has to be within them.
 pub fn Picker.go_back(edit self) {
+  claim identical(@marked, old @marked)
+  claim match @marked {
+    none => identical(self, old self)
+    some(whole) => if not (old self).is_within_limits(whole) {
+      identical(self, Picker { ..old self, status: :mark_is_ruled_out })
+    } else if has_just_choices_of(old @wishes, whole) {
+      identical(self, old self)
+    } else {
+      @wishes == (old @wishes).filter(each => each is :limit(_)) + wish.pinning(whole)
+        and @past == old @past + [old @wishes]
+    }
+  }
+
+  // The caller gets the very flights that they were quoted, and no others.
+  claim if @marked is some(whole) and (old self).is_within_limits(whole) {
+    @is_left(whole) and every rival: Trip {
+      if @is_left(rival) { rival.has_flights_of(whole) }
+    }
+  }
+
   whole = @marked else return
   if not @is_within_limits(whole) {
     @status = :mark_is_ruled_out
     return
+  }
+
+  prove every rival: Trip {
+    if sells(@airline.markets, rival) and wish.all_met(wish.pinning(whole), rival) {
+      rival.has_flights_of(whole)
+    }
+  } by {
+    choice.pins_down(@airline.value, whole, rival)
   }
 
   wanted = @wishes.filter(each => each is :limit(_)) + wish.pinning(whole)
@@ -448,15 +503,6 @@ fn Picker.wish_in(self, later: Airline, earlier: Wish) -> Wish? {
   :choice(try @carried_to(later, option))
 }
 
-// Returns the cheapest trip that `later` sells on the same flights, whatever the limits are.
-fn Picker.trip_in(self, later: Airline, earlier: Trip) -> Trip? {
-  var wishes = List<Wish>()
-  for each in wish.pinning(earlier) { wishes.push(try @wish_in(later, each)) }
-
-  offers = search.offers_for(later.markets, wishes)
-  try offers.get(:origin(earlier.out.journey.from().id))
-}
-
 // Taken in order, each wish is kept if some trip meets it along with those kept before it.
 spec fn kept_of(wanted: [Wish], markets: [Market]) -> [Wish] {
   last = wanted.last() else return []
@@ -467,6 +513,7 @@ spec fn kept_of(wanted: [Wish], markets: [Market]) -> [Wish] {
 fn Picker.add_each(edit self, wanted: [Wish]) {
   proved require @wishes.is_empty()
   claim @wishes == kept_of(wanted, @airline.markets) and @past == old @past
+  claim identical(@marked, old @marked)
 
   for at, next in wanted {
     invariant identical(@airline, old @airline) and @past == old @past
@@ -493,10 +540,17 @@ pub fn Picker.updated(self, now: Moment) -> Picker? {
       and made.past.is_empty()
   }
 
+  // The mark never moves to other flights.
+  claim if result?.marked is some(found) {
+    @marked is some(earlier)
+      and found.out.journey.is_same_as(earlier.out.journey)
+      and found.home.journey.is_same_as(earlier.home.journey)
+  }
+
   var fresh = try Picker.new(@airline.as_of(now))
   later = fresh.airline
   fresh.add_each(@wishes.filter_map(each => @wish_in(later.value, each)))
-  if @marked is some(whole) { fresh.marked = @trip_in(later.value, whole) }
+  if @marked is some(whole) { fresh.marked = quote.renewed(whole, later.value) }
 
   if @is_by_price() { fresh.switch_order() }
   fresh.open(@field())

@@ -103,6 +103,10 @@ pub fn Trip.price(self) -> Money {
 pub fn Trip.stay(self) -> Stay { stay_between(@out.journey, @home.journey) }
 pub fn Trip.travel_time(self) -> Duration { @out.journey.duration() + @home.journey.duration() }
 
+pub spec fn Trip.has_flights_of(self, other: Trip) -> Bool {
+  identical(@out.journey, other.out.journey) and identical(@home.journey, other.home.journey)
+}
+
 // No flight has left, and each fare is booked far enough ahead by the date where its journey
 // starts.
 pub spec fn Trip.can_be_booked(self, now: Moment) -> Bool {

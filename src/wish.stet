@@ -19,6 +19,10 @@ pub spec fn all_met(wishes: [Wish], whole: Trip) -> Bool {
 }
 
 pub fn pinning(whole: Trip) -> List<Wish> {
+  claim every each: Wish {
+    result.has(each) == (each is :choice(option) and option.pins(whole))
+  }
+
   choice.pinning(whole).map(option => Wish.choice(option))
 }
 
