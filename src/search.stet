@@ -411,6 +411,7 @@ pub fn offers_for(markets: [Market], wishes: [Wish]) -> Offers {
 
   var offers = Offers()
   for at, market in markets {
+    // The markets that are done stay covered, since a later one never raises a price.
     invariant hides_nothing(offers, markets[..at], wishes)
 
     spec before = offers
