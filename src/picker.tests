@@ -228,3 +228,30 @@ test "an update lets the mark go if its flights are left but no fare covers them
   fresh = picker.updated(at("2027-03-02T12:00:00Z")) else panic("a trip is left")
   expect fresh.marked is none and fresh.status is :updated(0, true)
 }
+
+test "going back chooses From, To, the flights out and the flights home, after the limits" {
+  var picker = Picker.new(
+    airline_of(
+      [
+        on_march(5, "K1,BOS,ORD,06:00,150"),
+        on_march(5, "K2,ORD,SFO,09:00,270"),
+        on_march(9, "K3,SFO,DEN,06:00,150"),
+        on_march(9, "K4,DEN,BOS,11:00,230"),
+      ],
+      ["Y,BOS,SFO,300", "Y,SFO,BOS,300"],
+    )
+  ) else panic("it has a trip")
+  picker.mark()
+  choose(edit picker, :home_flights, 1)
+  expect picker.set_limit(limit_of("nights 4"))
+  picker.go_back()
+
+  carrier = picker.airline
+  expect picker.wishes.map(each => match each {
+    :limit(_) => "limit"
+    :choice(:origin(place)) => "from {carrier.airport(place).code}"
+    :choice(:destination(place)) => "to {carrier.airport(place).code}"
+    :choice(:flight(way, id)) => "{way.name} {carrier.flight(id).number}"
+    :choice(_) => "other"
+  }) == ["limit", "from BOS", "to SFO", "out K1", "out K2", "home K3", "home K4"]
+}
