@@ -34,6 +34,8 @@ Home: Auckland to Boston, 2 stops, 22h45                          VALUE 1,033.50
 | Up, Down, Page Up, Page Down, Home, End | Moves through the options. The lowest prices are green |
 | Enter | Chooses the option, or lets it go if it's already chosen |
 | l | Opens a line for typing one of the caller's limits |
+| m | Marks the trip at the bottom of the screen, in place of any earlier mark |
+| b | Goes back to the marked trip |
 | s | Sorts by price, or back to the usual order |
 | u, r | Undoes the last change, or starts over with no choice and no limit |
 | p | Quits, and prints the trip at the bottom of the screen with its fares, if it can still be booked |
@@ -74,6 +76,21 @@ all of them. A new `nights` replaces the old one. Another limit replaces one wit
 words, if both have a date or neither does. A line that isn't a limit, or that no trip would fit, changes
 nothing and stays for correcting. u undoes a line in one step.
 
+## Going back to a trip
+m marks the trip that p would print, whether or not it's been chosen. A line above the options names it:
+
+    Marked: BOS to SFO, Thu 04 Mar 2027, 3 nights, 200.00
+
+Choosing, letting go, limits, u and r leave the mark alone, and marking isn't a change to undo.
+
+b replaces the choices with that trip's From, To, flights out and flights home, so p then prints it. The
+limits, the open field and the sort order stay, and one u brings back the earlier choices. With no mark, or
+with just those choices already made, b changes nothing.
+
+While a limit rules the marked trip out, its line says `outside the limits` in place of the total, and b
+only says why it can't go back. An update keeps the mark on the same flights, at their new price. If they
+can't be sold any more, it lets the mark go and says so.
+
 ## The airline's files
 The folder has three CSV files in UTF-8, each with exactly these columns, in any order. A mistake is
 reported with its file and line. A blank cell in a column marked * sets no condition.
@@ -105,8 +122,8 @@ Long connections are slow, since every journey is listed. With 400 flights a day
 minutes and gigabytes. The way round that is a smaller `--days`, which cuts both in proportion.
 
 ## What's proved
-These hold for any timetable and fares that have been read, after any choices, limits, undos,
-restarts and updates.
+These hold for any timetable and fares that have been read, after any choices, limits, marks,
+undos, restarts and updates.
 
 - The flights on sale are exactly the timetable's that hadn't left at the start or the last update,
   from yesterday's date to `--days` ahead. Each end of one has the date and time that its own airport's
@@ -126,6 +143,14 @@ restarts and updates.
 - Choosing or letting go changes just the highlighted option, undoing brings back the choices and
   limits from before the last change, and starting over leaves none. Opening, moving and sorting choose
   nothing. `any` lets go of just the limits that it names, in one change.
+- Marking records the trip on show, and changes nothing else. Choosing, limits, undoing, starting over and
+  going back leave the mark alone. The marked trip is on sale, at the lowest price for its flights.
+- Going back to a trip that's within the limits leaves that trip, and none with other flights. It keeps the
+  limits, chooses just that trip's From, To and flights, and is one change to undo. With no mark, with one
+  that's outside the limits, or with just those choices already made, it changes no choice and leaves nothing
+  new to undo.
+- A mark that an update keeps is on the same flights. That it's kept whenever they can still be sold is
+  only tested.
 - The trip that's accepted for printing is the highlighted option's. It's accepted exactly if, at the
   time that's given for p, none of its flights has left and both fares meet their `advance_days`.
 - An update sells what a fresh start would, from the same files. Taking the choices and limits in order,
@@ -143,15 +168,16 @@ They don't say that the program can't panic. That the cursor is on an option, an
 are in range, is checked as it runs.
 
 ## What's only tested
-src/model.tests lists every round trip of small generated airlines, and shares no code with the
-program. Those have clock changes, the date line, long flights, lines that run on several dates and
-every kind of fare condition. src/booking.tests presses random keys and types random limits on them as
-time passes, and compares each screen, refusal, update and printout with that list. Between them, that
-and fixed examples cover:
+src/model.tests lists every round trip of small generated airlines, and shares no code with the program.
+Those have clock changes, the date line, long flights, lines that run on several dates and every kind of
+fare condition. src/booking.tests presses random keys, m and b among them, and types random limits on
+them as time passes, and compares each screen, refusal, update and printout with that list. Between
+them, that and fixed examples cover:
 
 - Reading the files and the command line, refusing mistakes, and passing on what was read.
 - The seven things that the proofs take as given, and that no flight is listed twice.
 - Reading a typed limit and finding its year, the list of limits on screen, and that all of them fit.
+- The `Marked:` line, that it has no price while a limit rules the trip out, and the order of b's choices.
 - That keys typed during an update are dropped.
 - Which key does what, the words and prices on the screen, which prices are green, and
   the printed itinerary.
@@ -160,9 +186,10 @@ and fixed examples cover:
   nothing is left.
 - Where a field opens, and sorting by price. The usual order, and which trip is shown among several at
   one price, have examples. src/search.tests also checks ties on one pair of fares against a plain search.
-- Speed. With 60 airports and 400 flights a day for a year, it starts in about 7 seconds and 200 MB.
-  A first choice of a day takes about a second, and choices after a flight about a fifth of one. A limit
+- Speed. With 60 airports and 400 flights a day for a year, it starts in about 7 seconds and 200 MB. A
+  first choice of a day takes about a second, and choices after a flight about a fifth of one. A limit
   that rules out little takes about as long as the start, and `home lands by` a date seven weeks off
   takes under 2 seconds. An update takes as long as the start, plus the time of the choices and limits
-  that it keeps, and twice the memory. That's all with a `max_connection` of 4 hours. test/busy.py checks
-  that no fare condition makes the start much slower, and that a limit isn't much slower than the start.
+  that it keeps, and twice the memory. b takes about a fifth of a second, and a mark adds as much to an
+  update. That's all with a `max_connection` of 4 hours. test/busy.py checks that no fare condition
+  makes the start much slower, and that a limit isn't much slower than the start.
