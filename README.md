@@ -122,47 +122,66 @@ Long connections are slow, since every journey is listed. With 400 flights a day
 minutes and gigabytes. The way round that is a smaller `--days`, which cuts both in proportion.
 
 ## What's proved
-These hold for any timetable and fares that have been read, after any choices, limits, marks,
-undos, restarts and updates.
+These hold for any timetable and fares that have been read. "On sale" means as of the start or the last
+update.
 
-- The flights on sale are exactly the timetable's that hadn't left at the start or the last update,
-  from yesterday's date to `--days` ahead. Each end of one has the date and time that its own airport's
-  time zone gives for that instant.
-- Every connection is within its airport's times, and none leads back to an airport of the same
-  journey. The flight home leaves at least the minimum connection time after landing.
-- Every trip meets all the conditions of both its fares, if it's booked at the time of the start or the
-  last update. Its price is their sum.
-- The trips on sale are exactly those that the flights and fares make up under these rules, with up
-  to two stops each way.
-- The fields list exactly the options of the trips on sale that have everything that's been chosen
-  and are within every limit that's set. So no option is a dead end, and no trip is hidden.
-- There's always such a trip. A limit is refused exactly if there would be none, once any limit that it
-  replaces is gone. Otherwise it goes last. One that's refused, or already set, changes nothing.
-- Each option comes with the cheapest such trip that has it, and choosing the option doesn't change
-  that price. The lowest price is that of the cheapest trip that's left.
-- Choosing or letting go changes just the highlighted option, undoing brings back the choices and
-  limits from before the last change, and starting over leaves none. Opening, moving and sorting choose
-  nothing. `any` lets go of just the limits that it names, in one change.
-- Marking records the trip on show, and changes nothing else. Choosing, limits, undoing, starting over and
-  going back leave the mark alone. The marked trip is on sale, at the lowest price for its flights.
-- Going back to a trip that's within the limits leaves that trip, and none with other flights. It keeps the
-  limits, chooses just that trip's From, To and flights, and is one change to undo. With no mark, with one
-  that's outside the limits, or with just those choices already made, it changes no choice and leaves nothing
-  new to undo.
-- A mark that an update keeps is on the same flights. That it's kept whenever they can still be sold is
+**What's on sale**
+- The flights on sale are exactly the timetable's that hadn't left, from yesterday's date to `--days` ahead.
+- Each departure and landing has the date and time of its own airport's time zone.
+- Every connection is within its airport's times, and no journey comes back to an airport. The flight home
+  leaves at least the minimum connection time after landing.
+- Every trip meets all the conditions of both its fares, and its price is their sum.
+- At the start, every trip that the flights and fares make up under these rules is on sale, with up to two
+  stops each way, and no other trip is.
+- The check for whether two lines of the timetable share a date is never wrong.
+
+**Options and prices.** A trip is *left* if it's on sale, has everything that's been chosen, and is within
+every limit.
+- Some trip is always left.
+- The fields list exactly the options of the trips that are left. So no option is a dead end, and no trip
+  is hidden.
+- Each option comes with the cheapest trip left that has it, and choosing the option doesn't change that
+  price. The lowest price is that of the cheapest trip left.
+
+**Choices and limits**
+- Choosing or letting go changes just the highlighted option. Opening, moving and sorting choose nothing.
+- A new limit goes last, and any limit that it replaces is removed. It's refused exactly when that would
+  leave no trip. A limit that's refused, or already set, changes nothing.
+- `any` lets go of just the limits that it names, in one change.
+- Undoing brings back the choices and limits from before the last change. Starting over leaves none.
+
+**The mark**
+- Marking records the trip on show, and changes nothing else.
+- Choosing, limits, undoing, starting over and going back leave the mark alone.
+- The marked trip is on sale, at the lowest price for its flights.
+- Going back chooses the marked trip's From, To and flights, so no trip with other flights is left. It keeps
+  the limits, and is one change to undo.
+- Going back changes no choice, and adds nothing to undo, if there's no mark, if the mark is outside the
+  limits, or if just those choices are already made.
+
+**Printing and updating**
+- The trip that's accepted for printing is the highlighted option's. It's accepted exactly when none of its
+  flights has left and both fares still meet their `advance_days`.
+- An update has the same flights and fares as a fresh start would. That it sells every trip that they make
+  up is only tested.
+- An update takes the choices and limits in order, and keeps each exactly when some trip has it along with
+  those kept before it. It counts the rest, and leaves nothing to undo.
+- An update never moves the mark to other flights. That it keeps the mark whenever they can still be sold is
   only tested.
-- The trip that's accepted for printing is the highlighted option's. It's accepted exactly if, at the
-  time that's given for p, none of its flights has left and both fares meet their `advance_days`.
-- An update sells what a fresh start would, from the same files. Taking the choices and limits in order,
-  it keeps each just if some trip has it along with those kept before it. It counts the rest, and leaves
-  nothing to undo.
-- The test for whether two lines of the timetable share a date is exact.
 
-The proofs start after the files and a typed limit are read, and stop before anything is put into words.
-They take seven things from the code as given: the dates that a timetable line's weekdays stand for (and
-any date's weekday), the instant that a local departure time stands for, which field an option belongs
-in, which option is highlighted, which flight after an update is the same as one before it, which limits
-a new one replaces, and which ones `any` names. They also trust the time zone library and its data.
+**Where the proofs stop.** They're about the actions above, and not about the keyboard or the screen. That a
+key does its own action and nothing else is only tested, and so are reading the files, the clock and a typed
+limit, and putting anything into words.
+
+The proofs trust the time zone library and its data. They also assume that the code gets these seven things
+right:
+- each date's weekday, and so the dates that a line of the timetable runs on
+- the instant that a local departure time stands for
+- which field an option belongs in
+- which option is highlighted
+- which flight after an update is the same as one before it
+- which limits a new one replaces
+- which limits `any` names
 
 They don't say that the program can't panic. That the cursor is on an option, and that indexes and sums
 are in range, is checked as it runs.
@@ -175,7 +194,7 @@ them as time passes, and compares each screen, refusal, update and printout with
 them, that and fixed examples cover:
 
 - Reading the files and the command line, refusing mistakes, and passing on what was read.
-- The seven things that the proofs take as given, and that no flight is listed twice.
+- The seven things that the proofs assume, and that no flight is listed twice.
 - Reading a typed limit and finding its year, the list of limits on screen, and that all of them fit.
 - The `Marked:` line, that it has no price while a limit rules the trip out, and the order of b's choices.
 - That keys typed during an update are dropped.
@@ -187,9 +206,10 @@ them, that and fixed examples cover:
 - Where a field opens, and sorting by price. The usual order, and which trip is shown among several at
   one price, have examples. src/search.tests also checks ties on one pair of fares against a plain search.
 - Speed. With 60 airports and 400 flights a day for a year, it starts in about 7 seconds and 200 MB. A
-  first choice of a day takes about a second, and choices after a flight about a fifth of one. A limit
-  that rules out little takes about as long as the start, and `home lands by` a date seven weeks off
-  takes under 2 seconds. An update takes as long as the start, plus the time of the choices and limits
-  that it keeps, and twice the memory. b takes about a fifth of a second, and a mark adds as much to an
-  update. That's all with a `max_connection` of 4 hours. test/busy.py checks that no fare condition
-  makes the start much slower, and that a limit isn't much slower than the start.
+  first choice takes about a second for a Day home, 3 for a Day out and 5 for a Via, and choices after a
+  flight take about a fifth of a second. A limit that rules out little takes about as long as the start,
+  and `home lands by` a date seven weeks off takes under 2 seconds. An update takes as long as the
+  start, plus the time of the choices and limits that it keeps, and twice the memory. b takes about a
+  fifth of a second, and a mark adds as much to an update. That's all with a `max_connection` of 4
+  hours. test/busy.py checks that no fare condition makes the start much slower, and that a limit isn't
+  much slower than the start.
