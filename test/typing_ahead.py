@@ -1,0 +1,94 @@
+#!/usr/bin/env python3
+"""Checks that keys typed during the start do what they'd do after it, on a real terminal.
+
+airports.csv is a named pipe, so the start lasts until the script has typed its keys.
+"""
+import contextlib, fcntl, os, pty, random, select, shutil, signal, struct, subprocess, termios
+
+SAMPLE = os.path.join(os.path.dirname(os.path.abspath(__file__)), "..", "sample")
+FULL_SCREEN, CLEAR, END_OF_FRAME = b"\x1b[?1049h", b"\x1b[2J", b"\x1b[?2026l"
+KEYS = ["\r"] * 6 + list("12345678smbur") + [
+    "\x1b", "\x1b[A", "\x1b[B", "\x1b[B", "\x1b[C", "\x1b[D", "\x1b[H", "\x1b[F", "\x1b[6~",
+    "lnights 5-8\r", "lhome lands by 12 Mar\r", "lnights 2x\r", "l"]
+
+# A terminal in line mode acts on these itself: Backspace, Ctrl-U, -W, -D, -V and -S, and Ctrl-J.
+LINE_MODE_KEYS = ["\x7f"] * 4 + ["\x15", "\x17", "\x04", "\x16", "\x13", "\r\n"]
+
+
+class Terminal:
+    def __init__(self):
+        self.keyboard, self.device = pty.openpty()
+        fcntl.ioctl(self.device, termios.TIOCSWINSZ, struct.pack("HHHH", 24, 80, 0, 0))
+        self.drawn = b""
+
+    def type(self, keys):
+        os.write(self.keyboard, keys.encode())
+
+    def read_until(self, is_done):
+        while not is_done():
+            assert select.select([self.keyboard], [], [], 60)[0], self.drawn
+            self.drawn += os.read(self.keyboard, 1 << 16)
+
+    @contextlib.contextmanager
+    def running(self, days, before_launch="", during_start=""):
+        self.type(before_launch)
+        program = subprocess.Popen(
+            [os.environ["PROGRAM"], "held", "--now", "2027-03-01T00:00:00Z", "--days", str(days)],
+            stdin=self.device, stdout=self.device, start_new_session=True,
+            preexec_fn=lambda: fcntl.ioctl(0, termios.TIOCSCTTY, 0))
+        try:
+            with open("held/airports.csv", "wb") as pipe, open(f"{SAMPLE}/airports.csv", "rb") as file:
+                self.type(during_start)
+                pipe.write(file.read())
+            yield program
+        finally:
+            program.kill()
+            program.wait()
+            os.close(self.keyboard)
+            os.close(self.device)
+
+
+def screen_after(before_launch="", during_start="", after_start=""):
+    terminal = Terminal()
+
+    def last_frame():
+        return terminal.drawn.rpartition(CLEAR)[2].partition(END_OF_FRAME)
+
+    with terminal.running(21, before_launch, during_start):
+        terminal.read_until(lambda: END_OF_FRAME in terminal.drawn)
+
+        # x ends any half of an arrow key, END shows that every key has been handled, and Ctrl-L
+        # draws the whole screen again.
+        terminal.type(after_start + "xlEND\x0c")
+        terminal.read_until(lambda: b"END" in last_frame()[0] and last_frame()[1])
+        return last_frame()[0]
+
+
+def check_stopping(stop, expected):
+    """The start would take many seconds here, and has to stop before it opens the screen."""
+    terminal = Terminal()
+    modes = termios.tcgetattr(terminal.device)
+    with terminal.running(65535, during_start="\r") as program:
+        stop(terminal, program)
+        assert program.wait(60) == -expected and termios.tcgetattr(terminal.device) == modes
+        os.write(terminal.device, b"END")
+        terminal.read_until(lambda: b"END" in terminal.drawn)
+        assert FULL_SCREEN not in terminal.drawn
+
+
+os.makedirs("held")
+os.mkfifo("held/airports.csv")
+for name in ["flights.csv", "fares.csv"]:
+    shutil.copy(f"{SAMPLE}/{name}", "held")
+
+signal.alarm(300)  # Opening the pipe would wait forever if the program never opened it.
+rng, differences = random.Random(1), []
+for _ in range(30):
+    early = "".join(rng.choices(KEYS, k=rng.randrange(8)))
+    late = "".join(rng.choices(KEYS + LINE_MODE_KEYS, k=rng.randrange(20)))
+    if screen_after(early, late) != screen_after(after_start=early + late):
+        differences.append((early, late))
+assert not differences, f"{len(differences)} differ, such as {differences[0]}"
+
+check_stopping(lambda terminal, _: terminal.type("\x03"), signal.SIGINT)
+check_stopping(lambda _, program: program.terminate(), signal.SIGTERM)
