@@ -24,6 +24,7 @@
 12. All of these still hold after an update, and I see the new price before I can print it.
 13. Going back gives me the very flights that I marked.
 14. Marking changes no choice, option or price.
+15. Keys that I type during the start do what they'd do after it.
 
 ## Other rules
 - A stay is counted in nights at the destination, from the local date of landing to the local date of
@@ -50,6 +51,8 @@
 - An update counts `--days` from its own date.
 - Keys typed between the Enter that updates and the updated screen are dropped, except q and Ctrl-C.
   Everywhere else, keys can be typed ahead.
+- Keys typed before the program has begun to run count too, but the terminal has already acted on any
+  Backspace or Ctrl key among them. A Ctrl-J there is an Enter, since the terminal makes them the same.
 - A limit goes by the date and the minute on screen, so in an hour that the clocks repeat, 01:30 means
   both times that they show it.
 - `any` can follow the first one, two or three words of a limit, as in `home any`. Alone, it isn't a limit.

@@ -43,6 +43,9 @@ Home: Auckland to Boston, 2 stops, 22h45                          VALUE 1,033.50
 
 A field's value is in parentheses if it wasn't chosen but is the only one left.
 
+Keys that are typed during the start do what they'd do after it, once the first screen is up. Ctrl-C and
+Ctrl-Z work at once.
+
 The prices on screen are as of the start or the last update, so the screen never changes by itself
 during a call. p checks the trip on show against the clock. If its first flight has left, or it's too
 late for one of its fares' `advance_days`, nothing prints and the bottom line says why. Then only
@@ -197,7 +200,8 @@ them, that and fixed examples cover:
 - The seven things that the proofs assume, and that no flight is listed twice.
 - Reading a typed limit and finding its year, the list of limits on screen, and that all of them fit.
 - The `Marked:` line, that it has no price while a limit rules the trip out, and the order of b's choices.
-- That keys typed during an update are dropped.
+- That keys typed during an update are dropped, and that those typed during the start count.
+  test/typing_ahead.py compares random keys during and after the start, on a real terminal.
 - Which key does what, the words and prices on the screen, which prices are green, and
   the printed itinerary.
 - That the clock runs, and is read at p and at an update. Which reason a refusal gives, that only

@@ -12,7 +12,8 @@ import extra/term_ui as ui
 import ./flight { Sale }
 import ./itinerary
 import ./load
-import ./picker { Picker }
+import ./picker { Picker, Status }
+import ./type_ahead
 import ./view { App }
 
 // Picks a round trip from the airline whose files are in FOLDER.
@@ -37,14 +38,34 @@ fn run_on_screen(edit app: App, clock_offset: Duration) -> ui.Ending {
   // Esc cancels a limit even if the next key is typed right behind it.
   options = ui.Options { uses_alt: false }
   (ending, received) = terminal.full_screen(time_to_stop, screen => with ScreenIo = screen.io() {
-    ui.run(edit app, options, (edit draft, edit provider) => with ui.View = edit provider {
-      view.show(edit draft, () => Clock.now() + clock_offset)
-    })
+    with ScreenIo = type_ahead.Replay {} {
+      ui.run(edit app, options, (edit draft, edit provider) => with ui.View = edit provider {
+        view.show(edit draft, () => Clock.now() + clock_offset)
+      })
+    }
   })
 
   // If a signal stopped the program, it exits by that signal once main has returned.
   if received is some(signal) { Signals.exit_with_signal(signal) }
   ending
+}
+
+// Returns how the agent left the screen, or none if no round trip was on sale.
+fn pick(folder: Path, sale: Sale, clock_offset: Duration) -> (ui.Ending, Status)? {
+  var app = App(try type_ahead.keep_during(() => Picker.new(load.from_folder(folder, sale))))
+
+  // The screen stays on the terminal even if the itinerary goes to a file or a printer.
+  ending = terminal.take_over_output(() => run_on_screen(edit app, clock_offset)) catch e {
+    fail NoScreen { reason: "{e}" }
+  }
+
+  (ending, app.picker.status)
+}
+
+data NoScreen { reason: Text }
+
+NoScreen is Shown {
+  fn text(self) -> Text { "can't use the terminal: {@reason}" }
 }
 
 fn report_sold_out(sale: Sale) -> u8 {
@@ -59,20 +80,14 @@ fn main() -> u8 {
   sale = Sale { now: options.now.map(when => when.moment()) else started, days: options.days }
   clock_offset = sale.now - started
 
-  airline = load.from_folder(options.folder.path(), sale) catch e {
+  outcome = type_ahead.in_raw_mode(() => pick(options.folder.path(), sale, clock_offset)) catch e {
     return io.report(1, "roundtrip: {system.unquoted_line("{e}")}")
   }
 
-  var app = App(Picker.new(airline) else return report_sold_out(sale))
-
-  // The screen stays on the terminal even if the itinerary goes to a file or a printer.
-  ending = terminal.take_over_output(() => run_on_screen(edit app, clock_offset)) catch e {
-    return io.report(1, "roundtrip: can't use the terminal: {e}")
-  }
-
+  (ending, status) = outcome else return report_sold_out(sale)
   if ending is :interrupted { return 130 }  // as a shell reports Ctrl-C
-  if app.picker.status is :sold_out { return report_sold_out(sale) }
-  if app.picker.status is :accepted(whole) {
+  if status is :sold_out { return report_sold_out(sale) }
+  if status is :accepted(whole) {
     io.write_stdout(itinerary.printed(whole)) catch e {
       return io.report(1, "roundtrip: the itinerary wasn't printed: {e}")
     }

@@ -12,7 +12,7 @@ KEYS = ["\r"] * 6 + list("12345678smbur") + [
     "lnights 5-8\r", "lhome lands by 12 Mar\r", "lnights 2x\r", "l"]
 
 # A terminal in line mode acts on these itself: Backspace, Ctrl-U, -W, -D, -V and -S, and Ctrl-J.
-LINE_MODE_KEYS = ["\x7f"] * 4 + ["\x15", "\x17", "\x04", "\x16", "\x13", "\r\n"]
+LINE_MODE_KEYS = ["\x7f"] * 4 + ["\x15", "\x17", "\x04", "\x16", "\x13", "\n", "\r\n"]
 
 
 class Terminal:

@@ -1,0 +1,114 @@
+// Keeps the keys that are typed during the start, and gives them to the screen once it's open.
+import cores
+import screen_io { ScreenIo }
+import system
+import tasks
+import unix
+
+// It's closed once the start is over.
+type Keys { bytes: List<u8> = [], closed: Bool = false }
+
+locked port Kept = Keys { add, take_first, close, is_closed }
+default Kept = Keys {}
+
+const closing = tasks.Notify.new()
+
+fn Keys.add(edit self, key: u8) { @bytes.push(key) }
+
+fn Keys.take_first(edit self, count: Size) -> List<u8> {
+  rest = @bytes.split_off(min(count, @bytes.size))
+  replace(edit @bytes, rest)
+}
+
+fn Keys.close(edit self) {
+  @closed = true
+  closing.wake_all()
+}
+
+fn Keys.is_closed(self) -> Bool { @closed }
+
+// A screen whose input begins with the keys that were kept.
+pub data Replay {}
+
+pub Replay is ScreenIo {
+  forward size, palette, is_full_screen, hold, release, draw, write, wait_for_resize, suspend
+
+  fn read(self, max_bytes: Size) -> ScreenIo.read {
+    keys = Kept.take_first(max_bytes)
+    if keys.is_empty() { ScreenIo.read(max_bytes) } else { :bytes(keys) }
+  }
+}
+
+// Runs `f` with the terminal, if there is one, passing on each key as it's typed. In line mode, as
+// a shell leaves it, a terminal changes Enter, and acts on Backspace and other keys itself.
+pub fn in_raw_mode<R, E>(f: fn() -> R fails E) -> R fails E {
+  if not Terminal.is_terminal(:input) { return f() }
+  :done(before) = Terminal.set_input_mode(:raw) else return f()
+  result = f() catch e {
+    _ = Terminal.set_input_mode(before)
+    fail e
+  }
+
+  _ = Terminal.set_input_mode(before)
+  result
+}
+
+locked port Readers = cores.Crew<Bool>
+
+const chunk_size = 4096  // as much as a terminal holds
+
+// Runs `f`, and keeps the keys that are typed before it ends. It's the keys that get another
+// thread, since the start would take a quarter longer in `cores.compute`.
+pub fn keep_during<R: Copy + Owned, E: Copy>(f: concurrent fn() -> R fails E) -> R fails E {
+  if not Terminal.is_terminal(:input) { return f() }
+  keep(waiting_keys())
+  with Readers = cores.Crew<Bool>.new() {
+    cores.with_threads(
+      Readers,
+      () => {
+        _ = Readers.start(true)
+        result = f()
+        Kept.close()
+        result
+      },
+      _ => keep_until_closed(),
+    )
+  }
+}
+
+// A read can't ask for just what's there already, so it gets this long.
+const time_to_read = 20ms
+
+// Keys that are already waiting may have been typed in line mode, where Enter becomes a line feed.
+// A carriage return shows that line mode had ended by then.
+fn waiting_keys() -> List<u8> {
+  answer = tasks.cancel_when(() => Stdin.read(chunk_size), () => { _ = tasks.sleep(time_to_read) })
+  :ok(keys) = answer else return []
+  end = keys.find_or_end('\r')
+  concat([keys[..end].replace("\n", "\r"), keys[end..]])
+}
+
+fn keep_until_closed() {
+  tasks.cancel_when(
+    () => while Stdin.read(chunk_size) is :ok(keys) { keep(keys) },
+    () => { _ = closing.wait_until(() => Kept.is_closed()) },
+  )
+}
+
+const ctrl_c = 3
+const ctrl_z = 26
+
+// Ctrl-C and Ctrl-Z are just keys in raw mode, but they mustn't wait for a long start.
+fn keep(keys: [u8]) {
+  for key in keys {
+    if key == ctrl_c {
+      Signals.exit_with_signal(:int)
+      tasks.quit(130)
+    } else if key == ctrl_z {
+      _ = Terminal.set_input_mode(:stopped)  // This returns once the shell has resumed it.
+      _ = Terminal.set_input_mode(:raw)
+    } else {
+      Kept.add(key)
+    }
+  }
+}
