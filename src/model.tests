@@ -173,6 +173,13 @@ pub fn World.new(seed: u64) -> World {
   World { now, days: u16(6 + rng.below(4)), lines, tariffs }
 }
 
+// The same airline with its fares in another order, and at so few prices that many trips tie.
+pub fn World.with_ties(self, edit rng: Rng) -> World {
+  var tariffs = @tariffs.map(tariff => Tariff { ..tariff, price: 10_000 * rng.below(3) })
+  rng.shuffle(edit tariffs)
+  World { ..self, tariffs }
+}
+
 pub fn World.after(self, minutes: Int) -> World { World { ..self, now: @now + minutes } }
 
 pub fn World.booking_time(self) -> Text { "{iso_date(@now / 1440)}T{clock(@now)}:00Z" }
@@ -393,6 +400,28 @@ pub fn lowest_prices(trips: [RoundTrip]) -> Map<Text, Int> {
   }
 
   lowest
+}
+
+fn RoundTrip.minutes(self) -> Int {
+  [@out, @home].sum(path => path[path.size - 1].lands - path[0].leaves)
+}
+
+// The trips that this option may show. Each of its journeys takes its lowest price, then its
+// shortest stay and then its quickest trip. Of those, the option takes the cheapest and quickest.
+pub fn best_with(option: Str, trips: [RoundTrip]) -> List<RoundTrip> {
+  var by_journey = Map<List<Hop>, List<RoundTrip>>()
+  for each in trips.filter(each => each.options.has(option)) {
+    journey = if option.starts_with("home ") { each.home } else { each.out }
+    by_journey.get_or_insert(journey, []).push(each)
+  }
+
+  shown = by_journey.values().flat_map(rivals => {
+    least = rivals.map(each => (each.price, each.nights, each.minutes())).min()
+    rivals.filter(each => (each.price, each.nights, each.minutes()) == least)
+  })
+
+  best = shown.map(each => (each.price, each.minutes())).min()
+  shown.filter(each => (each.price, each.minutes()) == best)
 }
 
 fn has_clock_change(place: Place, from: Int, to: Int) -> Bool {

@@ -136,7 +136,8 @@ fn check_offers(carrier: Airline, offers: Offers, trips: [RoundTrip]) {
   expect Map.of_pairs(prices) == model.lowest_prices(trips)
   for option, found in offers {
     shown = options_of(carrier, found)
-    expect trips.any(each => each.price == found.price().units and each.options == shown)
+    best = model.best_with(in_words(carrier, option), trips)
+    expect best.any(each => each.price == found.price().units and each.options == shown)
     expect shown.has(in_words(carrier, option))
   }
 }
@@ -162,16 +163,29 @@ fn walk(seed: u64) -> Trip? {
 
 test "the options and prices are those of a list of every trip" (seed: u64) { _ = walk(seed) }
 
-test "within limits, they're those of the trips on that list that are within them" (seed: u64) {
-  world = World.new(seed)
+fn check_within_limits(world: World, edit rng: random.Rng) {
   carrier = airline_in(world)
-  var trips = world.round_trips(), wishes = List<Wish>(), rng = random.new(seed)
+  var trips = world.round_trips(), wishes = List<Wish>()
+  check_offers(carrier, offers_for(carrier.markets, wishes), trips)
   while not trips.is_empty() and wishes.size < 8 {
     rule = Rule.near(edit rng, trips[rng.below(trips.size)])
     wishes.push(:limit(limit_of(rule.typed())))
     trips.retain(each => rule.allows(each))
     check_offers(carrier, offers_for(carrier.markets, wishes), trips)
   }
+}
+
+test "within limits, they're those of the trips on that list that are within them" (seed: u64) {
+  var rng = random.new(seed)
+  check_within_limits(World.new(seed), edit rng)
+}
+
+test "however fares tie and are ordered, each option shows one of the list's best trips" (
+  seed: u64,
+) {
+  var rng = random.new(seed)
+  world = World.new(seed).with_ties(edit rng)
+  check_within_limits(world, edit rng)
 }
 
 test "the model's airlines have trips of every length, both ways" {
