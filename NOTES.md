@@ -25,6 +25,8 @@
 13. Going back gives me the very flights that I marked.
 14. Marking changes no choice, option or price.
 15. Keys that I type during the start do what they'd do after it.
+16. However the fares are ordered, an option's journey is shown with the shortest stay at its price, and
+    then the quickest trip.
 
 ## Other rules
 - A stay is counted in nights at the destination, from the local date of landing to the local date of
@@ -37,8 +39,8 @@
 - Turning around at the destination takes that airport's minimum connection time. A flight that
   keeps its number through a stop needs that time too.
 - Prices are for one traveler, in one currency that isn't named. Seats aren't counted.
-- Among trips at one price, each journey is shown with the shortest stay that its fares and
-  the limits allow, and an option shows the quickest of those trips.
+- If trips tie on price, stay and travel time, which of them is shown can depend on the order of fares.csv.
+  So can which of an option's journeys is shown, if their trips tie on price and travel time.
 - A flight that had left at the start, or at the last update, isn't offered. A flight has left from
   the very moment of its departure.
 - If p is refused for several reasons, it names the flight first, then the fare out, then the fare home.

@@ -43,6 +43,10 @@ Home: Auckland to Boston, 2 stops, 22h45                          VALUE 1,033.50
 
 A field's value is in parentheses if it wasn't chosen but is the only one left.
 
+Each journey is shown at its lowest price, with the shortest stay that the limits and any fares at that
+total allow, and then with the quickest journey the other way. An option shows the cheapest of its
+journeys' trips, and then the quickest.
+
 Keys that are typed during the start do what they'd do after it, once the first screen is up. Ctrl-C and
 Ctrl-Z work at once.
 

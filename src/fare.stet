@@ -106,6 +106,16 @@ pub fn Fare.allows_stay(self, stay: Stay) -> Bool {
   stay.nights() >= @min_nights and (stay.has_saturday_night() or not @needs_saturday_night)
 }
 
+pub fn Fare.allows_every_stay_of(self, other: Fare) -> Bool {
+  claim every stay: Stay {
+    if result and other.allows_stay(stay) { @allows_stay(stay) }
+  }
+
+  @min_nights <= other.min_nights
+    and (@max_nights is not some(most) or (other.max_nights is some(less) and less <= most))
+    and (other.needs_saturday_night or not @needs_saturday_night)
+}
+
 pub fn Fare.combines_with(self, other: Fare) -> Bool {
-  @code == other.code or (@mixes and other.mixes)
+  (@mixes and other.mixes) or @code == other.code
 }

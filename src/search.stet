@@ -8,7 +8,7 @@ import ./airline { Market, Route }
 import ./among { is_among }
 import ./calendar
 import ./choice { Choice }
-import ./fare { Fare }
+import ./fare { Fare, Money }
 import ./journey { Journey }
 import ./limit { Nights }
 import ./trip { BorrowedHalf, Half, Pairing, Trip, Way }
@@ -88,6 +88,16 @@ fn Shelf.new(way: Way, paid: Frozen<Fare>, ranked: [read Journey]) -> Shelf {
   }
 
   Shelf { way, fare: paid, journeys: proof_only(allowed), kept }
+}
+
+// Returns false if all of its ranks are below `low`, or all are above `high`.
+fn Shelf.reaches(self, low: Int, high: Int) -> Bool {
+  claim every route in @journeys {
+    if low <= rank(@way, route) <= high { result }
+  }
+
+  [first, ..] = @kept else return false
+  rank(@way, first) <= high and rank(@way, @kept[@kept.size - 1]) >= low
 }
 
 fn shelves(way: Way, journeys: [read Journey], fares: [Frozen<Fare>]) -> List<Shelf> {
@@ -190,6 +200,21 @@ spec fn costs_at_most(found: Trip?, rival: Trip) -> Bool {
   found is some(whole) and whole.price() <= rival.price()
 }
 
+// Returns whether `tried` makes every trip that `paid` does with these shelves, at the same price,
+// on a journey that both allow.
+fn can_stand_in(tried: Fare, paid: Fare, others: [Shelf]) -> Bool {
+  tried.price == paid.price
+    and tried.allows_every_stay_of(paid)
+    and others.all(
+      shelf => tried.combines_with(shelf.fare.value) or not paid.combines_with(shelf.fare.value)
+    )
+}
+
+// Of the trips that share a journey, the one to show has the least of these.
+fn standing(found: Pairing) -> (Money, Int, Duration) {
+  (found.price(), found.nights(), found.travel_time())
+}
+
 fn cheapest_with(
   way: Way,
   route: Journey,
@@ -205,6 +230,7 @@ fn cheapest_with(
     }
   }
 
+  own_rank = rank(way, route)
   var best: Pairing? = none
   for fare_at, own_fare in fares {
     invariant if best is some(found) {
@@ -221,6 +247,9 @@ fn cheapest_with(
     fewest = max(stays.fewest, fewest_nights(own_fare.value, way, route))
     if fewest > stays.most or own_fare.is_too_long(fewest) { continue }
     if not own_fare.allows_journey(route) { continue }
+
+    // Many fares at one price would otherwise be tried in every pair.
+    if best is some(known) and can_stand_in(known.fare(way), own_fare.value, others) { continue }
     for shelf_at, shelf in others {
       invariant if best is some(found) {
         is_made_from(found.trip(), way, route, fares, others, stays)
@@ -238,11 +267,17 @@ fn cheapest_with(
         }
       }
 
-      if best is some(found) and found.price() <= own_fare.price + shelf.fare.price { continue }
-      if shelf.complete(way, BorrowedHalf { journey: route, fare: own_fare }, stays)
-          is some(cheaper) {
-        best = cheaper
+      price = own_fare.price + shelf.fare.price
+      if best is some(known) and known.price() <= price {
+        if known.price() < price { continue }
+
+        // A tie needs a stay that's no longer, which rules out most of a fare's other seasons.
+        if not shelf.reaches(fewest - own_rank, known.nights() - own_rank) { continue }
       }
+
+      own = BorrowedHalf { journey: route, fare: own_fare }
+      found = shelf.complete(way, own, stays) else continue
+      if best is not some(known) or standing(found) < standing(known) { best = found }
     }
   }
 

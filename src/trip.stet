@@ -75,10 +75,23 @@ pub fn Pairing.of(out: BorrowedHalf, home: BorrowedHalf) -> Pairing? {
 
 pub fn Pairing.trip(self) -> Trip { Trip { out: @out.owned(), home: @home.owned() } }
 
+pub fn Pairing.fare(self, way: Way) -> read Fare {
+  match way {
+    :out => @out.fare.value
+    :home => @home.fare.value
+  }
+}
+
 pub fn Pairing.price(self) -> Money {
   claim result == @trip().price()
 
   Money(@out.fare.price) + Money(@home.fare.price)
+}
+
+pub fn Pairing.nights(self) -> Int {
+  claim result == @trip().stay().nights()
+
+  stay_between(@out.journey, @home.journey).nights()
 }
 
 pub fn Pairing.travel_time(self) -> Duration {

@@ -1,6 +1,7 @@
 #!/usr/bin/env python3
 """Checks that a fare's conditions don't make the built program much slower to start, and
-that a limit takes about as long as the start at most, however many fares it rules out.
+that a limit takes about as long as the start at most, however many fares it rules out. Nor do many
+fares at one price slow the start much more than they do at different prices.
 
 The airline has 10 flights a day between any two of its 6 airports, so each route has hundreds of
 journeys a day. Times are of the processor, and are only compared with each other, so that the
@@ -31,10 +32,10 @@ def write_timetable():
           f"{rng.randrange(50, 120)},,," for start, end in ROUTES for hour in range(4, 24, 2)])
 
 
-def write_fares(*fares):
-    """Gives every route a fare for each set of conditions. The first is the cheapest."""
+def write_fares(*fares, step=20):
+    """Gives every route a fare for each set of conditions, each `step` dearer than the last."""
     save("fares", "fare,from,to,price," + ",".join(CONDITIONS),
-         [f"F{at},{start},{end},{100 + 20 * at},"
+         [f"F{at},{start},{end},{100 + step * at},"
           + ",".join(str(conditions.get(name, "")) for name in CONDITIONS)
           for start, end in ROUTES for at, conditions in enumerate(fares)])
 
@@ -88,6 +89,20 @@ for conditions in [
     report = f"{conditions}: {seconds:.2f} s, against {usual:.2f} s"
     print(report)
     if seconds > MOST_TIMES_SLOWER * usual:
+        too_slow.append(report)
+
+for name, fares in [
+    ("20 fares", [{"min_nights": at % 4} for at in range(20)]),
+    ("a fare for each day", [{"first_date": f"2027-03-{day:02}", "last_date": f"2027-03-{day:02}"}
+                             for day in range(1, 23)]),
+]:
+    write_fares(*fares)
+    apart = seconds_to_run("q", days=21)
+    write_fares(*fares, step=0)
+    tied = seconds_to_run("q", days=21)
+    report = f"{name} at one price: {tied:.2f} s, against {apart:.2f} s"
+    print(report)
+    if tied > MOST_TIMES_SLOWER * apart:
         too_slow.append(report)
 
 write_fares(*[{"min_nights": max(7 - at, 0), "max_nights": 14 + 3 * at, "saturday_night": "yes"}
