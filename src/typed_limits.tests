@@ -1,6 +1,6 @@
 // An agent types a caller's limits into the real program, on a simulated machine.
 import server/scenarios { HostProcess, wait }
-import ./coast { start_from_boston }
+import ./coast { launch, start_from_boston }
 import ./keyboard { choose, press, printed_after }
 import ./main
 import ./model
@@ -187,5 +187,51 @@ test "a year goes by the start or the last update, and a limit keeps its own" wi
     expect before[3] == "Limits: out leaves from Mon 01 Mar 2027; out leaves by Mon 01 Mar 2027"
     expect press(app, "p\r")[3] == "Limits: out leaves from Mon 01 Mar 2027"
     expect set(app, ["out leaves by 1 Mar"])[3].ends_with("; out leaves by Wed 01 Mar 2028")
+  })
+}
+
+const no_such_year = "No flights in that year. Write a time with a colon, as in 21:00."
+
+test "a time without its colon isn't taken for a year that has no flights" with scenarios {
+  scenarios.run(main.main, autostart: false, () => {
+    app = launch(days: 365)
+    before = press(app, "")
+    for line in [
+      "home lands by 22 Apr 2100",
+      "out leaves from 5 Mar 0900",
+      "out leaves from 5 Mar 2029",
+      "out leaves from 31 Dec 2026",
+      "out leaves from 31 Dec 2026 9:00",
+      "home lands by 29 Feb 2100",  // There's no such date, but it's the colon that's missing.
+    ] {
+      expect set(app, [line])[22..] == ["Limit: {line}", no_such_year]
+      expect press(app, "\x1b") == before
+    }
+
+    expect press(app, "lhome lands by 22 Apr 2100\r\x7f\x7f:00\r")[3]
+      == "Limits: home lands by Thu 22 Apr 2027 21:00"
+    expect set(app, ["home lands by 22 Apr 2028"])[3] == "Limits: home lands by Sat 22 Apr 2028"
+  })
+}
+
+test "a year isn't checked if it wasn't typed, or if its limit is already set" with scenarios {
+  scenarios.run(main.main, autostart: false, () => {
+    app = start_from_boston()
+    expect set(app, ["home lands by 22 Apr 2028"])[23] == no_such_year
+
+    with_limit = press(app, "\x1blhome lands by 22 Feb\r")
+    expect with_limit[3] == "Limits: home lands by Tue 22 Feb 2028"
+    expect set(app, ["home lands by 22 Feb 2028"]) == with_limit
+    expect set(app, ["home lands by 23 Feb 2028"])[23] == no_such_year
+  })
+}
+
+test "after an update, a limit keeps a year that can't be typed any more" with scenarios {
+  scenarios.run(main.main, autostart: false, () => {
+    app = start_from_boston("2027-12-28T12:00:00Z")
+    _ = set(app, ["out leaves from 30 Dec 2027"])
+    scenarios.move_clock(24h * 10)
+    expect press(app, "p\r")[3] == "Limits: out leaves from Thu 30 Dec 2027"
+    expect set(app, ["out leaves from 31 Dec 2027"])[23] == no_such_year
   })
 }
