@@ -60,7 +60,9 @@
 - `any` can follow the first one, two or three words of a limit, as in `home any`. Alone, it isn't a limit.
 - Typing a limit that's already set changes nothing, so it keeps its place in the order. A new one that
   rules out no trip is still listed, and can be undone.
-- `29 Feb` with no year is the next leap day. A year has four digits, and a month three letters.
+- `29 Feb` with no year is the next leap day. A month has three letters.
+- `29 Feb 2100` is refused for its year, though it isn't a date either. Every flight on sale counts toward
+  the years, even one that no fare covers.
 - While a limit is being typed, the list of options doesn't move. Ctrl-C still quits.
 - Esc with another key right behind it counts as both keys. So Alt and a letter is Esc and that letter.
 - Ctrl-L, which redraws the screen, doesn't count as the key that clears `Updated` or `Can't go back`.

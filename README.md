@@ -78,6 +78,11 @@ don't matter.
 time. Both bounds are included. A date with no year is the first on or after yesterday in UTC, as of the
 start or the last update.
 
+Four digits are always a year, so a time needs its colon. A typed year is refused if it's before the first,
+or after the last, in which a flight on sale leaves or lands by its local date, whether or not a trip would
+fit. The bottom line then says `No flights in that year. Write a time with a colon, as in 21:00.`, and the
+line stays for correcting. That doesn't apply to a date with no year, or to a limit that's already set.
+
 The limits are listed under the fields, and every option, count, price and trip is of the trips within
 all of them. A new `nights` replaces the old one. Another limit replaces one with the same first three
 words, if both have a date or neither does. A line that isn't a limit, or that no trip would fit, changes
@@ -202,7 +207,7 @@ them, that and fixed examples cover:
 
 - Reading the files and the command line, refusing mistakes, and passing on what was read.
 - The seven things that the proofs assume, and that no flight is listed twice.
-- Reading a typed limit and finding its year, the list of limits on screen, and that all of them fit.
+- Reading a typed limit, finding or refusing its year, the list of limits on screen, and that all of them fit.
 - The `Marked:` line, that it has no price while a limit rules the trip out, and the order of b's choices.
 - That keys typed during an update are dropped, and that those typed during the start count.
   test/typing_ahead.py compares random keys during and after the start, on a real terminal.

@@ -1,6 +1,7 @@
 // All that the airline has on sale, arranged for searching.
 import ./airport { Airport, AirportId }
 import ./among { is_among }
+import ./calendar
 import ./fare { Fare }
 import ./flight { Flight, FlightId, Sale, Service }
 import ./journey { Departures, Journey }
@@ -86,6 +87,13 @@ pub fn Airline.as_of(self, now: Moment) -> Airline {
 
 pub fn Airline.airport(self, id: AirportId) -> read Airport { @airports[Int(id)].value }
 pub fn Airline.flight(self, id: FlightId) -> read Flight { @flights[Int(id)].value }
+
+// Returns whether this is from the first to the last year in which a flight leaves or lands, by its
+// local date. Across the date line, a flight can land in the year before it leaves.
+pub fn Airline.spans_year(self, year: Int) -> Bool {
+  @flights.any(leg => calendar.year(min(leg.departure.day, leg.arrival.day)) <= year)
+    and @flights.any(leg => calendar.year(max(leg.departure.day, leg.arrival.day)) >= year)
+}
 
 // Finds a flight from another time's sale, whose id was a position among other flights.
 pub fn Airline.id_of(self, leg: Flight) -> FlightId? {

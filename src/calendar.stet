@@ -12,6 +12,8 @@ pub type Weekday = Int where 1 <= it <= 7  // Monday is 1.
 // 1970-01-01 was a Thursday.
 pub fn weekday(day: Day) -> Weekday { (day + 3).floor_mod(7) + 1 }
 
+pub fn year(day: Day) -> Int { time.Date.from_day_number(day).year }
+
 // The days on which a flight runs or a fare is good: certain weekdays, from `first` to `last`.
 pub data Season { first: Day, last: Day, weekdays: [Bool; 7] }
 

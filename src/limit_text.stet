@@ -24,6 +24,14 @@ pub fn parse(line: Str, now: Moment) -> Request? {
   }
 }
 
+// Returns the year of a line that would be a limit without it, even as in `29 Feb 2100`.
+pub fn typed_year(line: Str, now: Moment) -> Int? {
+  tidy = tidied(line)
+  words = tidy.words().list()
+  [_, _, _, _, _, digits, ..] = words else return none
+  if parse((words[..5] + words[6..]).join(" "), now) is none { none } else { year_in(digits) }
+}
+
 // Case and extra spaces don't matter, even inside `5 - 8`.
 fn tidied(line: Str) -> Text {
   var tidy = line.lower_ascii().words().list().join(" ")
@@ -46,6 +54,10 @@ fn prefix(words: [Str]) -> Prefix? {
 }
 
 fn number(digits: Str) -> Int? { Int.of(try digits.parse_digits(10)) }
+
+fn year_in(digits: Str) -> Int? {
+  if digits.size == 4 { number(digits) } else { none }
+}
 
 fn nights(word: Str) -> Nights? {
   (first, second) = word.cut('-')
@@ -75,7 +87,7 @@ fn date(words: [Str], now: Moment) -> Day? {
   month = 1 + try time.month_names.find_where(each => each.first_bytes(3).lower_ascii() == name)
   match words[2..] {
     [] => next_date(month, day, now)
-    [year] if year.size == 4 => time.Date.of(try number(year), month, day)?.day_number()
+    [year] => time.Date.of(try year_in(year), month, day)?.day_number()
     else => none
   }
 }

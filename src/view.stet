@@ -136,7 +136,14 @@ fn limit_line(edit state: Picker, take draft: Draft) -> Mode {
 // Does what the line says, or else returns why it can't.
 fn enter_limit(edit state: Picker, line: Str) -> Text? {
   if line.is_blank() { return none }
-  match limit_text.parse(line, state.airline.sale.now) {
+  now = state.airline.sale.now
+  request = limit_text.parse(line, now)
+  if request is some(:set(rule)) and state.limits().has(rule) { return none }
+  if limit_text.typed_year(line, now) is some(year) and not state.airline.spans_year(year) {
+    return "No flights in that year. Write a time with a colon, as in 21:00."
+  }
+
+  match request {
     none => return "That isn't a limit. Example: {examples}"
     some(:set(rule)) => if not state.set_limit(rule) { return "No trip fits that limit." }
     some(:let_go(prefix)) => state.let_go_of_limits(prefix)
