@@ -14,6 +14,8 @@ const weekend_fields: List<Text> = [
   "Home 6 Day: (Sun 07 Mar 2027) 7 Via: (nonstop) 8 Flights: K2",
 ]
 
+const cant_go_back = "Can't go back: the marked trip is outside the limits. Press Esc to go on."
+
 fn marks(screen: [Text]) -> List<Text> { screen.filter(line => line.contains("Marked:")) }
 
 test "the mark stays through u and r, and isn't a change to undo" with scenarios {
@@ -141,11 +143,52 @@ test "b changes nothing while a limit rules the mark out, and says why" with sce
     before = press(app, "{long_weekend}mrl{each("nights 5-8", "home lands by 16:29")}\r")
     refused = press(app, "b")
     expect refused[..23] == before[..23]
-    expect refused[23] == "Can't go back: the marked trip is outside the limits."
+    expect refused[23] == cant_go_back
     expect press(app, "1") == press(app, "b1")
 
     undone = press(app, "u")
     expect undone[3] == weekend_mark and undone[23].ends_with("q quit")
     expect press(app, "b")[..3] == weekend_fields
+  })
+}
+
+test "p does nothing behind a b that's refused, until Esc" with scenarios {
+  scenarios.run(main.main, autostart: false, () => {
+    app = start_from_boston()
+    refused = press(app, "{long_weekend}mrlnights 7\rbpp")
+    expect app.exit_code() is none and app.stdout() == "" and refused[23] == cant_go_back
+    expect press(app, "\x0cp") == refused  // Ctrl-L only redraws.
+
+    expect press(app, "\x1b").has("Cheapest trip with this option 7 nights, total 200.00")
+    expect printed_after(app, "p").last() == "Total 200.00" and app.stdout().contains(", 7 nights")
+  })
+}
+
+test "bp prints the marked trip once the limit is gone" with scenarios {
+  scenarios.run(main.main, autostart: false, () => {
+    app = start_from_boston()
+    _ = press(app, "{long_weekend}mrlnights 7\rbpp")
+    expect printed_after(app, "lnights any\rbp") == [
+      "K1 BOS Thu 04 Mar 2027 08:00 > SFO Thu 04 Mar 2027 11:30",
+      "K2 SFO Sun 07 Mar 2027 08:00 > BOS Sun 07 Mar 2027 16:30",
+      "Out: SAVER 100.00",
+      "Home: SAVER 100.00",
+      "Total 200.00",
+    ]
+  })
+}
+
+test "q and Ctrl-C quit behind a b that's refused" with scenarios {
+  (key, exit_code) = each(("q", 0), ("\x03", 130))
+  scenarios.run(main.main, autostart: false, () => {
+    app = start_from_boston()
+    app.type_text("{long_weekend}mrlnights 7\rbp{key}")
+    expect app.wait_for_exit(1s) == exit_code and app.stdout() == ""
+  })
+}
+
+test "with no mark, bp prints the trip on show" with scenarios {
+  scenarios.run(main.main, autostart: false, () => {
+    expect printed_after(start_from_boston(), "bp").last() == "Total 200.00"
   })
 }
