@@ -354,8 +354,11 @@ fn check_call(seed: u64) {
       (highlighted, on_show) = agent.check_screen(frame, all)
       if keys[0] is 'l' | 'm' | 'b' and not agent.has_just_opened { expect highlighted == was_on }
       if keys == "b" and agent.is_mark_ruled_out() {
-        expect bottom_line(frame) == "Can't go back: the marked trip is outside the limits."
-        expect state.picker.status is :mark_is_ruled_out
+        expect bottom_line(frame)
+          == "Can't go back: the marked trip is outside the limits. Press Esc to go on."
+        expect press(edit session, edit state, "p".repeat(rng.below(3)), world).runs()
+          == frame.runs()
+        expect state.picker.status is :mark_is_ruled_out and not session.has_quit()
         continue
       }
 
@@ -364,6 +367,10 @@ fn check_call(seed: u64) {
         expect trips_within(all, agent.steps).all(each => has_same_flights(each, whole))
         expect on_show[0].price == whole.price
       }
+    }
+
+    if state.picker.status is :mark_is_ruled_out {
+      _ = press(edit session, edit state, "\x1b", world)
     }
 
     refusal = bottom_line(press(edit session, edit state, "p", world))

@@ -461,7 +461,10 @@ pub fn Picker.go_back(edit self) {
 
 // A caller who is flexible about the rest can take the trip on show at any point.
 pub fn Picker.accept(edit self, now: Moment) {
-  claim if (old @shown_trip()).can_be_booked(now) {
+  // An agent who has just failed to go back would get a trip that they didn't mark.
+  claim if (old @status) is :mark_is_ruled_out {
+    identical(self, old self)
+  } else if (old @shown_trip()).can_be_booked(now) {
     @status is :accepted(whole)
       and identical(whole, old @shown_trip())
       and (old self).is_cheapest_with(old @highlighted(), whole)
