@@ -1,10 +1,7 @@
 # Notes
 
 ## Open questions
-- What should happen if a limit that's set later rules out the marked trip? The ticket has b keep my
-  limits, and the `Marked:` line give a total, but rules 9 and 11 forbid pricing that trip or going back
-  to it. For now the rules win: the line has `outside the limits` in place of the total, and b says so
-  and changes nothing. The mark is kept, and both work again once the limit is gone.
+None.
 
 ## What must always hold
 1. I'm never offered a dead end. Every option is part of a whole round trip that has everything
@@ -27,6 +24,7 @@
 15. Keys that I type during the start do what they'd do after it.
 16. However the fares are ordered, an option's journey is shown with the shortest stay at its price, and
     then the quickest trip.
+17. When b refuses, a p right behind it prints nothing.
 
 ## Other rules
 - A stay is counted in nights at the destination, from the local date of landing to the local date of
@@ -66,6 +64,7 @@
 - While a limit is being typed, the list of options doesn't move. Ctrl-C still quits.
 - Esc with another key right behind it counts as both keys. So Alt and a letter is Esc and that letter.
 - Ctrl-L, which redraws the screen, doesn't count as the key that clears `Updated` or `Can't go back`.
+  Nor does the mouse, so p still does nothing after a click.
 - A fare's `advance_days` count from the date of booking at the airport where its journey starts.
 - `--days` limits every flight of a trip, including the last one home.
 - A departure in an hour that the clocks skip is put off by that hour. One in an hour that they

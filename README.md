@@ -100,8 +100,11 @@ limits, the open field and the sort order stay, and one u brings back the earlie
 with just those choices already made, b changes nothing.
 
 While a limit rules the marked trip out, its line says `outside the limits` in place of the total, and b
-only says why it can't go back. An update keeps the mark on the same flights, at their new price. If they
-can't be sold any more, it lets the mark go and says so.
+only says why it can't go back. While that shows, p does nothing, so `bp` can't print another trip. Esc
+clears it, and so does any other key, which also does what it usually does.
+
+An update keeps the mark on the same flights, at their new price. If they can't be sold any more, it lets the
+mark go and says so.
 
 ## The airline's files
 The folder has three CSV files in UTF-8, each with exactly these columns, in any order. A mistake is
@@ -172,8 +175,10 @@ every limit.
   limits, or if just those choices are already made.
 
 **Printing and updating**
-- The trip that's accepted for printing is the highlighted option's. It's accepted exactly when none of its
-  flights has left and both fares still meet their `advance_days`.
+- While a refusal to go back stands, no trip is accepted for printing, and trying changes nothing. Which
+  keys clear that refusal is only tested.
+- At any other time, the trip that's accepted is the highlighted option's. It's accepted exactly when none of
+  its flights has left and both fares still meet their `advance_days`.
 - An update has the same flights and fares as a fresh start would. That it sells every trip that they make
   up is only tested.
 - An update takes the choices and limits in order, and keeps each exactly when some trip has it along with

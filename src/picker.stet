@@ -475,6 +475,8 @@ pub fn Picker.accept(edit self, now: Moment) {
   // The caller never gets an itinerary that can't be sold.
   claim if @status is :accepted(whole) { whole.can_be_booked(now) }
 
+  if @status is :mark_is_ruled_out { return }
+
   shown = @shown_trip()
   @status = if shown.lapse(now) is some(reason) { :refused(reason) } else { :accepted(shown) }
 }

@@ -83,9 +83,12 @@ fn handle_keys(edit state: Picker, edit mode: Mode, clock: fn() -> Moment) {
   }
 
   // A key clears any news on the bottom line, and then does what it usually does. Ctrl-L only
-  // redraws.
+  // redraws, and p leaves the status to `accept`.
   ui.intercept_keys(event => {
-    if event is :key(_, _) and event is not :key(:char('l'), :ctrl) { state.dismiss_news() }
+    if event is :key(_, _) and event is not :key(:char('l'), :ctrl) | :key(:char('p'), :plain) {
+      state.dismiss_news()
+    }
+
     false
   })
 
@@ -195,8 +198,10 @@ fn bottom_line(state: Picker) {
       loss = if has_lost_mark { ". The marked trip is no longer on sale." } else { "" }
       ui.label("Updated. Choices let go: {let_go}{loss}", style: notice)
     }
-    :mark_is_ruled_out =>
-      ui.label("Can't go back: the marked trip is outside the limits.", style: notice)
+    :mark_is_ruled_out => ui.label(
+      "Can't go back: the marked trip is outside the limits. Press Esc to go on.",
+      style: notice,
+    )
     :choosing | :sold_out | :accepted(_) => help_line(state)
   }
 }
