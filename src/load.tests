@@ -173,3 +173,26 @@ test "the largest numbers and dates make a trip like any other" {
   offers = search.offers_for(carrier.markets, [])
   expect offers.size > 65_535 and offers.all((_, whole) => whole.price() == 2_000_000_000_000)
 }
+
+type Blank = space | tab | line_feed | carriage_return | form_feed | no_break_space
+
+table character(blank: Blank) -> Str {
+  :space           => " "
+  :tab             => "\t"
+  :line_feed       => "\n"
+  :carriage_return => "\r"
+  :form_feed       => "\x0c"
+  :no_break_space  => "\u{a0}"
+}
+
+test "a condition that looks blank sets none, or else is refused by name" (blanks: List<Blank>) {
+  cell = blanks.first_items(4).map(blank => character(blank)).join("")
+  for column in fixtures.fare_columns.split(',').list()[4..] {
+    row = "Y,BOS,SFO,99;{column}=\"{cell}\""
+    if cell.trim_chars(ascii_set(" \t")).is_empty() {
+      expect fixtures.fares([row]) == fixtures.fares(["Y,BOS,SFO,99"])
+    } else {
+      expect (row, fare_mistake(row).cut(' ').0) == (row, column)
+    }
+  }
+}
