@@ -73,5 +73,6 @@ None.
   rule on flight numbers below go by its date in the timetable.
 - Time zones come from a copy of the IANA database in the program, so it needs rebuilding when a
   country changes its clocks.
+- The codes in a `via` may be separated by line breaks as well as spaces.
 - Two lines of the timetable can't have one flight number leave one airport on the same date.
 - If the files have a mistake, or no round trip is on sale, the program says so and exits with 1.

@@ -108,7 +108,8 @@ mark go and says so.
 
 ## The airline's files
 The folder has three CSV files in UTF-8, each with exactly these columns, in any order. A mistake is
-reported with its file and line. A blank cell in a column marked * sets no condition.
+reported with its file and line. In a column marked *, a cell that's empty, or has only spaces and tabs, sets
+no condition. One that has only a line break besides those is refused.
 
 | airports.csv | |
 |-|-|

@@ -138,6 +138,9 @@ pub fn services(text: Str, known: [Frozen<Airport>]) -> List<Service> {
 type Answer = yes | no
 type Stops = u16 where it <= 2
 
+// A cell of just a line break looks empty in a spreadsheet, but would allow no connection.
+type Via = Text where not it.is_blank(), "must list airports, and not just a line break or blanks"
+
 data FareRow is csv.Csv {
   fare: Code,
   from: Code,
@@ -148,14 +151,14 @@ data FareRow is csv.Csv {
   last_date: time.Date?,
   advance_days: u16?,
   max_stops: Stops?,
-  via: Text?,
+  via: Via?,
   min_nights: u16?,
   max_nights: u16?,
   saturday_night: Answer?,
   mixes: Answer?,
 }
 
-fn via_airports(known: [Frozen<Airport>], codes: Text?) -> List<AirportId>? {
+fn via_airports(known: [Frozen<Airport>], codes: Via?) -> List<AirportId>? {
   listed = try codes
   var places = List<AirportId>()
   for code in listed.words() { places.push(airport_named(known, code).id) }
