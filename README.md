@@ -158,6 +158,9 @@ every limit.
   is hidden.
 - Each option comes with the cheapest trip left that has it, and choosing the option doesn't change that
   price. The lowest price is that of the cheapest trip left.
+- Given a journey, its route's fares in any order and the journeys the other way, the search picks the lowest
+  price, then the shortest stay, and then the quickest trip. That an option shows the right one of its
+  journeys' picks is only tested, apart from its price.
 
 **Choices and limits**
 - Choosing or letting go changes just the highlighted option. Opening, moving and sorting choose nothing.
@@ -222,13 +225,15 @@ them, that and fixed examples cover:
 - That the clock runs, and is read at p and at an update. Which reason a refusal gives, that only
   quitting and Enter work after it, the field, order and highlight after an update, and exiting if
   nothing is left.
-- Where a field opens, and sorting by price. The usual order, and which trip is shown among several at
-  one price, have examples. src/search.tests also checks ties on one pair of fares against a plain search.
+- Where a field opens, and sorting by price. The usual order has examples.
+- Which trip an option shows among several at one price. src/search.tests compares that with the list too,
+  on airlines whose fares are shuffled and often tie.
 - Speed. With 60 airports and 400 flights a day for a year, it starts in about 7 seconds and 200 MB. A
   first choice takes about a second for a Day home, 3 for a Day out and 5 for a Via, and choices after a
   flight take about a fifth of a second. A limit that rules out little takes about as long as the start,
   and `home lands by` a date seven weeks off takes under 2 seconds. An update takes as long as the
   start, plus the time of the choices and limits that it keeps, and twice the memory. b takes about a
   fifth of a second, and a mark adds as much to an update. That's all with a `max_connection` of 4
-  hours. test/busy.py checks that no fare condition makes the start much slower, and that a limit isn't
-  much slower than the start.
+  hours, and three fares on a route. Many fares at one price can take up to twice as long as they would at
+  different prices. test/busy.py checks that neither those nor any fare condition makes the start much
+  slower, and that a limit isn't much slower than the start.

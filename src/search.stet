@@ -50,13 +50,20 @@ type Shelf {
   claim every route in @journeys { has_replacement(@way, @kept, route) }
 
 spec fn has_replacement(way: Way, kept: [read Journey], route: Journey) -> Bool {
-  any each in kept { can_replace(way, each, route) }
+  any each in kept {
+    can_replace(way, each, route) and each.duration() <= route.duration()
+  }
 }
 
 spec fn is_ranked(way: Way, journeys: [read Journey]) -> Bool {
   every i in 0..journeys.size {
-    every j in i..journeys.size { rank(way, journeys[i]) <= rank(way, journeys[j]) }
+    every j in i..journeys.size { is_in_order(way, journeys[i], journeys[j]) }
   }
+}
+
+spec fn is_in_order(way: Way, one: Journey, next: Journey) -> Bool {
+  rank(way, one) < rank(way, next)
+    or (rank(way, one) == rank(way, next) and one.duration() <= next.duration())
 }
 
 spec fn Shelf.has(self, half: Half) -> Bool {
@@ -90,14 +97,20 @@ fn Shelf.new(way: Way, paid: Frozen<Fare>, ranked: [read Journey]) -> Shelf {
   Shelf { way, fare: paid, journeys: proof_only(allowed), kept }
 }
 
-// Returns false if all of its ranks are below `low`, or all are above `high`.
-fn Shelf.reaches(self, low: Int, high: Int) -> Bool {
-  claim every route in @journeys {
-    if low <= rank(@way, route) <= high { result }
+// Returns false if all of its journeys are too early or too late for these stays with `own`.
+fn Shelf.reaches(self, own: Journey, stays: Nights) -> Bool {
+  claim every rival: Trip {
+    if identical(rival.half(@way.other()).journey, own)
+        and @has(rival.half(@way))
+        and stays.has(rival.stay().nights()) {
+      result
+    }
   }
 
   [first, ..] = @kept else return false
-  rank(@way, first) <= high and rank(@way, @kept[@kept.size - 1]) >= low
+  own_rank = rank(@way.other(), own)
+  own_rank + rank(@way, first) <= stays.most
+    and own_rank + rank(@way, @kept[@kept.size - 1]) >= stays.fewest
 }
 
 fn shelves(way: Way, journeys: [read Journey], fares: [Frozen<Fare>]) -> List<Shelf> {
@@ -122,6 +135,12 @@ fn join(way: Way, own: BorrowedHalf, other: BorrowedHalf) -> Pairing? {
 
 // The fewest nights of any stay that this fare allows, if it begins or ends with `route`.
 fn fewest_nights(paid: Fare, way: Way, route: Journey) -> Int {
+  claim every whole: Trip {
+    if identical(whole.half(way).journey, route) and paid.allows_stay(whole.stay()) {
+      result <= whole.stay().nights()
+    }
+  }
+
   match way {
     :out => paid.fewest_nights_from(route.arrival().day)
     :home => paid.fewest_nights_until(route.departure().day)
@@ -130,6 +149,16 @@ fn fewest_nights(paid: Fare, way: Way, route: Journey) -> Int {
 
 fn is_too_long(nights: Int, one: Fare, other: Fare, stays: Nights) -> Bool {
   nights > stays.most or one.is_too_long(nights) or other.is_too_long(nights)
+}
+
+// Returns whether `found` is cheaper than `rival`, or else has a shorter stay, or else is no
+// slower.
+spec fn is_no_worse(found: Trip?, rival: Trip) -> Bool {
+  whole = found else return false
+  (nights, rival_nights) = (whole.stay().nights(), rival.stay().nights())
+  if whole.price() != rival.price() { return whole.price() < rival.price() }
+  if nights != rival_nights { return nights < rival_nights }
+  whole.travel_time() <= rival.travel_time()
 }
 
 // Completes `own` with the journey on this shelf that makes the shortest stay that's allowed.
@@ -145,7 +174,7 @@ fn Shelf.complete(self, way: Way, own: BorrowedHalf, stays: Nights) -> Pairing? 
     if identical(rival.half(way), own.owned())
         and @has(rival.half(way.other()))
         and stays.has(rival.stay().nights()) {
-      result is not none
+      is_no_worse(result?.trip(), rival)
     }
   }
 
@@ -210,6 +239,29 @@ fn can_stand_in(tried: Fare, paid: Fare, others: [Shelf]) -> Bool {
     )
 }
 
+// So `whole` has a twin on the fare of `known`, and can't be better than all the trips on that.
+proof fn has_twin(whole: Trip, way: Way, known: Trip, others: [Shelf]) {
+  require identical(whole.half(way).journey, known.half(way).journey)
+  require is_shelved(whole.half(way.other()), others)
+  require can_stand_in(known.half(way).fare.value, whole.half(way).fare.value, others)
+  claim any twin: Trip {
+    identical(twin.half(way), known.half(way))
+      and identical(twin.half(way.other()), whole.half(way.other()))
+      and twin.price() == whole.price()
+      and twin.stay() == whole.stay()
+      and twin.travel_time() == whole.travel_time()
+  }
+
+  (own, other) = (known.half(way), whole.half(way.other()))
+  prove own.fare.allows_journey(own.journey) and whole.half(way).fare.allows_stay(whole.stay())
+  prove own.fare.combines_with(other.fare.value)
+  prove join(
+    way,
+    BorrowedHalf { journey: own.journey, fare: own.fare },
+    BorrowedHalf { journey: other.journey, fare: other.fare },
+  ) is some(found) and found.trip().has_flights_of(whole)
+}
+
 // Of the trips that share a journey, the one to show has the least of these.
 fn standing(found: Pairing) -> (Money, Int, Duration) {
   (found.price(), found.nights(), found.travel_time())
@@ -225,21 +277,18 @@ fn cheapest_with(
   proved require every shelf in others { shelf.way == way.other() }
   claim if result is some(found) { is_made_from(found.trip(), way, route, fares, others, stays) }
   claim every rival: Trip {
-    if is_made_from(rival, way, route, fares, others, stays) {
-      costs_at_most(result?.trip(), rival)
-    }
+    if is_made_from(rival, way, route, fares, others, stays) { is_no_worse(result?.trip(), rival) }
   }
 
-  own_rank = rank(way, route)
   var best: Pairing? = none
   for fare_at, own_fare in fares {
     invariant if best is some(found) {
-      is_made_from(found.trip(), way, route, fares, others, stays)
+      is_made_from(found.trip(), way, route, fares[..fare_at], others, stays)
     }
 
     invariant every rival: Trip {
       if is_made_from(rival, way, route, fares[..fare_at], others, stays) {
-        costs_at_most(best?.trip(), rival)
+        is_no_worse(best?.trip(), rival)
       }
     }
 
@@ -249,21 +298,32 @@ fn cheapest_with(
     if not own_fare.allows_journey(route) { continue }
 
     // Many fares at one price would otherwise be tried in every pair.
-    if best is some(known) and can_stand_in(known.fare(way), own_fare.value, others) { continue }
+    if best is some(known) and can_stand_in(known.fare(way), own_fare.value, others) {
+      prove every rival: Trip {
+        if is_made_from(rival, way, route, [own_fare], others, stays) {
+          is_no_worse(best?.trip(), rival)
+        }
+      } by {
+        has_twin(rival, way, known.trip(), others)
+      }
+
+      continue
+    }
+
     for shelf_at, shelf in others {
       invariant if best is some(found) {
-        is_made_from(found.trip(), way, route, fares, others, stays)
+        is_made_from(found.trip(), way, route, fares[..fare_at + 1], others, stays)
       }
 
       invariant every rival: Trip {
         if is_made_from(rival, way, route, fares[..fare_at], others, stays) {
-          costs_at_most(best?.trip(), rival)
+          is_no_worse(best?.trip(), rival)
         }
       }
 
       invariant every rival: Trip {
         if is_made_from(rival, way, route, [own_fare], others[..shelf_at], stays) {
-          costs_at_most(best?.trip(), rival)
+          is_no_worse(best?.trip(), rival)
         }
       }
 
@@ -272,7 +332,7 @@ fn cheapest_with(
         if known.price() < price { continue }
 
         // A tie needs a stay that's no longer, which rules out most of a fare's other seasons.
-        if not shelf.reaches(fewest - own_rank, known.nights() - own_rank) { continue }
+        if not shelf.reaches(route, Nights { fewest, most: known.nights() }) { continue }
       }
 
       own = BorrowedHalf { journey: route, fare: own_fare }
