@@ -101,7 +101,7 @@ with just those choices already made, b changes nothing.
 
 While a limit rules the marked trip out, its line says `outside the limits` in place of the total, and b
 only says why it can't go back. While that shows, p does nothing, so `bp` can't print another trip. Esc
-clears it, and so does any other key, which also does what it usually does.
+clears it. So does any other key but Ctrl-L, and it then does what it usually does.
 
 An update keeps the mark on the same flights, at their new price. If they can't be sold any more, it lets the
 mark go and says so.
@@ -234,6 +234,8 @@ them, that and fixed examples cover:
   and `home lands by` a date seven weeks off takes under 2 seconds. An update takes as long as the
   start, plus the time of the choices and limits that it keeps, and twice the memory. b takes about a
   fifth of a second, and a mark adds as much to an update. That's all with a `max_connection` of 4
-  hours, and three fares on a route. Many fares at one price can take up to twice as long as they would at
-  different prices. test/busy.py checks that neither those nor any fare condition makes the start much
-  slower, and that a limit isn't much slower than the start.
+  hours, and three fares on a route. Fares at one price take longer, since their trips have to be compared:
+  up to twice as long for a line for each season or `via`, and eight times for ten on every route whose
+  `min_nights` fall from line to line. Listing the least strict first avoids most of that. test/busy.py checks
+  that no fare condition makes the start much slower, nor do fares at one price in that order, and that a
+  limit isn't much slower than the start.

@@ -53,6 +53,7 @@ pub fn in_raw_mode<R, E>(f: fn() -> R fails E) -> R fails E {
   result
 }
 
+// It starts just one thread, whose item means nothing.
 locked port Readers = cores.Crew<Bool>
 
 const chunk_size = 4096  // as much as a terminal holds
@@ -66,7 +67,7 @@ pub fn keep_during<R: Copy + Owned, E: Copy>(f: concurrent fn() -> R fails E) ->
     cores.with_threads(
       Readers,
       () => {
-        _ = Readers.start(true)
+        _ = Readers.start(true)  // If it can't, the keys wait in the terminal.
         result = f()
         Kept.close()
         result

@@ -37,7 +37,7 @@ class Terminal:
             stdin=self.device, stdout=self.device, start_new_session=True,
             preexec_fn=lambda: fcntl.ioctl(0, termios.TIOCSCTTY, 0))
         try:
-            with open("held/airports.csv", "wb") as pipe, open(f"{SAMPLE}/airports.csv", "rb") as file:
+            with open("held/airports.csv", "w") as pipe, open(f"{SAMPLE}/airports.csv") as file:
                 self.type(during_start)
                 pipe.write(file.read())
             yield program
