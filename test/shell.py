@@ -33,7 +33,7 @@ class Shell(contextlib.AbstractContextManager):
     def type(self, keys):
         os.write(self.keyboard, keys.encode())
 
-    def wait_until(self, is_done, complaint):
+    def wait_until(self, is_done, complaint="it never came"):
         deadline = time.monotonic() + 30
         while not is_done():
             assert time.monotonic() < deadline, f"{complaint}: {self.drawn[-300:]}"

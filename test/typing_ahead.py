@@ -1,9 +1,13 @@
 #!/usr/bin/env python3
-"""Checks that keys typed during the start do what they'd do after it, on a real terminal.
+"""Checks that keys typed during the start do what they'd do after it, on a real terminal, however
+often it's stopped and resumed.
 
 airports.csv is a named pipe, so the start lasts until the script has typed its keys.
 """
-import contextlib, fcntl, os, pty, random, select, shutil, signal, struct, subprocess, termios
+import contextlib, fcntl, os, pty, random, select, shutil, signal, struct, subprocess, sys, termios
+
+sys.dont_write_bytecode = True
+from shell import Shell
 
 SAMPLE = os.path.join(os.path.dirname(os.path.abspath(__file__)), "..", "sample")
 FULL_SCREEN, CLEAR, END_OF_FRAME = b"\x1b[?1049h", b"\x1b[2J", b"\x1b[?2026l"
@@ -34,7 +38,7 @@ class Terminal:
         self.type(before_launch)
         program = subprocess.Popen(
             [os.environ["PROGRAM"], "held", "--now", "2027-03-01T00:00:00Z", "--days", str(days)],
-            stdin=self.device, stdout=self.device, start_new_session=True,
+            stdin=self.device, stdout=self.device, start_new_session=True, env={"TERM": "xterm"},
             preexec_fn=lambda: fcntl.ioctl(0, termios.TIOCSCTTY, 0))
         try:
             with open("held/airports.csv", "w") as pipe, open(f"{SAMPLE}/airports.csv") as file:
@@ -48,20 +52,45 @@ class Terminal:
             os.close(self.device)
 
 
-def screen_after(before_launch="", during_start="", after_start=""):
-    terminal = Terminal()
-
+def last_screen(terminal, wait_until, keys=""):
     def last_frame():
         return terminal.drawn.rpartition(CLEAR)[2].partition(END_OF_FRAME)
 
-    with terminal.running(21, before_launch, during_start):
-        terminal.read_until(lambda: END_OF_FRAME in terminal.drawn)
+    wait_until(lambda: END_OF_FRAME in terminal.drawn)
 
-        # x ends any half of an arrow key, END shows that every key has been handled, and Ctrl-L
-        # draws the whole screen again.
-        terminal.type(after_start + "xlEND\x0c")
-        terminal.read_until(lambda: b"END" in last_frame()[0] and last_frame()[1])
-        return last_frame()[0]
+    # x ends any half of an arrow key, END shows that every key has been handled, and Ctrl-L
+    # draws the whole screen again.
+    terminal.type(keys + "xlEND\x0c")
+    wait_until(lambda: b"END" in last_frame()[0] and last_frame()[1])
+    return last_frame()[0]
+
+
+def screen_after(before_launch="", during_start="", after_start=""):
+    terminal = Terminal()
+    with terminal.running(21, before_launch, during_start):
+        return last_screen(terminal, terminal.read_until, after_start)
+
+
+def screen_after_stops(name, first_keys, stops):
+    """The shell checks the terminal's settings after each Ctrl-Z and bg."""
+    with Shell(name) as shell, open(f"{SAMPLE}/airports.csv") as airports:
+        shell.start("held", "--now 2027-03-01T00:00:00Z --days 21")
+        shell.type(first_keys)
+        for commands, keys in stops:
+            shell.ctrl_z()
+            for command in commands:
+                if command == "bg":
+                    shell.bg()
+                else:
+                    assert "\n8\r\n" in shell.run("echo; echo 8")
+            shell.fg()
+            shell.type(keys)
+        shell.go_on(airports.read())
+        return last_screen(shell, shell.wait_until)
+
+
+def any_keys(most):
+    return "".join(rng.choices(KEYS + LINE_MODE_KEYS, k=rng.randrange(most + 1)))
 
 
 def check_stopping(stop, expected):
@@ -85,10 +114,17 @@ signal.alarm(300)  # Opening the pipe would wait forever if the program never op
 rng, differences = random.Random(1), []
 for _ in range(30):
     early = "".join(rng.choices(KEYS, k=rng.randrange(8)))
-    late = "".join(rng.choices(KEYS + LINE_MODE_KEYS, k=rng.randrange(20)))
+    late = any_keys(19)
     if screen_after(early, late) != screen_after(after_start=early + late):
         differences.append((early, late))
 assert not differences, f"{len(differences)} differ, such as {differences[0]}"
+
+for name in ["bash", "dash"] * 20:
+    first_keys = any_keys(6)
+    stops = [(rng.choices(["bg", "echo"], k=rng.randrange(3)), any_keys(6))
+             for _ in range(rng.randint(1, 6))]
+    unstopped = screen_after(after_start=first_keys + "".join(keys for _, keys in stops))
+    assert screen_after_stops(name, first_keys, stops) == unstopped, (name, first_keys, stops)
 
 check_stopping(lambda terminal, _: terminal.type("\x03"), signal.SIGINT)
 check_stopping(lambda _, program: program.terminate(), signal.SIGTERM)
