@@ -21,10 +21,11 @@ None.
 12. All of these still hold after an update, and I see the new price before I can print it.
 13. Going back gives me the very flights that I marked.
 14. Marking changes no choice, option or price.
-15. Keys that I type during the start do what they'd do after it.
+15. Keys that I type during the start do what they'd do after it, even if I've stopped and resumed it.
 16. However the fares are ordered, an option's journey is shown with the shortest stay at its price, and
     then the quickest trip.
 17. When b refuses, a p right behind it prints nothing.
+18. While Ctrl-Z has it stopped, my terminal is as it was before I ran it.
 
 ## Other rules
 - A stay is counted in nights at the destination, from the local date of landing to the local date of

@@ -48,7 +48,8 @@ total allow, and then with the quickest journey the other way. An option shows t
 journeys' trips, and then the quickest.
 
 Keys that are typed during the start do what they'd do after it, once the first screen is up. Ctrl-C and
-Ctrl-Z work at once.
+Ctrl-Z work at once. While the program is stopped, the terminal is as it was before, and what's typed goes to
+the shell. After `fg`, keys count again, behind those from before Ctrl-Z. The start doesn't go on under `bg`.
 
 The prices on screen are as of the start or the last update, so the screen never changes by itself
 during a call. p checks the trip on show against the clock. If its first flight has left, or it's too
@@ -220,6 +221,8 @@ them, that and fixed examples cover:
 - The `Marked:` line, that it has no price while a limit rules the trip out, and the order of b's choices.
 - That keys typed during an update are dropped, and that those typed during the start count.
   test/typing_ahead.py compares random keys during and after the start, on a real terminal.
+- That Ctrl-Z during the start puts the terminal back, and that keys count again after `fg`, with or without
+  `bg`. That script and test/stopping.py run the program from bash and dash, and need Linux.
 - Which key does what, the words and prices on the screen, which prices are green, and
   the printed itinerary.
 - That the clock runs, and is read at p and at an update. Which reason a refusal gives, that only

@@ -50,9 +50,19 @@ fn run_on_screen(edit app: App, clock_offset: Duration) -> ui.Ending {
   ending
 }
 
+// Carries the picker from the thread that makes it to the main one.
+type Handoff { picker: Picker? = none }
+
+locked port Started = Handoff { put, take_out }
+default Started = Handoff {}
+
+fn Handoff.put(edit self, take made: Picker?) { @picker = made }
+fn Handoff.take_out(edit self) -> Picker? { @picker.take() }
+
 // Returns how the agent left the screen, or none if no round trip was on sale.
 fn pick(folder: Path, sale: Sale, clock_offset: Duration) -> (ui.Ending, Status)? {
-  var app = App(try type_ahead.keep_during(() => Picker.new(load.from_folder(folder, sale))))
+  type_ahead.keep_during(() => Started.put(Picker.new(load.from_folder(folder, sale))))
+  var app = App(try Started.take_out())
 
   // The screen stays on the terminal even if the itinerary goes to a file or a printer.
   ending = terminal.take_over_output(() => run_on_screen(edit app, clock_offset)) catch e {

@@ -53,28 +53,23 @@ pub fn in_raw_mode<R, E>(f: fn() -> R fails E) -> R fails E {
   result
 }
 
-// It starts just one thread, whose item means nothing.
-locked port Readers = cores.Crew<Bool>
-
 const chunk_size = 4096  // as much as a terminal holds
 
-// Runs `f`, and keeps the keys that are typed before it ends. It's the keys that get another
-// thread, since the start would take a quarter longer in `cores.compute`.
-pub fn keep_during<R: Copy + Owned, E: Copy>(f: concurrent fn() -> R fails E) -> R fails E {
+// Runs `f` on another thread, and keeps the keys that are typed before it ends. The start would
+// take a quarter longer in `cores.compute`.
+//
+// The keys have to be read on core 0, which is the main thread. That's the one that the system
+// stops first, so any other would run on after asking to stop, and take the terminal back from the
+// shell.
+pub fn keep_during<E: Copy>(f: concurrent fn() fails E) fails E {
   if not Terminal.is_terminal(:input) { return f() }
   keep(waiting_keys())
-  with Readers = cores.Crew<Bool>.new() {
-    cores.with_threads(
-      Readers,
-      () => {
-        _ = Readers.start(true)  // If it can't, the keys wait in the terminal.
-        result = f()
-        Kept.close()
-        result
-      },
-      _ => keep_until_closed(),
-    )
-  }
+  cores.each(2, core => if core == 0 {
+    keep_until_closed()
+  } else {
+    f()
+    Kept.close()
+  })
 }
 
 // A read can't ask for just what's there already, so it gets this long.
