@@ -84,6 +84,6 @@ class Shell(contextlib.AbstractContextManager):
         self.wait_until(lambda: "Stopped" in self.run("jobs"), "it runs on without the terminal")
         self.check_settings()
 
-    def fg(self):
-        self.type("fg\r")
+    def fg(self, keys_right_behind=""):
+        self.type("fg\r" + keys_right_behind)
         self.wait_for_program()

@@ -105,11 +105,18 @@ def keys_count_after_bg_and_fg(shell):
     check_thursday_from_sfo(shell)
 
 
+def keys_count_right_behind_fg(shell):
+    shell.ctrl_z()
+    shell.fg(FROM_SFO + ON_THURSDAY)
+    check_thursday_from_sfo(shell)
+
+
 CASES = [("bash", keys_count_after_fg),
          ("bash", earlier_keys_come_first_and_the_shell_keeps_its_own),
          ("bash", a_limit_is_corrected_after_two_stops),
          ("dash", ctrl_c_quits_after_fg),
-         ("dash", keys_count_after_bg_and_fg)]
+         ("dash", keys_count_after_bg_and_fg),
+         ("dash", keys_count_right_behind_fg)]
 
 os.makedirs("coast")
 os.mkfifo("coast/airports.csv")
