@@ -76,14 +76,14 @@ def screen_after_stops(name, first_keys, stops):
     with Shell(name) as shell, open(f"{SAMPLE}/airports.csv") as airports:
         shell.start("held", "--now 2027-03-01T00:00:00Z --days 21")
         shell.type(first_keys)
-        for commands, keys in stops:
+        for commands, right_behind_fg, keys in stops:
             shell.ctrl_z()
             for command in commands:
                 if command == "bg":
                     shell.bg()
                 else:
                     assert "\n8\r\n" in shell.run("echo; echo 8")
-            shell.fg()
+            shell.fg(right_behind_fg)
             shell.type(keys)
         shell.go_on(airports.read())
         return last_screen(shell, shell.wait_until)
@@ -91,6 +91,15 @@ def screen_after_stops(name, first_keys, stops):
 
 def any_keys(most):
     return "".join(rng.choices(KEYS + LINE_MODE_KEYS, k=rng.randrange(most + 1)))
+
+
+def any_stop():
+    """Returns the shell's commands, and the keys before and after fg has resumed the program."""
+    commands = rng.choices(["bg", "echo"], k=rng.randrange(3))
+
+    # After bg, the runtime discards what was typed before the program had the terminal back.
+    early = "" if "bg" in commands else "".join(rng.choices(KEYS, k=rng.randrange(4)))
+    return commands, early, any_keys(6)
 
 
 def check_stopping(stop, expected):
@@ -121,9 +130,9 @@ assert not differences, f"{len(differences)} differ, such as {differences[0]}"
 
 for name in ["bash", "dash"] * 20:
     first_keys = any_keys(6)
-    stops = [(rng.choices(["bg", "echo"], k=rng.randrange(3)), any_keys(6))
-             for _ in range(rng.randint(1, 6))]
-    unstopped = screen_after(after_start=first_keys + "".join(keys for _, keys in stops))
+    stops = [any_stop() for _ in range(rng.randint(1, 6))]
+    typed = first_keys + "".join(early + late for _, early, late in stops)
+    unstopped = screen_after(after_start=typed)
     assert screen_after_stops(name, first_keys, stops) == unstopped, (name, first_keys, stops)
 
 check_stopping(lambda terminal, _: terminal.type("\x03"), signal.SIGINT)
