@@ -54,6 +54,8 @@ None.
   Everywhere else, keys can be typed ahead.
 - Keys typed before the program has begun to run count too, but the terminal has already acted on any
   Backspace or Ctrl key among them. A Ctrl-J there is an Enter, since the terminal makes them the same.
+- So do keys typed right behind `fg` during the start, in the moment before the program has resumed. But if
+  `bg` came before that `fg`, the keys of that moment are dropped.
 - A limit goes by the date and the minute on screen, so in an hour that the clocks repeat, 01:30 means
   both times that they show it.
 - `any` can follow the first one, two or three words of a limit, as in `home any`. Alone, it isn't a limit.

@@ -63,7 +63,7 @@ const chunk_size = 4096  // as much as a terminal holds
 // shell.
 pub fn keep_during<E: Copy>(f: concurrent fn() fails E) fails E {
   if not Terminal.is_terminal(:input) { return f() }
-  keep(waiting_keys())
+  keep(waiting_keys(time_to_read))
   cores.each(2, core => if core == 0 {
     keep_until_closed()
   } else {
@@ -72,13 +72,13 @@ pub fn keep_during<E: Copy>(f: concurrent fn() fails E) fails E {
   })
 }
 
-// A read can't ask for just what's there already, so it gets this long.
+// A simulated terminal takes a moment to give even the keys that it already has.
 const time_to_read = 20ms
 
 // Keys that are already waiting may have been typed in line mode, where Enter becomes a line feed.
 // A carriage return shows that line mode had ended by then.
-fn waiting_keys() -> List<u8> {
-  answer = tasks.cancel_when(() => Stdin.read(chunk_size), () => { _ = tasks.sleep(time_to_read) })
+fn waiting_keys(wait: Duration) -> List<u8> {
+  answer = tasks.cancel_when(() => Stdin.read(chunk_size), () => { _ = tasks.sleep(wait) })
   :ok(keys) = answer else return []
   end = keys.find_or_end('\r')
   concat([keys[..end].replace("\n", "\r"), keys[end..]])
@@ -107,4 +107,7 @@ fn keep(keys: [u8]) {
       Kept.add(key)
     }
   }
+
+  // The terminal was in line mode again until now. Waiting here could take a Ctrl-J for an Enter.
+  if keys.has(ctrl_z) { keep(waiting_keys(0s)) }
 }
