@@ -74,8 +74,8 @@ class Shell(contextlib.AbstractContextManager):
     def check_settings(self):
         assert termios.tcgetattr(self.device) == self.settings, "the terminal was left changed"
 
-    def ctrl_z(self):
-        self.type("\x1a")
+    def ctrl_z(self, keys_right_behind=""):
+        self.type("\x1a" + keys_right_behind)
         assert "Stopped" in self.wait_for_prompt()
         self.check_settings()
 

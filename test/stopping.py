@@ -111,12 +111,20 @@ def keys_count_right_behind_fg(shell):
     check_thursday_from_sfo(shell)
 
 
+def a_command_right_behind_ctrl_z_chooses_nothing(shell):
+    shell.ctrl_z("echo 8\r")
+    shell.fg()
+    shell.type(FROM_SFO + ON_THURSDAY)
+    check_thursday_from_sfo(shell)
+
+
 CASES = [("bash", keys_count_after_fg),
          ("bash", earlier_keys_come_first_and_the_shell_keeps_its_own),
          ("bash", a_limit_is_corrected_after_two_stops),
          ("dash", ctrl_c_quits_after_fg),
          ("dash", keys_count_after_bg_and_fg),
-         ("dash", keys_count_right_behind_fg)]
+         ("dash", keys_count_right_behind_fg),
+         ("bash", a_command_right_behind_ctrl_z_chooses_nothing)]
 
 os.makedirs("coast")
 os.mkfifo("coast/airports.csv")
