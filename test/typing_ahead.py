@@ -76,8 +76,8 @@ def screen_after_stops(name, first_keys, stops):
     with Shell(name) as shell, open(f"{SAMPLE}/airports.csv") as airports:
         shell.start("held", "--now 2027-03-01T00:00:00Z --days 21")
         shell.type(first_keys)
-        for commands, right_behind_fg, keys in stops:
-            shell.ctrl_z()
+        for right_behind_ctrl_z, commands, right_behind_fg, keys in stops:
+            shell.ctrl_z(right_behind_ctrl_z)
             for command in commands:
                 if command == "bg":
                     shell.bg()
@@ -94,12 +94,14 @@ def any_keys(most):
 
 
 def any_stop():
-    """Returns the shell's commands, and the keys before and after fg has resumed the program."""
+    """Returns the keys that arrive together with Ctrl-Z, which never count, the shell's commands,
+    and the keys before and after fg has resumed the program."""
+    dropped = any_keys(2) + rng.choice(["", "", "\x1a", "\x03"])
     commands = rng.choices(["bg", "echo"], k=rng.randrange(3))
 
     # After bg, the runtime discards what was typed before the program had the terminal back.
     early = "" if "bg" in commands else "".join(rng.choices(KEYS, k=rng.randrange(4)))
-    return commands, early, any_keys(6)
+    return dropped, commands, early, any_keys(6)
 
 
 def check_stopping(stop, expected):
@@ -131,7 +133,7 @@ assert not differences, f"{len(differences)} differ, such as {differences[0]}"
 for name in ["bash", "dash"] * 20:
     first_keys = any_keys(6)
     stops = [any_stop() for _ in range(rng.randint(1, 6))]
-    typed = first_keys + "".join(early + late for _, early, late in stops)
+    typed = first_keys + "".join(early + late for _, _, early, late in stops)
     unstopped = screen_after(after_start=typed)
     assert screen_after_stops(name, first_keys, stops) == unstopped, (name, first_keys, stops)
 
