@@ -56,6 +56,7 @@ None.
   Backspace or Ctrl key among them. A Ctrl-J there is an Enter, since the terminal makes them the same.
 - So do keys typed right behind `fg` during the start, in the moment before the program has resumed. But if
   `bg` came before that `fg`, the keys of that moment are dropped.
+- Keys that reach the program in one burst with Ctrl-Z, and behind it, are dropped. The shell doesn't get them.
 - A limit goes by the date and the minute on screen, so in an hour that the clocks repeat, 01:30 means
   both times that they show it.
 - `any` can follow the first one, two or three words of a limit, as in `home any`. Alone, it isn't a limit.

@@ -103,11 +103,12 @@ fn keep(keys: [u8]) {
     } else if key == ctrl_z {
       _ = Terminal.set_input_mode(:stopped)  // This returns once the shell has resumed it.
       _ = Terminal.set_input_mode(:raw)
+
+      // The rest of `keys` were meant for the shell, so they're dropped, as they are on the screen.
+      // Any new ones were typed in line mode, and waiting for more could take Ctrl-J for Enter.
+      return keep(waiting_keys(0s))
     } else {
       Kept.add(key)
     }
   }
-
-  // The terminal was in line mode again until now. Waiting here could take a Ctrl-J for an Enter.
-  if keys.has(ctrl_z) { keep(waiting_keys(0s)) }
 }
