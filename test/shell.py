@@ -81,7 +81,9 @@ class Shell(contextlib.AbstractContextManager):
 
     def bg(self):
         self.run("bg")
-        self.wait_until(lambda: "Stopped" in self.run("jobs"), "it runs on without the terminal")
+
+        # bash can miss that a job has stopped again so soon, until it waits for another child.
+        self.wait_until(lambda: "Stopped" in self.run("env true; jobs"), "it isn't stopped")
         self.check_settings()
 
     def fg(self, keys_right_behind=""):
