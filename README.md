@@ -39,7 +39,7 @@ Home: Auckland to Boston, 2 stops, 22h45                          VALUE 1,033.50
 | s | Sorts by price, or back to the usual order |
 | u, r | Undoes the last change, or starts over with no choice and no limit |
 | p | Quits, and prints the trip at the bottom of the screen with its fares, if it can still be booked |
-| q | Quits without printing |
+| q, Ctrl-C | Quits without printing. Ctrl-C does so even while a limit is being typed |
 
 A field's value is in parentheses if it wasn't chosen but is the only one left.
 
@@ -60,8 +60,8 @@ Enter updates the options and prices to those of a fresh start, from the files a
 or limit is kept, in the order that they were made, if some trip has it along with those kept before it.
 The bottom line counts the ones that were let go. The open field and the sort order stay, and so does the
 highlighted option if it's still there. Nothing from before the update can be undone. If no round trip
-is left, the program says so and exits with 1. Keys that are typed while the screen says `Updating…` are
-dropped, except q and Ctrl-C.
+is left, the program says so and exits with 1. Keys that are typed between that Enter and the updated screen are
+dropped, except q and Ctrl-C. Everywhere else, keys can be typed ahead.
 
 ## The caller's limits
 After l, type a limit. Backspace corrects it, Enter sets it, and Esc cancels. Case and extra spaces
@@ -104,12 +104,12 @@ While a limit rules the marked trip out, its line says `outside the limits` in p
 only says why it can't go back. While that shows, p does nothing, so `bp` can't print another trip. Esc
 clears it. So does any other key but Ctrl-L, and it then does what it usually does.
 
-An update keeps the mark on the same flights, at their new price. If they can't be sold any more, it lets the
-mark go and says so.
+An update keeps the mark on the same flights, at their lowest price now. If one has left, or no fares cover
+them any more, it lets the mark go and says so, apart from its count of choices.
 
 ## The airline's files
 The folder has three CSV files in UTF-8, each with exactly these columns, in any order. A mistake is
-reported with its file and line. In a column marked *, a cell that's empty, or has only spaces and tabs, sets
+reported with its file and line, and the program exits with 1, as it does if no round trip is on sale. In a column marked *, a cell that's empty, or has only spaces and tabs, sets
 no condition. One that has only a line break besides those is refused.
 
 | airports.csv | |
