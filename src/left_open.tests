@@ -2,7 +2,7 @@
 // ends.
 import server/scenarios { HostProcess, start_command, wait, write_file }
 import ./fixtures
-import ./keyboard { choose, press, printed_after }
+import ./keyboard_helpers { choose, press, printed_after }
 import ./main
 
 // The flights of the small airline below, which leave every day.

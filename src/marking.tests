@@ -1,7 +1,7 @@
 // An agent marks a trip and goes back to it, in the real program on a simulated machine.
 import server/scenarios { wait }
-import ./coast { start_from_boston }
-import ./keyboard { choose, press, printed_after }
+import ./coast_helpers { start_from_boston }
+import ./keyboard_helpers { choose, press, printed_after }
 import ./main
 
 // K1 of Thu 04 Mar out, and K2 of Sun 07 Mar home.

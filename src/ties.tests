@@ -1,7 +1,7 @@
 // Which of several trips at one price the real program prints, on a simulated machine.
 import server/scenarios
-import ./coast { launch }
-import ./keyboard { choose, press, printed_after }
+import ./coast_helpers { launch }
+import ./keyboard_helpers { choose, press, printed_after }
 import ./main
 
 fn in_either_order(one: Str, other: Str) -> Text { each("{one}\n{other}", "{other}\n{one}") }

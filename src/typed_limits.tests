@@ -1,7 +1,7 @@
 // An agent types a caller's limits into the real program, on a simulated machine.
 import server/scenarios { HostProcess, wait }
-import ./coast { launch, start_from_boston }
-import ./keyboard { choose, press, printed_after }
+import ./coast_helpers { launch, start_from_boston }
+import ./keyboard_helpers { choose, press, printed_after }
 import ./main
 import ./model
 

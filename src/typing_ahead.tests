@@ -1,7 +1,7 @@
 // An agent types before the first screen of the real program, on a simulated machine.
 import server/scenarios
-import ./coast { launch }
-import ./keyboard { press, printed_after }
+import ./coast_helpers { launch }
+import ./keyboard_helpers { press, printed_after }
 import ./main
 
 // What a real terminal passes on, for keys that are typed while it's still as the shell left it.

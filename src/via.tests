@@ -1,7 +1,7 @@
 // A fare's via cell, as the real program reads it on a simulated machine.
 import server/scenarios
-import ./coast { launch }
-import ./keyboard { choose, press }
+import ./coast_helpers { launch }
+import ./keyboard_helpers { choose, press }
 import ./main
 
 fn with_via_home(cell: Str) -> Text {

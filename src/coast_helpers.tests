@@ -1,7 +1,7 @@
 // A small airline that flies between Boston and San Francisco, for tests of the real program.
 import server/scenarios { HostProcess, start_command, write_file }
 import ./fixtures
-import ./keyboard { choose, press }
+import ./keyboard_helpers { choose, press }
 
 const flights = """
   K1,BOS,SFO,08:00,390,,,
