@@ -1,7 +1,8 @@
 // An agent leaves the real program open on a simulated machine, while a flight leaves or a day
 // ends.
-import server/scenarios { HostProcess, start_command, wait, write_file }
-import ./fixtures
+import server/scenarios { HostProcess, wait }
+import ./coast_helpers { coast_files, launch, write_files }
+import ./fixtures { Files }
 import ./keyboard_helpers { choose, press, printed_after }
 import ./main
 
@@ -11,27 +12,15 @@ const k2 = "K2,ORD,BOS,18:00,135,,,"
 const k3 = "K3,BOS,ORD,15:00,150,,,"
 
 // Each way, FLEX is 300 with no conditions, and SAVER is 100 if it's booked a week ahead.
-fn start_shuttle(options: Str, flights: [Str] = [k1, k2, k3]) -> HostProcess {
-  write_file(
-    "shuttle/airports.csv",
-    """
-      code,city,time_zone,min_connection,max_connection
-      BOS,Boston,America/New_York,45,240
-      ORD,Chicago,America/Chicago,45,240
-      """,
-  )
-  write_file("shuttle/flights.csv", "{fixtures.flight_columns}\n{flights.join("\n")}")
-  write_file(
-    "shuttle/fares.csv",
-    """
-      {fixtures.fare_columns}
-      FLEX,BOS,ORD,300,,,,,,,,,,
-      FLEX,ORD,BOS,300,,,,,,,,,,
-      SAVER,BOS,ORD,100,,,,7,,,,,,
-      SAVER,ORD,BOS,100,,,,7,,,,,,
-      """,
-  )
-  start_command("shuttle --days 14 {options}", has_piped_output: true, has_terminal: true)
+const fares: List<Text> = [
+  "FLEX,BOS,ORD,300",
+  "FLEX,ORD,BOS,300",
+  "SAVER,BOS,ORD,100;advance_days=7",
+  "SAVER,ORD,BOS,100;advance_days=7",
+]
+
+fn start_at(now: Str?, flights: [Text] = [k1, k2, k3]) -> HostProcess {
+  launch(coast_files(flights, fares), now, 14)
 }
 
 const from_boston = choose(1, 0)
@@ -46,7 +35,7 @@ const saver_has_lapsed = "Not printed: it's too late to book SAVER. Press Enter 
 
 test "a flight prints until it leaves" with scenarios {
   scenarios.run(main.main, autostart: false, () => {
-    app = start_shuttle("--now 2027-03-01T11:59:55Z")
+    app = start_at("2027-03-01T11:59:55Z")
     _ = press(app, first_flight)
     expect printed_after(app, "p") == [k1_on_march_1, k2_on_march_8] + flex_and_saver
   })
@@ -54,7 +43,7 @@ test "a flight prints until it leaves" with scenarios {
 
 test "a flight that has left since the start isn't printed, and Enter lets it go" with scenarios {
   scenarios.run(main.main, autostart: false, () => {
-    app = start_shuttle("--now 2027-03-01T11:59:55Z")
+    app = start_at("2027-03-01T11:59:55Z")
     before = press(app, first_flight)
     wait(10s)
     expect press(app, "") == before
@@ -75,7 +64,7 @@ test "a flight that has left since the start isn't printed, and Enter lets it go
 
 test "an advance fare isn't printed after the midnight that ends it" with scenarios {
   scenarios.run(main.main, autostart: false, () => {
-    app = start_shuttle("--now 2027-03-02T04:59:55Z")
+    app = start_at("2027-03-02T04:59:55Z")
     expect press(app, from_boston + choose(3, 6)).has("✓ Mon 08 Mar 2027 200.00")
     wait(10s)
     expect press(app, "p")[23] == saver_has_lapsed
@@ -92,7 +81,7 @@ test "an advance fare isn't printed after the midnight that ends it" with scenar
 
 test "a fare that's still far enough ahead prints after midnight" with scenarios {
   scenarios.run(main.main, autostart: false, () => {
-    app = start_shuttle("--now 2027-03-02T04:59:55Z")
+    app = start_at("2027-03-02T04:59:55Z")
     expect press(app, from_boston + choose(3, 7))[1].contains("Day: Tue 09 Mar 2027")
     wait(10s)
     expect printed_after(app, "p")[2..]
@@ -102,7 +91,7 @@ test "a fare that's still far enough ahead prints after midnight" with scenarios
 
 test "the fare home lapses at midnight where the journey home starts" with scenarios {
   scenarios.run(main.main, autostart: false, () => {
-    app = start_shuttle("--now 2027-03-02T05:59:55Z")
+    app = start_at("2027-03-02T05:59:55Z")
     before = press(app, from_boston + choose(3, 1) + choose(6, 5))
     expect before[1].contains("Day: Wed 03 Mar 2027") and before.has("✓ Mon 08 Mar 2027 400.00")
     wait(10s)
@@ -114,7 +103,7 @@ test "the fare home lapses at midnight where the journey home starts" with scena
 
 test "it says so if an update leaves nothing on sale" with scenarios {
   scenarios.run(main.main, autostart: false, () => {
-    app = start_shuttle("--now 2027-03-01T11:59:55Z", ["{k1}2027-03-01", k2])
+    app = start_at("2027-03-01T11:59:55Z", ["{k1}2027-03-01", k2])
     _ = press(app, first_flight)
     wait(10s)
     expect press(app, "p")[23] == k1_has_left
@@ -128,9 +117,9 @@ test "without --now, p goes by the real clock, and an update by the files as fir
     with scenarios {
   scenarios.run(main.main, autostart: false, () => {
     // The simulated clock starts at 04:00 on March 1 in Boston. It jumps, as after a sleep.
-    app = start_shuttle("")
+    app = start_at(none)
     _ = press(app, first_flight)
-    write_file("shuttle/fares.csv", "")
+    write_files(Files { airports: "", flights: "", fares: "" })
     scenarios.move_clock(3h)
     expect press(app, "p")[23] == k1_has_left
     _ = press(app, "\r")
@@ -140,7 +129,7 @@ test "without --now, p goes by the real clock, and an update by the files as fir
 
 test "keys that are typed before the updated screen are dropped" with scenarios {
   scenarios.run(main.main, autostart: false, () => {
-    app = start_shuttle("--now 2027-03-01T11:59:55Z")
+    app = start_at("2027-03-01T11:59:55Z")
     _ = press(app, first_flight)
     wait(10s)
     app.type_text("p\r")
@@ -154,7 +143,7 @@ test "keys that are typed before the updated screen are dropped" with scenarios 
 
 test "q and Ctrl-C still quit during an update" with scenarios {
   scenarios.run(main.main, autostart: false, () => {
-    app = start_shuttle("--now 2027-03-01T11:59:55Z")
+    app = start_at("2027-03-01T11:59:55Z")
     _ = press(app, first_flight)
     wait(10s)
     app.type_text("p\r")
@@ -167,7 +156,7 @@ test "q and Ctrl-C still quit during an update" with scenarios {
 
 test "the mark stays on its own flights when an earlier one leaves" with scenarios {
   scenarios.run(main.main, autostart: false, () => {
-    app = start_shuttle("--now 2027-03-01T11:59:55Z")
+    app = start_at("2027-03-01T11:59:55Z")
     _ = press(app, "{from_boston}5\x1b[H\x1b[Bmr{first_flight}")
     wait(10s)
     updated = press(app, "p\r")
@@ -179,7 +168,7 @@ test "the mark stays on its own flights when an earlier one leaves" with scenari
 
 test "a marked flight that has left doesn't print, and an update lets the mark go" with scenarios {
   scenarios.run(main.main, autostart: false, () => {
-    app = start_shuttle("--now 2027-03-01T11:59:55Z")
+    app = start_at("2027-03-01T11:59:55Z")
     _ = press(app, "{first_flight}mr")
     wait(10s)
     expect press(app, "bp")[23] == k1_has_left
@@ -191,7 +180,7 @@ test "a marked flight that has left doesn't print, and an update lets the mark g
 
 test "an update reprices the mark, even while a limit rules it out" with scenarios {
   scenarios.run(main.main, autostart: false, () => {
-    app = start_shuttle("--now 2027-03-02T04:59:55Z")
+    app = start_at("2027-03-02T04:59:55Z")
     mark = "Marked: BOS to ORD, Mon 08 Mar 2027, 0 nights"
     expect press(app, "{from_boston}{choose(3, 6)}m")[3] == "{mark}, 200.00"
     _ = press(app, "lnights 2\r")

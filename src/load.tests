@@ -187,7 +187,7 @@ table character(blank: Blank) -> Str {
 
 test "a condition that looks blank sets none, or else is refused by name" (blanks: List<Blank>) {
   cell = blanks.first_items(4).map(blank => character(blank)).join("")
-  for column in fixtures.fare_columns.split(',').list()[4..] {
+  for column in fixtures.fare_conditions {
     row = "Y,BOS,SFO,99;{column}=\"{cell}\""
     if cell.trim_chars(ascii_set(" \t")).is_empty() {
       expect fixtures.fares([row]) == fixtures.fares(["Y,BOS,SFO,99"])

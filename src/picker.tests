@@ -1,23 +1,6 @@
-import ./fixtures { airline_in, airline_of, limit_of, on_march }
+import ./fixtures { airline_in, airline_of, limit_of, on_march, picker_for, picker_of, shuttle }
 import ./itinerary
 import ./model { World }
-
-fn shuttle() -> Picker {
-  Picker.new(
-    airline_of(
-      [
-        on_march(2, "OUT2,BOS,ORD,08:00,150"),
-        on_march(3, "OUT3,BOS,ORD,08:00,150"),
-        on_march(4, "HOME4,ORD,BOS,18:00,150"),
-        on_march(5, "HOME5,ORD,BOS,18:00,150"),
-      ],
-      [
-        "Y,BOS,ORD,300", "Y,ORD,BOS,310", "Q,BOS,ORD,100;min_nights=3",
-        "Q,ORD,BOS,110;min_nights=3",
-      ],
-    )
-  ) else panic("it has trips")
-}
 
 fn prices(picker: Picker, field: Field) -> List<Int> {
   picker.options(field).map(option => picker.trip_with(option).price().units / 100)
@@ -28,7 +11,7 @@ test "there's no picker without a round trip" {
 }
 
 test "a field opens at its cheapest option, which stays highlighted when it's sorted" {
-  var picker = shuttle()
+  var picker = picker_for(shuttle())
   picker.open(:home_flights)
   expect prices(picker, :home_flights) == [610, 210] and picker.cursor() == 1
   picker.switch_order()
@@ -36,7 +19,7 @@ test "a field opens at its cheapest option, which stays highlighted when it's so
 }
 
 test "a choice can be let go, whatever was chosen after it" {
-  var picker = shuttle()
+  var picker = picker_for(shuttle())
   picker.open(:home_flights)
   picker.move_to(0)
   picker.toggle()
@@ -52,7 +35,7 @@ test "a choice can be let go, whatever was chosen after it" {
 }
 
 test "starting over can be undone" {
-  var picker = shuttle()
+  var picker = picker_for(shuttle())
   picker.open(:out_day)
   picker.toggle()
   picker.start_over()
@@ -103,17 +86,15 @@ fn choose(edit picker: Picker, field: Field, row: Size) {
 
 test "of two choices that no longer go together, an update keeps the earlier" {
   // Only Q allows the day trip on K2 and K3, and it has to be booked by March 1.
-  var picker = Picker.new(
-    airline_of(
-      [
-        on_march(4, "K1,BOS,ORD,08:00,150"),
-        on_march(5, "K2,BOS,ORD,08:00,150"),
-        on_march(5, "K3,ORD,BOS,18:00,150"),
-        on_march(6, "K4,ORD,BOS,18:00,150"),
-      ],
-      ["Q,BOS,ORD,100;advance_days=4", "Y,BOS,ORD,300;min_nights=1", "Y,ORD,BOS,300"],
-    )
-  ) else panic("it has trips")
+  var picker = picker_of(
+    [
+      on_march(4, "K1,BOS,ORD,08:00,150"),
+      on_march(5, "K2,BOS,ORD,08:00,150"),
+      on_march(5, "K3,ORD,BOS,18:00,150"),
+      on_march(6, "K4,ORD,BOS,18:00,150"),
+    ],
+    ["Q,BOS,ORD,100;advance_days=4", "Y,BOS,ORD,300;min_nights=1", "Y,ORD,BOS,300"],
+  )
   is_out_first = each(true, false)
   if is_out_first { choose(edit picker, :out_flights, 1) }
   choose(edit picker, :home_flights, 0)
@@ -128,7 +109,7 @@ test "of two choices that no longer go together, an update keeps the earlier" {
 }
 
 test "a chosen or highlighted flight stays the same flight when an earlier one leaves" {
-  var picker = shuttle()
+  var picker = picker_for(shuttle())
   choose(edit picker, :out_flights, 1)
   picker.open(:home_flights)
   picker.move_to(1)
@@ -142,24 +123,22 @@ test "a chosen or highlighted flight stays the same flight when an earlier one l
 
 test "an update tells apart two flights with one number that leave together" {
   // Nuuk's clocks put the first off until 00:30 on March 28.
-  var picker = Picker.new(
-    airline_of(
-      [
-        on_march(27, "K1,GOH,BOS,23:30,240"),
-        on_march(28, each("K1,GOH,BOS,00:30,300", "K1,GOH,ORD,00:30,240")),
-        on_march(29, "K2,BOS,GOH,08:00,240"),
-        on_march(29, "K3,ORD,GOH,08:00,240"),
-      ],
-      ["Y,GOH,BOS,100", "Y,BOS,GOH,100", "Y,GOH,ORD,100", "Y,ORD,GOH,100"],
-    )
-  ) else panic("it has trips")
+  var picker = picker_of(
+    [
+      on_march(27, "K1,GOH,BOS,23:30,240"),
+      on_march(28, each("K1,GOH,BOS,00:30,300", "K1,GOH,ORD,00:30,240")),
+      on_march(29, "K2,BOS,GOH,08:00,240"),
+      on_march(29, "K3,ORD,GOH,08:00,240"),
+    ],
+    ["Y,GOH,BOS,100", "Y,BOS,GOH,100", "Y,GOH,ORD,100", "Y,ORD,GOH,100"],
+  )
   choose(edit picker, :out_flights, each(0, 1))
   fresh = picker.updated(at("2027-03-02T00:00:00Z")) else panic("trips are left")
   expect itinerary.printed(fresh.shown_trip()) == itinerary.printed(picker.shown_trip())
 }
 
 test "a limit reprices the options, and one that leaves no trip changes nothing" {
-  var picker = shuttle()
+  var picker = picker_for(shuttle())
   expect picker.set_limit(limit_of("nights 0-2")) and prices(picker, :out_day) == [610, 610]
   expect not picker.set_limit(limit_of("nights 4"))
   expect not picker.set_limit(limit_of("out leaves from 4 Mar"))
@@ -169,7 +148,7 @@ test "a limit reprices the options, and one that leaves no trip changes nothing"
 }
 
 test "a replacement goes last, and a line that changes nothing leaves nothing to undo" {
-  var picker = shuttle()
+  var picker = picker_for(shuttle())
   (short, long, early) =
     (limit_of("nights 1"), limit_of("nights 3"), limit_of("out lands by 12:00"))
   for rule in [short, early, long, early] { expect picker.set_limit(rule) }
@@ -180,7 +159,7 @@ test "a replacement goes last, and a line that changes nothing leaves nothing to
 }
 
 test "a limit keeps the highlighted option, or else the field opens at its cheapest" {
-  var picker = shuttle()
+  var picker = picker_for(shuttle())
   picker.open(:home_flights)
   picker.move_to(0)
   expect picker.set_limit(limit_of("nights 2-3"))
@@ -191,16 +170,14 @@ test "a limit keeps the highlighted option, or else the field opens at its cheap
 
 test "of a limit and a choice that no longer go together, an update keeps the earlier" {
   // Only OUT2 makes three nights.
-  var picker = Picker.new(
-    airline_of(
-      [
-        on_march(2, "OUT2,BOS,ORD,08:00,150"),
-        on_march(3, "OUT3,BOS,ORD,08:00,150"),
-        "HOME,ORD,BOS,18:00,150,,2027-03-05,2027-03-06",
-      ],
-      ["Y,BOS,ORD,300", "Y,ORD,BOS,300"],
-    )
-  ) else panic("it has trips")
+  var picker = picker_of(
+    [
+      on_march(2, "OUT2,BOS,ORD,08:00,150"),
+      on_march(3, "OUT3,BOS,ORD,08:00,150"),
+      "HOME,ORD,BOS,18:00,150,,2027-03-05,2027-03-06",
+    ],
+    ["Y,BOS,ORD,300", "Y,ORD,BOS,300"],
+  )
   is_limit_first = each(true, false)
   if is_limit_first { expect picker.set_limit(limit_of("nights 3")) }
   choose(edit picker, :home_day, 0)
@@ -212,16 +189,14 @@ test "of a limit and a choice that no longer go together, an update keeps the ea
 }
 
 test "an update lets the mark go if its flights are left but no fare covers them" {
-  var picker = Picker.new(
-    airline_of(
-      [
-        on_march(5, "K1,BOS,ORD,08:00,150"),
-        on_march(5, "K2,ORD,BOS,18:00,150"),
-        on_march(6, "K3,ORD,BOS,18:00,150"),
-      ],
-      ["Q,BOS,ORD,100;advance_days=4", "Y,BOS,ORD,300;min_nights=1", "Y,ORD,BOS,300"],
-    )
-  ) else panic("it has trips")
+  var picker = picker_of(
+    [
+      on_march(5, "K1,BOS,ORD,08:00,150"),
+      on_march(5, "K2,ORD,BOS,18:00,150"),
+      on_march(6, "K3,ORD,BOS,18:00,150"),
+    ],
+    ["Q,BOS,ORD,100;advance_days=4", "Y,BOS,ORD,300;min_nights=1", "Y,ORD,BOS,300"],
+  )
   picker.mark()
   expect picker.marked?.home.journey.first.number == "K2"
 
@@ -230,17 +205,15 @@ test "an update lets the mark go if its flights are left but no fare covers them
 }
 
 test "going back chooses From, To, the flights out and the flights home, after the limits" {
-  var picker = Picker.new(
-    airline_of(
-      [
-        on_march(5, "K1,BOS,ORD,06:00,150"),
-        on_march(5, "K2,ORD,SFO,09:00,270"),
-        on_march(9, "K3,SFO,DEN,06:00,150"),
-        on_march(9, "K4,DEN,BOS,11:00,230"),
-      ],
-      ["Y,BOS,SFO,300", "Y,SFO,BOS,300"],
-    )
-  ) else panic("it has a trip")
+  var picker = picker_of(
+    [
+      on_march(5, "K1,BOS,ORD,06:00,150"),
+      on_march(5, "K2,ORD,SFO,09:00,270"),
+      on_march(9, "K3,SFO,DEN,06:00,150"),
+      on_march(9, "K4,DEN,BOS,11:00,230"),
+    ],
+    ["Y,BOS,SFO,300", "Y,SFO,BOS,300"],
+  )
   picker.mark()
   choose(edit picker, :home_flights, 1)
   expect picker.set_limit(limit_of("nights 4"))

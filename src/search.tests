@@ -4,20 +4,8 @@ import ./fixtures { airline_in, airline_of, limit_of, on_march, single_spaced }
 import ./itinerary
 import ./model { RoundTrip, Rule, World }
 
-// The cheap fare needs three nights, so only the 2nd to the 5th has it. Nothing comes home after
-// the flight out on the 9th.
-fn shuttle() -> Airline {
-  airline_of(
-    [
-      on_march(2, "OUT2,BOS,ORD,08:00,150"),
-      on_march(3, "OUT3,BOS,ORD,08:00,150"),
-      on_march(4, "HOME4,ORD,BOS,18:00,150"),
-      on_march(5, "HOME5,ORD,BOS,18:00,150"),
-      on_march(9, "OUT9,BOS,ORD,08:00,150"),
-    ],
-    ["Y,BOS,ORD,300", "Y,ORD,BOS,310", "Q,BOS,ORD,100;min_nights=3", "Q,ORD,BOS,110;min_nights=3"],
-  )
-}
+// Nothing comes home after the flight out on the 9th.
+fn with_dead_end() -> Airline { fixtures.shuttle([on_march(9, "OUT9,BOS,ORD,08:00,150")]) }
 
 fn flight_named(carrier: Airline, way: Way, number: Str) -> Choice {
   found = carrier.flights.first_where(each => each.number == number) else panic("it's listed")
@@ -32,14 +20,14 @@ fn flight_prices(carrier: Airline, chosen: [Choice], way: Way) -> List<Text> {
 }
 
 test "a flight out with no way home isn't offered" {
-  carrier = shuttle()
+  carrier = with_dead_end()
   boston = Choice.origin(carrier.flights[0].from.id)
   expect flight_prices(carrier, [boston], :out) == ["OUT2 210.00", "OUT3 610.00"]
   expect flight_prices(carrier, [boston], :home) == ["HOME4 610.00", "HOME5 210.00"]
 }
 
 test "choosing the flight home first reprices the flights out" {
-  carrier = shuttle()
+  carrier = with_dead_end()
   expect flight_prices(carrier, [flight_named(carrier, :home, "HOME4")], :out)
     == ["OUT2 610.00", "OUT3 610.00"]
   expect flight_prices(carrier, [flight_named(carrier, :home, "HOME5")], :out)

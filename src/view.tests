@@ -1,7 +1,6 @@
 // A Session runs the view with no terminal.
-import ./fixtures { airline_of, on_march }
+import ./fixtures { airline_of, on_march, picker_for, picker_of }
 import ./limit { End, Side }
-import ./load
 
 const up = "\x1b[A"
 const right = "\x1b[C"
@@ -9,21 +8,19 @@ const left = "\x1b[D"
 
 fn to_london() -> App {
   App(
-    Picker.new(
-      airline_of(
-        [
-          on_march(4, "K1,ORD,BOS,16:00,135"),
-          on_march(4, "K2,BOS,LHR,21:30,390"),
-          on_march(5, "K3,ORD,LHR,18:10,470"),
-          on_march(7, "K4,LHR,ORD,12:40,525"),
-          on_march(8, "K5,LHR,ORD,12:40,525"),
-        ],
-        [
-          "Y,ORD,LHR,900", "Y,LHR,ORD,800", "Q,ORD,LHR,300;min_nights=3",
-          "Q,LHR,ORD,250;min_nights=3",
-        ],
-      )
-    ) else panic("it has trips")
+    picker_of(
+      [
+        on_march(4, "K1,ORD,BOS,16:00,135"),
+        on_march(4, "K2,BOS,LHR,21:30,390"),
+        on_march(5, "K3,ORD,LHR,18:10,470"),
+        on_march(7, "K4,LHR,ORD,12:40,525"),
+        on_march(8, "K5,LHR,ORD,12:40,525"),
+      ],
+      [
+        "Y,ORD,LHR,900", "Y,LHR,ORD,800", "Q,ORD,LHR,300;min_nights=3",
+        "Q,LHR,ORD,250;min_nights=3",
+      ],
+    )
   )
 }
 
@@ -91,21 +88,16 @@ test "a field names all that's chosen in it, and Nonstop is the first way to go"
 // A trip from Boston to London and back can connect at any of this many hubs.
 fn with_hubs(count: Int) -> App {
   hubs = List.filled_by(count, at => "H{at.zero_pad(2)}")
-  var airports = "code,city,time_zone,min_connection,max_connection\n"
-  var flights = "flight,from,to,departs,minutes,weekdays,first_date,last_date\n"
-  for code in hubs + ["BOS", "LHR"] { airports.add("{code},City,UTC,30,120\n") }
+  var flights = List<Text>()
   for hub in hubs {
     for code in ["BOS", "LHR"] {
-      flights.add("K{hub},{code},{hub},08:00,60,,,\n")
-      flights.add("K{code},{hub},{code},10:00,60,,,\n")
+      flights.extend(["K{hub},{code},{hub},08:00,60,,,", "K{code},{hub},{code},10:00,60,,,"])
     }
   }
 
-  known = load.airports(airports)
-  fares =
-    load.fares("{fixtures.fare_columns}\nY,BOS,LHR,900,,,,,,,,,,\nY,LHR,BOS,900,,,,,,,,,,", known)
-  carrier = Airline.new(known, load.services(flights, known), fares, fixtures.sale(days: 1))
-  App(Picker.new(carrier) else panic("it has trips"))
+  airports = (hubs + ["BOS", "LHR"]).map(code => "{code},City,UTC,30,120")
+  fares: List<Text> = ["Y,BOS,LHR,900", "Y,LHR,BOS,900"]
+  App(picker_for(airline_of(flights, fares, fixtures.sale(days: 1), airports)))
 }
 
 test "ten or more connections are counted in full at 80 columns" {
@@ -123,9 +115,7 @@ fn with_two_stops() -> App {
     on_march(9, "KE1005,DEN,ORD,11:00,150"),
     on_march(9, "KE1006,ORD,BOS,16:00,150"),
   ]
-  App(
-    Picker.new(airline_of(rows, ["Y,BOS,SFO,30000", "Y,SFO,BOS,30000"])) else panic("it has trips")
-  )
+  App(picker_of(rows, ["Y,BOS,SFO,30000", "Y,SFO,BOS,30000"]))
 }
 
 test "nothing is cut off at 80 columns, from the first screen until everything is chosen" {
@@ -181,12 +171,10 @@ test "p accepts the trip on show, and a key behind it changes nothing" {
 fn bottom_line_at(time: Str) -> Text {
   var session = ui.Session.new((80, 24))
   var state = App(
-    Picker.new(
-      airline_of(
-        [on_march(8, "K1,BOS,ORD,07:00,150"), on_march(9, "K2,ORD,BOS,18:00,135")],
-        ["OUT,BOS,ORD,100;advance_days=3", "HOME,ORD,BOS,100;advance_days=6"],
-      )
-    ) else panic("it has a trip")
+    picker_of(
+      [on_march(8, "K1,BOS,ORD,07:00,150"), on_march(9, "K2,ORD,BOS,18:00,135")],
+      ["OUT,BOS,ORD,100;advance_days=3", "HOME,ORD,BOS,100;advance_days=6"],
+    )
   )
   session.send_keys("p")
   frame = render(edit session, edit state, fixtures.sale(time).now)
@@ -364,8 +352,7 @@ test "whatever year is typed, it's refused just if it's outside those of the fli
 ) {
   (out, home, first, last) = each(tours())
   fares: List<Text> = ["Y,BOS,SFO,1", "Y,SFO,BOS,1", "Y,AKL,HNL,1", "Y,HNL,AKL,1"]
-  carrier = airline_of([out, home], fares, fixtures.sale(days: 2000))
-  fresh = Picker.new(carrier) else panic("it has a trip")
+  fresh = picker_for(airline_of([out, home], fares, fixtures.sale(days: 2000)))
   words = "{start.0.name} {start.1.name} {start.2.name}"
   for year in [drawn, 2026, 2027, 2028, 2029, 2030, 2031] {
     var state = copy fresh
