@@ -1,4 +1,8 @@
-import ./fixtures
+import server/scenarios
+import ./coast_helpers { coast_files, launch }
+import ./fixtures { Files }
+import ./keyboard_helpers { choose, press }
+import ./main
 import ./search
 
 const airport_columns = "code,city,time_zone,min_connection,max_connection\n"
@@ -158,12 +162,6 @@ test "however weekdays are written, they're read as the days that were meant, or
   }
 }
 
-test "a cell of spaces is blank" {
-  [loaded] =
-    fixtures.fares(["Y,BOS,SFO,99;via= ;weekdays= ;max_nights= "]) else panic("it has one row")
-  expect loaded.via is none and loaded.max_nights is none and not loaded.season.weekdays.has(false)
-}
-
 test "the largest numbers and dates make a trip like any other" {
   carrier = fixtures.airline_of(
     ["K1,HNL,AKL,23:59,65535,,0000-01-01,9999-12-31", "K2,AKL,HNL,00:00,65535,,,"],
@@ -195,4 +193,25 @@ test "a condition that looks blank sets none, or else is refused by name" (blank
       expect (row, fare_mistake(row).cut(' ').0) == (row, column)
     }
   }
+}
+
+fn with_via_home(cell: Str) -> Files {
+  coast_files(fare_rows: ["FLEX,BOS,SFO,300", "FLEX,SFO,BOS,300;via=\"{cell}\""])
+}
+
+test "a via of just a line break is refused, with its file and line" with scenarios {
+  files = with_via_home(each("\n", "\r\n", " \t\n\t "))
+  scenarios.run(main.main, autostart: false, () => {
+    app = launch(files)
+    expect app.wait_for_exit(1s) == 1
+    expect "{app.stderr()}{app.terminal_output()}".contains("fares.csv, line 3: via ")
+  })
+}
+
+test "a via of spaces, or with a line break beside a code, allows Chicago" with scenarios {
+  files = with_via_home(each("", " ", "\t", "ORD\nDEN", "\r\nORD\n"))
+  scenarios.run(main.main, autostart: false, () => {
+    screen = press(launch(files), "{choose(1, 0)}7")
+    expect screen[4..7] == ["Nonstop 600.00", "ORD Chicago 600.00", ""]
+  })
 }
