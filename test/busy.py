@@ -7,7 +7,10 @@ The airline has 10 flights a day between any two of its 6 airports, so each rout
 journeys a day. Times are of the processor, and are only compared with each other, so that the
 machine's speed and load don't matter.
 """
-import fcntl, itertools, os, pty, random, select, struct, subprocess, termios, time
+import itertools, os, random, sys
+
+sys.dont_write_bytecode = True
+from terminal import PROGRAM, Terminal
 
 PLACES = [f"A{number}" for number in range(6)]
 ROUTES = list(itertools.permutations(PLACES, 2))
@@ -47,24 +50,12 @@ def seconds_to_start(**conditions):
 
 def seconds_to_run(keys, days):
     """Types these keys at the first screen. The last of them has to quit."""
-    terminal, other_end = pty.openpty()
-    fcntl.ioctl(other_end, termios.TIOCSWINSZ, struct.pack("HHHH", 24, 80, 0, 0))
-    before, deadline, drawn = os.times().children_user, time.monotonic() + 120, b""
-    program = subprocess.Popen(
-        [os.environ["PROGRAM"], "busy", "--now", "2027-03-01T12:00:00Z", "--days", str(days)],
-        stdin=other_end, stdout=other_end, start_new_session=True,
-        preexec_fn=lambda: fcntl.ioctl(0, termios.TIOCSCTTY, 0))
-    try:
-        while program.poll() is None:
-            assert time.monotonic() < deadline, "it didn't finish"
-            if select.select([terminal], [], [], 0.05)[0]:
-                drawn += os.read(terminal, 1 << 16)
-            if keys and b"200.00" in drawn:
-                os.write(terminal, keys.encode())
-                keys = ""
-        assert program.returncode == 0
-    finally:
-        program.kill()
+    before = os.times().children_user
+    with Terminal() as terminal:
+        terminal.launch([PROGRAM, "busy", "--now", "2027-03-01T12:00:00Z", "--days", str(days)])
+        terminal.wait_until(lambda: b"200.00" in terminal.drawn, "there's no first screen")
+        terminal.type(keys)
+        assert terminal.wait_for_exit() == 0
     return os.times().children_user - before
 
 

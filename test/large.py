@@ -7,7 +7,10 @@ updates, typing keys that have to be dropped. It goes back to the mark, and undo
 the last flight home first, and checks that the price that it saw is printed, for a stay within the
 limit.
 """
-import fcntl, os, pty, random, re, select, struct, subprocess, termios, time
+import os, random, re, subprocess, sys, time
+
+sys.dont_write_bytecode = True
+from terminal import PROGRAM, Terminal, words
 
 HUBS = ["H0", "H1", "H2"]
 SPOKES = [f"S{number}" for number in range(57)]
@@ -52,17 +55,15 @@ def write_airline():
 
 def press(terminal, keys, expected, bottom_line="q quit"):
     """Types the keys, and returns the screen once it shows `expected`."""
-    start, drawn = time.monotonic(), b""
+    def screen():
+        return words(terminal.drawn.decode(errors="ignore"))
+
+    start, terminal.drawn = time.monotonic(), b""
     if keys:
-        os.write(terminal, keys.encode() + b"\x0c")  # Ctrl-L draws the whole screen again.
-    while True:
-        screen = re.sub(r"\x1b\[[0-9;?]*[A-Za-z]", " ", drawn.decode(errors="ignore"))
-        screen = " ".join(screen.split())
-        if re.search(f"{expected}.*{bottom_line}$", screen):
-            print(f"{keys[:20]!r}: {time.monotonic() - start:.2f} s")
-            return screen
-        assert select.select([terminal], [], [], 120)[0], f"no {expected} in {screen}"
-        drawn += os.read(terminal, 1 << 16)
+        terminal.type(keys + "\x0c")  # Ctrl-L draws the whole screen again.
+    terminal.wait_until(lambda: re.search(f"{expected}.*{bottom_line}$", screen()), f"no {expected}")
+    print(f"{keys[:20]!r}: {time.monotonic() - start:.2f} s")
+    return screen()
 
 
 def flights_on_show(screen):
@@ -72,13 +73,9 @@ def flights_on_show(screen):
 
 
 write_airline()
-terminal, other_end = pty.openpty()
-fcntl.ioctl(other_end, termios.TIOCSWINSZ, struct.pack("HHHH", 24, 80, 0, 0))
-program = subprocess.Popen(
-    [os.environ["PROGRAM"], "large", "--now", "2027-03-01T11:59:59Z"],
-    stdin=other_end, stdout=subprocess.PIPE, start_new_session=True,
-    preexec_fn=lambda: fcntl.ioctl(0, termios.TIOCSCTTY, 0))
-try:
+with Terminal() as terminal:
+    program = terminal.launch([PROGRAM, "large", "--now", "2027-03-01T11:59:59Z"],
+                              stdout=subprocess.PIPE)
     press(terminal, "", "Flying from")
     press(terminal, "6\r", "Day home.*Enter let go")
     press(terminal, "u", "Day home.*Enter choose")
@@ -98,10 +95,8 @@ try:
     for key, title in [("1", "Flying from"), ("3", "Day out"), ("5", "Flights out")]:
         press(terminal, key + "\r", f"{title}.*Enter let go")
 
-    os.write(terminal, b"p")
+    terminal.type("p")
     printed = program.communicate(timeout=120)[0].decode()
     assert program.returncode == 0
     assert printed.startswith("Round trip from") and printed.split()[-2:] == ["Total", price], printed
     assert re.search(", [5-8] nights$", printed.splitlines()[0]), printed
-finally:
-    program.kill()

@@ -1,20 +1,20 @@
 """An interactive shell on a real terminal, for scripts that stop and resume the built program."""
-import contextlib, fcntl, os, pty, select, signal, struct, subprocess, termios, time
+import contextlib, os, signal, termios
+
+from terminal import PROGRAM, Terminal
 
 PROMPT = b"ready> "
 COMMANDS = {"bash": ["bash", "--norc", "+o", "history", "-i"], "dash": ["dash", "-i"]}
 
 
-class Shell(contextlib.AbstractContextManager):
+class Shell(Terminal):
+    seconds_between_checks = 0.001  # Much of what it waits for draws nothing.
+
     def __init__(self, name):
-        self.keyboard, self.device = pty.openpty()
-        fcntl.ioctl(self.device, termios.TIOCSWINSZ, struct.pack("HHHH", 24, 80, 0, 0))
-        self.drawn, self.job, self.pipe = b"", None, None
-        self.process = subprocess.Popen(
-            COMMANDS[name], stdin=self.device, stdout=self.device, stderr=self.device,
-            env={"PATH": os.environ["PATH"], "PROGRAM": os.environ["PROGRAM"], "TERM": "xterm",
-                 "PS1": PROMPT.decode()},
-            start_new_session=True, preexec_fn=lambda: fcntl.ioctl(0, termios.TIOCSCTTY, 0))
+        super().__init__(seconds_to_wait=30)
+        self.job, self.pipe = None, None
+        self.launch(COMMANDS[name], stderr=self.device, env={
+            "PATH": os.environ["PATH"], "PROGRAM": PROGRAM, "TERM": "xterm", "PS1": PROMPT.decode()})
         self.wait_for_prompt()
         self.run("stty -echoctl")  # so that the usual settings won't pass for the agent's own
         self.settings = termios.tcgetattr(self.device)
@@ -25,20 +25,7 @@ class Shell(contextlib.AbstractContextManager):
                 os.killpg(self.job, signal.SIGKILL)
         if self.pipe:
             self.pipe.close()
-        self.process.kill()
-        self.process.wait()
-        os.close(self.keyboard)
-        os.close(self.device)
-
-    def type(self, keys):
-        os.write(self.keyboard, keys.encode())
-
-    def wait_until(self, is_done, complaint="it never came"):
-        deadline = time.monotonic() + 30
-        while not is_done():
-            assert time.monotonic() < deadline, f"{complaint}: {self.drawn[-300:]}"
-            if select.select([self.keyboard], [], [], 0.001)[0]:
-                self.drawn += os.read(self.keyboard, 1 << 16)
+        super().__exit__()
 
     def wait_for_prompt(self):
         """Returns what was written since the last prompt."""

@@ -8,6 +8,7 @@ import os, re, signal, sys
 
 sys.dont_write_bytecode = True
 from shell import Shell
+from terminal import words
 
 AIRPORTS = """code,city,time_zone,min_connection,max_connection
 BOS,Boston,America/New_York,45,240
@@ -31,10 +32,6 @@ SAVER,SFO,BOS,100,,,,,,,3,,yes,
 """
 DOWN, BACKSPACE = "\x1b[B", "\x7f"
 FROM_SFO, ON_THURSDAY = f"{DOWN}\r", f"3{DOWN * 3}\r"
-
-
-def words(written):
-    return " ".join(re.sub(r"\x1b\[[0-9;?>]*[A-Za-z]", " ", written).split())
 
 
 def screen_and_printout(shell):

@@ -4,10 +4,11 @@ often it's stopped and resumed.
 
 airports.csv is a named pipe, so the start lasts until the script has typed its keys.
 """
-import contextlib, fcntl, os, pty, random, select, shutil, signal, struct, subprocess, sys, termios
+import os, random, shutil, signal, sys, termios
 
 sys.dont_write_bytecode = True
 from shell import Shell
+from terminal import PROGRAM, Terminal
 
 SAMPLE = os.path.join(os.path.dirname(os.path.abspath(__file__)), "..", "sample")
 FULL_SCREEN, CLEAR, END_OF_FRAME = b"\x1b[?1049h", b"\x1b[2J", b"\x1b[?2026l"
@@ -19,56 +20,33 @@ KEYS = ["\r"] * 6 + list("12345678smbur") + [
 LINE_MODE_KEYS = ["\x7f"] * 4 + ["\x15", "\x17", "\x04", "\x16", "\x13", "\n", "\r\n"]
 
 
-class Terminal:
-    def __init__(self):
-        self.keyboard, self.device = pty.openpty()
-        fcntl.ioctl(self.device, termios.TIOCSWINSZ, struct.pack("HHHH", 24, 80, 0, 0))
-        self.drawn = b""
-
-    def type(self, keys):
-        os.write(self.keyboard, keys.encode())
-
-    def read_until(self, is_done):
-        while not is_done():
-            assert select.select([self.keyboard], [], [], 60)[0], self.drawn
-            self.drawn += os.read(self.keyboard, 1 << 16)
-
-    @contextlib.contextmanager
-    def running(self, days, before_launch="", during_start=""):
-        self.type(before_launch)
-        program = subprocess.Popen(
-            [os.environ["PROGRAM"], "held", "--now", "2027-03-01T00:00:00Z", "--days", str(days)],
-            stdin=self.device, stdout=self.device, start_new_session=True, env={"TERM": "xterm"},
-            preexec_fn=lambda: fcntl.ioctl(0, termios.TIOCSCTTY, 0))
-        try:
-            with open("held/airports.csv", "w") as pipe, open(f"{SAMPLE}/airports.csv") as file:
-                self.type(during_start)
-                pipe.write(file.read())
-            yield program
-        finally:
-            program.kill()
-            program.wait()
-            os.close(self.keyboard)
-            os.close(self.device)
+def start(terminal, days, during_start):
+    program = terminal.launch(
+        [PROGRAM, "held", "--now", "2027-03-01T00:00:00Z", "--days", str(days)], env={"TERM": "xterm"})
+    with open("held/airports.csv", "w") as pipe, open(f"{SAMPLE}/airports.csv") as file:
+        terminal.type(during_start)
+        pipe.write(file.read())
+    return program
 
 
-def last_screen(terminal, wait_until, keys=""):
+def last_screen(terminal, keys=""):
     def last_frame():
         return terminal.drawn.rpartition(CLEAR)[2].partition(END_OF_FRAME)
 
-    wait_until(lambda: END_OF_FRAME in terminal.drawn)
+    terminal.wait_until(lambda: END_OF_FRAME in terminal.drawn)
 
     # x ends any half of an arrow key, END shows that every key has been handled, and Ctrl-L
     # draws the whole screen again.
     terminal.type(keys + "xlEND\x0c")
-    wait_until(lambda: b"END" in last_frame()[0] and last_frame()[1])
+    terminal.wait_until(lambda: b"END" in last_frame()[0] and last_frame()[1])
     return last_frame()[0]
 
 
 def screen_after(before_launch="", during_start="", after_start=""):
-    terminal = Terminal()
-    with terminal.running(21, before_launch, during_start):
-        return last_screen(terminal, terminal.read_until, after_start)
+    with Terminal(seconds_to_wait=60) as terminal:
+        terminal.type(before_launch)
+        start(terminal, 21, during_start)
+        return last_screen(terminal, after_start)
 
 
 def screen_after_stops(name, first_keys, stops):
@@ -86,7 +64,7 @@ def screen_after_stops(name, first_keys, stops):
             shell.fg(right_behind_fg)
             shell.type(keys)
         shell.go_on(airports.read())
-        return last_screen(shell, shell.wait_until)
+        return last_screen(shell)
 
 
 def any_keys(most):
@@ -106,13 +84,13 @@ def any_stop():
 
 def check_stopping(stop, expected):
     """The start would take many seconds here, and has to stop before it opens the screen."""
-    terminal = Terminal()
-    modes = termios.tcgetattr(terminal.device)
-    with terminal.running(65535, during_start="\r") as program:
+    with Terminal(seconds_to_wait=60) as terminal:
+        modes = termios.tcgetattr(terminal.device)
+        program = start(terminal, 65535, during_start="\r")
         stop(terminal, program)
         assert program.wait(60) == -expected and termios.tcgetattr(terminal.device) == modes
         os.write(terminal.device, b"END")
-        terminal.read_until(lambda: b"END" in terminal.drawn)
+        terminal.wait_until(lambda: b"END" in terminal.drawn)
         assert FULL_SCREEN not in terminal.drawn
 
 
