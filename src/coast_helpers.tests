@@ -1,5 +1,6 @@
 // A small airline that flies between Boston and San Francisco, for tests of the real program.
 import server/scenarios { HostProcess, start_command, write_file }
+import ./airline { Airline }
 import ./fixtures { Files }
 import ./keyboard_helpers { choose, press }
 
@@ -10,7 +11,7 @@ const airports: List<Text> = [
   "SFO,San Francisco,America/Los_Angeles,45,240",
 ]
 
-const flights: List<Text> = [
+pub const flights: List<Text> = [
   "K1,BOS,SFO,08:00,390,,,",
   "K3,BOS,SFO,17:00,390,,,",
   "K2,SFO,BOS,08:00,330,,,",
@@ -27,6 +28,21 @@ const fares: List<Text> = [
 ]
 
 const noon = "2027-03-01T12:00:00Z"
+
+// With From BOS, these keys choose K1 of Thu 04 Mar out, and K2 of Sun 07 Mar home.
+pub const long_weekend = choose(5, 6) + choose(8, 9)
+
+pub const printed_weekend: List<Text> = [
+  "K1 BOS Thu 04 Mar 2027 08:00 > SFO Thu 04 Mar 2027 11:30",
+  "K2 SFO Sun 07 Mar 2027 08:00 > BOS Sun 07 Mar 2027 16:30",
+  "Out: SAVER 100.00",
+  "Home: SAVER 100.00",
+  "Total 200.00",
+]
+
+pub fn coast_airline() -> Airline {
+  fixtures.airline_of(flights, fares, fixtures.sale(noon, 21), airports)
+}
 
 // Its files, or those of other flights or fares between its airports.
 pub fn coast_files(flight_rows: [Text] = flights, fare_rows: [Text] = fares) -> Files {

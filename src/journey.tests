@@ -1,4 +1,8 @@
+import server/scenarios
+import ./coast_helpers { coast_files, launch }
 import ./fixtures { flights, on_march }
+import ./keyboard_helpers { choose, press }
+import ./main
 
 // Lists the journeys that have a connection.
 fn connections(rows: [Text]) -> List<Text> {
@@ -49,4 +53,15 @@ test "a journey never comes back to an airport" {
     on_march(5, "BACK2,DEN,ORD,11:30,150"),
     on_march(5, "BACK3,DEN,BOS,11:30,240"),
   ]) == ["K1+K2", "K2+BACK3"]
+}
+
+test "a flight that keeps its number through a stop needs the time to connect" with scenarios {
+  // K6 lands at 15:00, and Chicago needs 45 minutes.
+  (departs, through_chicago) = each(("15:45", "ORD Chicago 200.00"), ("15:44", ""))
+  rows = coast_helpers.flights.map(row => row.replace("K8,ORD,BOS,16:00", "K6,ORD,BOS,{departs}"))
+
+  scenarios.run(main.main, autostart: false, () => {
+    screen = press(launch(coast_files(rows)), "{choose(1, 0)}7")
+    expect screen[4..7] == ["Nonstop 200.00", through_chicago, ""]
+  })
 }

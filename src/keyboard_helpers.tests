@@ -22,3 +22,6 @@ pub fn printed_after(app: HostProcess, keys: Str) -> List<Text> {
 
 // The keys that choose an option, by its field's key and its row from 0.
 pub fn choose(field: Int, row: Int) -> Text { "{field}\x1b[H{"\x1b[B".repeat(row)}\r" }
+
+// What a terminal sends for a click on this line of the screen, from 0.
+pub fn click(line: Int) -> Text { "\x1b[<0;10;{line + 1}M\x1b[<0;10;{line + 1}m" }

@@ -1,7 +1,7 @@
 import server/scenarios
-import ./coast_helpers { coast_files, launch }
+import ./coast_helpers { coast_files, launch, long_weekend, printed_weekend }
 import ./fixtures { Files }
-import ./keyboard_helpers { choose, press }
+import ./keyboard_helpers { choose, press, printed_after }
 import ./main
 import ./search
 
@@ -213,5 +213,23 @@ test "a via of spaces, or with a line break beside a code, allows Chicago" with 
   scenarios.run(main.main, autostart: false, () => {
     screen = press(launch(files), "{choose(1, 0)}7")
     expect screen[4..7] == ["Nonstop 600.00", "ORD Chicago 600.00", ""]
+  })
+}
+
+fn reversed_for_windows(file: Str) -> Text {
+  lines = file.lines().map(line => line.split(',').list().reversed().join(","))
+  "\u{feff}{lines.join("\r\n")}\r\n"
+}
+
+test "files can have a byte order mark, CR LF and their columns in any order" with scenarios {
+  usual = coast_files()
+  files = Files {
+    airports: reversed_for_windows(usual.airports),
+    flights: reversed_for_windows(usual.flights),
+    fares: reversed_for_windows(usual.fares),
+  }
+
+  scenarios.run(main.main, autostart: false, () => {
+    expect printed_after(launch(files), "{choose(1, 0)}{long_weekend}p") == printed_weekend
   })
 }

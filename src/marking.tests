@@ -1,11 +1,9 @@
 // An agent marks a trip and goes back to it, in the real program on a simulated machine.
 import server/scenarios { wait }
-import ./coast_helpers { start_from_boston }
-import ./keyboard_helpers { choose, press, printed_after }
+import ./coast_helpers { long_weekend, printed_weekend, start_from_boston }
+import ./keyboard_helpers { choose, click, press, printed_after }
 import ./main
 
-// K1 of Thu 04 Mar out, and K2 of Sun 07 Mar home.
-const long_weekend = choose(5, 6) + choose(8, 9)
 const weekend_mark = "Marked: BOS to SFO, Thu 04 Mar 2027, 3 nights, 200.00"
 
 const weekend_fields: List<Text> = [
@@ -164,17 +162,32 @@ test "p does nothing behind a b that's refused, until Esc" with scenarios {
   })
 }
 
-test "bp prints the marked trip once the limit is gone" with scenarios {
+test "p still does nothing behind a b that's refused, after a click" with scenarios {
   scenarios.run(main.main, autostart: false, () => {
     app = start_from_boston()
-    _ = press(app, "{long_weekend}mrlnights 7\rbpp")
-    expect printed_after(app, "lnights any\rbp") == [
-      "K1 BOS Thu 04 Mar 2027 08:00 > SFO Thu 04 Mar 2027 11:30",
-      "K2 SFO Sun 07 Mar 2027 08:00 > BOS Sun 07 Mar 2027 16:30",
+    refused = press(app, "{long_weekend}mrlnights 7\rb")
+    line = refused.find_where(each => each.starts_with("K6 SFO Mon 08 Mar")) else panic("{refused}")
+    clicked = press(app, "{click(line)}p")
+    expect app.exit_code() is none and app.stdout() == "" and clicked[23] == cant_go_back
+
+    _ = press(app, "\x1b")
+    expect printed_after(app, "p") == [
+      "K1 BOS Mon 01 Mar 2027 08:00 > SFO Mon 01 Mar 2027 11:30",
+      "K6 SFO Mon 08 Mar 2027 09:00 > ORD Mon 08 Mar 2027 15:00",
+      "K8 ORD Mon 08 Mar 2027 16:00 > BOS Mon 08 Mar 2027 19:15",
       "Out: SAVER 100.00",
       "Home: SAVER 100.00",
       "Total 200.00",
     ]
+    expect app.stdout().contains(", 7 nights")
+  })
+}
+
+test "bp prints the marked trip once the limit is gone" with scenarios {
+  scenarios.run(main.main, autostart: false, () => {
+    app = start_from_boston()
+    _ = press(app, "{long_weekend}mrlnights 7\rbpp")
+    expect printed_after(app, "lnights any\rbp") == printed_weekend
   })
 }
 

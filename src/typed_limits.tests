@@ -1,6 +1,6 @@
 // An agent types a caller's limits into the real program, on a simulated machine.
 import server/scenarios { HostProcess, wait }
-import ./coast_helpers { launch, start_from_boston }
+import ./coast_helpers { coast_files, launch, start_from_boston }
 import ./keyboard_helpers { choose, press, printed_after }
 import ./main
 import ./model
@@ -211,6 +211,21 @@ test "a time without its colon isn't taken for a year that has no flights" with 
     expect press(app, "lhome lands by 22 Apr 2100\r\x7f\x7f:00\r")[3]
       == "Limits: home lands by Thu 22 Apr 2027 21:00"
     expect set(app, ["home lands by 22 Apr 2028"])[3] == "Limits: home lands by Sat 22 Apr 2028"
+  })
+}
+
+test "a flight that no fare covers counts toward the years" with scenarios {
+  last_date = each("2028-01-15", "2027-12-15")
+  rows =
+    coast_helpers.flights.map(row => "{row}2027-12-15") + ["K20,BOS,DEN,09:00,270,,,{last_date}"]
+
+  scenarios.run(main.main, autostart: false, () => {
+    screen = set(launch(coast_files(rows), days: 365), ["home lands by 22 Apr 2028"])
+    if last_date == "2028-01-15" {
+      expect screen[3] == "Limits: home lands by Sat 22 Apr 2028"
+    } else {
+      expect screen[23] == no_such_year and not has_limits(screen)
+    }
   })
 }
 

@@ -1,5 +1,7 @@
 // A Session runs the view with no terminal.
+import ./coast_helpers { coast_airline }
 import ./fixtures { airline_of, on_march, picker_for, picker_of }
+import ./keyboard_helpers { choose, click }
 import ./limit { End, Side }
 
 const up = "\x1b[A"
@@ -193,6 +195,18 @@ test bottom_line_at {
 
 fn at_row(row: Int, act: tui.MouseAction) -> tui.Event {
   :mouse(tui.MouseEvent { act, column: 9, row, mods: :plain })
+}
+
+test "a click highlights an option, and it takes Enter to choose it" {
+  var state = App(picker_for(coast_airline())), session = ui.Session.new((80, 24))
+  session.send_keys("{choose(1, 0)}3\x1b[H{click(6)}")
+  clicked = render(edit session, edit state)
+  expect ui.highlighted_text(clicked).contains("Wed 03 Mar 2027")
+  expect clicked.text().contains("3 Day: 22 options")
+  expect clicked.text().lines()[16].contains("BOS Wed 03 Mar 2027")
+
+  session.send_keys("\r")
+  expect render(edit session, edit state).text().contains("3 Day: Wed 03 Mar 2027")
 }
 
 test "after a refusal, no other key or click does anything, even if the clock is put back" {

@@ -7,29 +7,10 @@ few times while it's computing.
 import os, re, signal, sys
 
 sys.dont_write_bytecode = True
+from coast import AIRPORTS, write_coast
 from shell import Shell
 from terminal import words
 
-AIRPORTS = """code,city,time_zone,min_connection,max_connection
-BOS,Boston,America/New_York,45,240
-ORD,Chicago,America/Chicago,45,240
-SFO,San Francisco,America/Los_Angeles,45,240
-"""
-FLIGHTS = """flight,from,to,departs,minutes,weekdays,first_date,last_date
-K1,BOS,SFO,08:00,390,,,
-K3,BOS,SFO,17:00,390,,,
-K2,SFO,BOS,08:00,330,,,
-K4,SFO,BOS,22:00,330,,,
-K6,SFO,ORD,09:00,240,,,
-K8,ORD,BOS,16:00,135,,,
-"""
-FARES = """fare,from,to,price,weekdays,first_date,last_date,advance_days,max_stops,via,\
-min_nights,max_nights,saturday_night,mixes
-FLEX,BOS,SFO,300,,,,,,,,,,
-FLEX,SFO,BOS,300,,,,,,,,,,
-SAVER,BOS,SFO,100,,,,,,,3,,yes,
-SAVER,SFO,BOS,100,,,,,,,3,,yes,
-"""
 DOWN, BACKSPACE = "\x1b[B", "\x7f"
 FROM_SFO, ON_THURSDAY = f"{DOWN}\r", f"3{DOWN * 3}\r"
 
@@ -123,11 +104,9 @@ CASES = [("bash", keys_count_after_fg),
          ("dash", keys_count_right_behind_fg),
          ("bash", a_command_right_behind_ctrl_z_chooses_nothing)]
 
-os.makedirs("coast")
+write_coast()
+os.remove("coast/airports.csv")
 os.mkfifo("coast/airports.csv")
-for name, rows in [("flights", FLIGHTS), ("fares", FARES)]:
-    with open(f"coast/{name}.csv", "w") as file:
-        file.write(rows)
 
 signal.alarm(300)  # Opening the pipe would wait forever if the program never opened it.
 for name, case in CASES:
