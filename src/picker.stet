@@ -3,38 +3,13 @@
 import ./airline { Airline, Market, sells }
 import ./choice { Choice }
 import ./fare { Money }
+import ./field { Field, field_of }
 import ./limit { Limit, Prefix }
+import ./menu { Menu }
 import ./quote
 import ./search { Offers }
 import ./trip { Lapse, Trip, Way }
 import ./wish { Wish }
-
-// The lists that an agent can open.
-pub table Field | label: Str | title: Str {
-  origin        | "From"     | "Flying from"
-  destination   | "To"       | "Flying to"
-  out_day       | "Day"      | "Day out"
-  out_via       | "Via"      | "Connections out"
-  out_flights   | "Flights"  | "Flights out"
-  home_day      | "Day"      | "Day home"
-  home_via      | "Via"      | "Connections home"
-  home_flights  | "Flights"  | "Flights home"
-}
-
-// Returns an option's field, and its place in that field's usual order.
-fn position(option: Choice) -> (Field, Int) {
-  is_out = option.way() == :out
-  match option {
-    :origin(place) => (:origin, Int(place))
-    :destination(place) => (:destination, Int(place))
-    :day(_, day) => (if is_out { :out_day } else { :home_day }, day)
-    :nonstop(_) => (if is_out { :out_via } else { :home_via }, -1)
-    :via(_, place) => (if is_out { :out_via } else { :home_via }, Int(place))
-    :flight(_, id) => (if is_out { :out_flights } else { :home_flights }, Int(id))
-  }
-}
-
-pub fn field_of(option: Choice) -> Field { position(option).0 }
 
 pub type Status =
   | choosing
@@ -72,78 +47,13 @@ pub type Picker {
   claim if @marked is some(whole) { quote.is_lowest_fare(whole, @airline.markets) }
 
   // The menu is never out of date.
-  claim is_arranged(@menu.lists.value, @offers.value)
+  claim @menu.shows(@offers.value)
 
   // Nothing that the agent does changes what's on sale. An update makes a new Picker.
   claim every method { identical(@airline, old @airline) }
 
 spec fn has_trip(wishes: [Wish], markets: [Market]) -> Bool {
   any whole: Trip { sells(markets, whole) and wish.all_met(wishes, whole) }
-}
-
-// The options of every field, in the order that they're shown, and the one that's highlighted.
-type Menu {
-  lists: Frozen<List<List<Choice>>>,
-  is_by_price: Bool = false,
-  field: Field = :origin,
-  cursor: Size = 0,
-}
-
-// Each field lists all of its own options that are offered, and nothing else.
-spec fn is_arranged(lists: [List<Choice>], offers: Offers) -> Bool {
-  lists.size == Field.all.size and every at in 0..lists.size {
-    every option: Choice {
-      lists[at].has(option) == (offers.has(option) and Int(field_of(option)) == at)
-    }
-  }
-}
-
-fn arrange(offers: Offers, is_by_price: Bool) -> Frozen<List<List<Choice>>> {
-  claim is_arranged(result.value, offers)
-
-  var lists = List.filled(Field.all.size, List<Choice>())
-  for option, _ in offers {
-    invariant lists.size == Field.all.size
-    invariant every at in 0..lists.size {
-      every each: Choice {
-        lists[at].has(each)
-          == (offers.has(each) and not _rest.has(each) and Int(field_of(each)) == at)
-      }
-    }
-
-    lists[Int(field_of(option))].push(option)
-  }
-
-  for edit options in lists {
-    invariant is_arranged(lists, offers)
-
-    options.sort_by_int(option => position(option).1)
-    if is_by_price { options.sort_by_int(option => offers[option].price().units) }
-  }
-
-  Frozen.of(lists)
-}
-
-fn Menu.options(self, field: Field) -> [Choice] { @lists.value[Int(field)] }
-fn Menu.highlighted(self) -> Choice { @options(@field)[@cursor] }
-
-fn Menu.open(edit self, field: Field, offers: Offers) {
-  options = @options(field)
-  var best: Size = 0
-  for at, option in options {
-    if search.is_better(offers[option], offers[options[best]]) { best = at }
-  }
-
-  (@field, @cursor) = (field, best)
-}
-
-// Lists the offers afresh, and keeps the cursor on the same option if that's still there.
-fn Menu.rearrange(edit self, offers: Offers) {
-  claim is_arranged(@lists.value, offers)
-
-  was_on = @highlighted()
-  @lists = arrange(offers, @is_by_price)
-  if @options(@field).find(was_on) is some(row) { @cursor = row } else { @open(@field, offers) }
 }
 
 // Returns none if the airline has no round trip to sell.
@@ -164,10 +74,7 @@ pub fn Picker.new(take airline: Airline) -> Picker? {
 
   if offers.value.is_empty() { return none }
 
-  menu = Menu { lists: arrange(offers.value, false) }
-  var picker = Picker { airline: Frozen.of(airline), offers, all_offers: offers, menu }
-  picker.open(:origin)
-  picker
+  Picker { airline: Frozen.of(airline), offers, all_offers: offers, menu: Menu(offers.value) }
 }
 
 // Every trip has an option in each field, and there's always a trip, so this is never empty.
@@ -258,7 +165,6 @@ pub fn Picker.is_settled(self) -> Bool {
   @offers.value.size == Way.all.sum(way => choice.describing(way, shown.half(way).journey).size)
 }
 
-// Opens a field at its cheapest option.
 pub fn Picker.open(edit self, field: Field) {
   claim identical(self, Picker { ..old self, menu: @menu })
 
@@ -266,17 +172,15 @@ pub fn Picker.open(edit self, field: Field) {
 }
 
 pub fn Picker.move_to(edit self, row: Size) {
-  require row < @options(@menu.field).size
   claim identical(self, Picker { ..old self, menu: @menu })
 
-  @menu.cursor = row
+  @menu.move_to(row)
 }
 
 pub fn Picker.switch_order(edit self) {
   claim identical(self, Picker { ..old self, menu: @menu })
 
-  @menu.is_by_price = not @menu.is_by_price
-  @menu.rearrange(@offers.value)
+  @menu.switch_order(@offers.value)
 }
 
 fn Picker.narrow_to(edit self, take wishes: List<Wish>) {

@@ -4,9 +4,10 @@ import extra/term_ui as ui
 import extra/tui { Run, Style }
 import ./airline { Airline }
 import ./choice { Choice }
+import ./field { Field, field_of }
 import ./itinerary
 import ./limit_text
-import ./picker { Field, Picker }
+import ./picker { Picker }
 import ./trip { Lapse, Trip, Way }
 
 // Each way takes a heading and up to three flights. The height is fixed, so that the list above
@@ -239,7 +240,7 @@ fn field_row(state: Picker, title: Str, fields: [Field]) {
     ui.label(title, style: heading, width: :fixed(4))
     for column, field in fields {
       width: ui.Length = if column == fields.size - 1 { :fill } else { :fixed([24, 18][column]) }
-      is_chosen = state.chosen().any(option => picker.field_of(option) == field)
+      is_chosen = state.chosen().any(option => field_of(option) == field)
       style = Style {
         bold: is_chosen,
         color: if is_chosen { :yellow } else { :usual },
@@ -258,7 +259,7 @@ fn field_row(state: Picker, title: Str, fields: [Field]) {
 // What's chosen in this field, or else what's left to choose from.
 fn field_summary(state: Picker, field: Field) -> Text {
   options = state.options(field)
-  if state.chosen().any(option => picker.field_of(option) == field) {
+  if state.chosen().any(option => field_of(option) == field) {
     chosen = options.filter(option => state.is_chosen(option))
     return chosen.map(option => short_name(state.airline.value, option)).join(" ")
   }
