@@ -183,23 +183,8 @@ pub fn Picker.switch_order(edit self) {
   @menu.switch_order(@offers.value)
 }
 
-fn Picker.narrow_to(edit self, take wishes: List<Wish>) {
-  proved require has_trip(wishes, @airline.markets)
-  claim identical(@wishes, old wishes) and identical(@airline, old @airline) and @past == old @past
-  claim identical(@marked, old @marked)
-
-  offers = if wishes.is_empty() {
-    @all_offers
-  } else {
-    Frozen.of(search.offers_for(@airline.markets, wishes))
-  }
-
-  (@wishes, @offers) = (wishes, offers)
-  @menu.rearrange(@offers.value)
-}
-
 // Returns false, and changes nothing, if no trip meets these wishes.
-fn Picker.try_narrowing_to(edit self, take wishes: List<Wish>) -> Bool {
+fn Picker.narrow_to(edit self, take wishes: List<Wish>) -> Bool {
   claim result == has_trip(old wishes, @airline.markets)
   claim identical(@marked, old @marked)
   claim if result {
@@ -208,17 +193,39 @@ fn Picker.try_narrowing_to(edit self, take wishes: List<Wish>) -> Bool {
     identical(self, old self)
   }
 
-  offers = search.offers_for(@airline.markets, wishes)
+  offers = if wishes.is_empty() {
+    @all_offers
+  } else {
+    Frozen.of(search.offers_for(@airline.markets, wishes))
+  }
+
   prove every whole: Trip {
     if sells(@airline.markets, whole) and wish.all_met(wishes, whole) {
-      offers.has(:origin(whole.out.journey.from().id))
+      offers.value.has(:origin(whole.out.journey.from().id))
     }
   }
 
-  if offers.is_empty() { return false }
+  if offers.value.is_empty() { return false }
 
-  (@wishes, @offers) = (wishes, Frozen.of(offers))
+  (@wishes, @offers) = (wishes, offers)
   @menu.rearrange(@offers.value)
+  true
+}
+
+// The same, as one step to undo. Wishes that are just as they were leave nothing to undo.
+fn Picker.change_to(edit self, take wishes: List<Wish>) -> Bool {
+  claim result == has_trip(old wishes, @airline.markets)
+  claim identical(@marked, old @marked)
+  claim if result and old wishes != old @wishes {
+    identical(@wishes, old wishes) and @past == old @past + [old @wishes]
+  } else {
+    identical(self, old self)
+  }
+
+  before = @wishes
+  if wishes == before { return true }
+  if not @narrow_to(wishes) { return false }
+  @past.push(before)
   true
 }
 
@@ -241,8 +248,7 @@ pub fn Picker.toggle(edit self) {
   option = @highlighted()
   spec quoted = @offers.value.get(option)
   prove if quoted is some(whole) { @is_left(whole) and option.is_in(whole) }
-  @past.push(@wishes)
-  @narrow_to(
+  _ = @change_to(
     if @is_chosen(option) {
       @wishes.filter(each => each != :choice(option))
     } else {
@@ -268,11 +274,8 @@ pub fn Picker.set_limit(edit self, rule: Limit) -> Bool {
 
   if @wishes.has(:limit(rule)) { return true }
 
-  before = @wishes
-  others = before.filter(each => not (each is :limit(earlier) and rule.replaces(earlier)))
-  if not @try_narrowing_to(others + [:limit(rule)]) { return false }
-  @past.push(before)
-  true
+  others = @wishes.filter(each => not (each is :limit(earlier) and rule.replaces(earlier)))
+  @change_to(others + [:limit(rule)])
 }
 
 pub fn Picker.let_go_of_limits(edit self, prefix: Prefix) {
@@ -282,9 +285,7 @@ pub fn Picker.let_go_of_limits(edit self, prefix: Prefix) {
   claim @past == if @wishes == old @wishes { old @past } else { old @past + [old @wishes] }
 
   others = @wishes.filter(each => not (each is :limit(rule) and rule.begins_with(prefix)))
-  if others == @wishes { return }
-  @past.push(@wishes)
-  @narrow_to(others)
+  _ = @change_to(others)
 }
 
 pub fn Picker.start_over(edit self) {
@@ -292,9 +293,7 @@ pub fn Picker.start_over(edit self) {
   claim @wishes.is_empty()
   claim @past == if (old @wishes).is_empty() { old @past } else { old @past + [old @wishes] }
 
-  if @wishes.is_empty() { return }
-  @past.push(@wishes)
-  @narrow_to([])
+  _ = @change_to([])
 }
 
 pub fn Picker.undo(edit self) {
@@ -305,7 +304,7 @@ pub fn Picker.undo(edit self) {
     old @past == @past + [@wishes]
   }
 
-  if @past.pop() is some(earlier) { @narrow_to(earlier) }
+  if @past.pop() is some(earlier) { _ = @narrow_to(earlier) }
 }
 
 pub fn Picker.mark(edit self) {
@@ -359,8 +358,7 @@ pub fn Picker.go_back(edit self) {
 
   wanted = @wishes.filter(each => each is :limit(_)) + wish.pinning(whole)
   if wanted.all(each => @wishes.has(each)) and @wishes.all(each => wanted.has(each)) { return }
-  @past.push(@wishes)
-  @narrow_to(wanted)
+  _ = @change_to(wanted)
 }
 
 // A caller who is flexible about the rest can take the trip on show at any point.
@@ -430,7 +428,7 @@ fn Picker.add_each(edit self, wanted: [Wish]) {
 
     // The offers already tell whether a choice can be had, which saves a search.
     if next is :choice(option) and not @offers.value.has(option) { continue }
-    _ = @try_narrowing_to(@wishes + [next])
+    _ = @narrow_to(@wishes + [next])
   }
 }
 
