@@ -358,23 +358,25 @@ fn check_call(seed: u64) {
           == "Can't go back: the marked trip is outside the limits. Press Esc to go on."
         expect press(edit session, edit state, "p".repeat(rng.below(3)), world).runs()
           == frame.runs()
-        expect state.picker.status is :mark_is_ruled_out and not session.has_quit()
+        expect state.picker.lock is some(:mark_is_ruled_out)
+        expect state.outcome is none and not session.has_quit()
         continue
       }
 
-      expect state.picker.status is :choosing and bottom_line(frame).ends_with("q quit")
+      expect state.picker.lock is none and state.news is none and state.outcome is none
+      expect bottom_line(frame).ends_with("q quit")
       if keys == "b" and agent.marked is some(whole) {
         expect trips_within(all, agent.steps).all(each => has_same_flights(each, whole))
         expect on_show[0].price == whole.price
       }
     }
 
-    if state.picker.status is :mark_is_ruled_out {
+    if state.picker.lock is some(:mark_is_ruled_out) {
       _ = press(edit session, edit state, "\x1b", world)
     }
 
     refusal = bottom_line(press(edit session, edit state, "p", world))
-    if state.picker.status is :accepted(whole) {
+    if state.outcome is some(:accepted(whole)) {
       page = plain_lines(itinerary.printed(whole))
       expect on_show.any(each => printout(each) == page and world.too_late_for(each) is none)
       return
@@ -387,7 +389,7 @@ fn check_call(seed: u64) {
     all = world.round_trips()
     frame = press(edit session, edit state, "\r", world)
     expect session.has_quit() == all.is_empty()
-      and (state.picker.status is :sold_out) == all.is_empty()
+      and (state.outcome is some(:sold_out)) == all.is_empty()
     if all.is_empty() { return }
 
     news = agent.update(all)
@@ -419,6 +421,6 @@ test "however long the agent waits, what prints is a trip that's still on sale" 
   later = world.after(30 * Int(half_hours))
   shown = plain_lines(itinerary.printed(state.picker.shown_trip()))
   _ = press(edit session, edit state, "p", later)
-  expect (state.picker.status is :accepted(_))
+  expect (state.outcome is some(:accepted(_)))
     == later.round_trips().any(each => printout(each) == shown)
 }

@@ -12,9 +12,9 @@ import extra/term_ui as ui
 import ./flight { Sale }
 import ./itinerary
 import ./load
-import ./picker { Picker, Status }
+import ./picker { Picker }
 import ./type_ahead
-import ./view { App }
+import ./view { App, Outcome }
 
 // Picks a round trip from the airline whose files are in FOLDER.
 data Options {
@@ -60,7 +60,7 @@ fn Handoff.put(edit self, take made: Picker?) { @picker = made }
 fn Handoff.take_out(edit self) -> Picker? { @picker.take() }
 
 // Returns how the agent left the screen, or none if no round trip was on sale.
-fn pick(folder: Path, sale: Sale, clock_offset: Duration) -> (ui.Ending, Status)? {
+fn pick(folder: Path, sale: Sale, clock_offset: Duration) -> (ui.Ending, Outcome?)? {
   type_ahead.keep_during(() => Started.put(Picker.new(load.from_folder(folder, sale))))
   var app = App(try Started.take_out())
 
@@ -69,7 +69,7 @@ fn pick(folder: Path, sale: Sale, clock_offset: Duration) -> (ui.Ending, Status)
     fail NoScreen { reason: "{e}" }
   }
 
-  (ending, app.picker.status)
+  (ending, app.outcome)
 }
 
 data NoScreen { reason: Text }
@@ -90,14 +90,14 @@ fn main() -> u8 {
   sale = Sale { now: options.now.map(when => when.moment()) else started, days: options.days }
   clock_offset = sale.now - started
 
-  outcome = type_ahead.in_raw_mode(() => pick(options.folder.path(), sale, clock_offset)) catch e {
+  picked = type_ahead.in_raw_mode(() => pick(options.folder.path(), sale, clock_offset)) catch e {
     return io.report(1, "roundtrip: {system.unquoted_line("{e}")}")
   }
 
-  (ending, status) = outcome else return report_sold_out(sale)
+  (ending, outcome) = picked else return report_sold_out(sale)
   if ending is :interrupted { return 130 }  // as a shell reports Ctrl-C
-  if status is :sold_out { return report_sold_out(sale) }
-  if status is :accepted(whole) {
+  if outcome is some(:sold_out) { return report_sold_out(sale) }
+  if outcome is some(:accepted(whole)) {
     io.write_stdout(itinerary.printed(whole)) catch e {
       return io.report(1, "roundtrip: the itinerary wasn't printed: {e}")
     }

@@ -11,13 +11,10 @@ import ./search { Offers }
 import ./trip { Lapse, Trip, Way }
 import ./wish { Wish }
 
-pub type Status =
-  | choosing
-  | refused(Lapse)  // The agent tried to accept the trip on show, too late.
-  | updated(let_go: Int, has_lost_mark: Bool)  // The agent hasn't pressed a key since an update.
+// Why no trip can be accepted just now.
+pub type Lock =
+  | too_late(Lapse)    // The agent tried to accept the trip on show after it had lapsed.
   | mark_is_ruled_out  // The agent has just tried to go back to a trip outside the limits.
-  | sold_out  // An update found no round trip.
-  | accepted(Trip)  // This is the trip to print.
 
 // The screen copies its state at each key, so whatever is large is Frozen.
 pub type Picker {
@@ -31,7 +28,7 @@ pub type Picker {
   // The trip to go back to. It needn't meet the wishes.
   pub readonly marked: Trip? = none,
   menu: Menu,
-  pub readonly status: Status = :choosing,
+  pub readonly lock: Lock? = none,
 }
   // The offers are right for the wishes now, whatever was done to get there.
   claim search.has_no_dead_end(@offers.value, @airline.markets, @wishes)
@@ -64,7 +61,7 @@ pub fn Picker.new(take airline: Airline) -> Picker? {
       and made.wishes.is_empty()
       and made.past.is_empty()
       and made.marked is none
-      and made.status is :choosing
+      and made.lock is none
   }
 
   offers = Frozen.of(search.offers_for(airline.markets, []))
@@ -186,7 +183,7 @@ pub fn Picker.switch_order(edit self) {
 // Returns false, and changes nothing, if no trip meets these wishes.
 fn Picker.narrow_to(edit self, take wishes: List<Wish>) -> Bool {
   claim result == has_trip(old wishes, @airline.markets)
-  claim identical(@marked, old @marked)
+  claim identical(@marked, old @marked) and @lock == old @lock
   claim if result {
     identical(@wishes, old wishes) and @past == old @past
   } else {
@@ -326,7 +323,7 @@ pub fn Picker.go_back(edit self) {
   claim match @marked {
     none => identical(self, old self)
     some(whole) => if not (old self).is_within_limits(whole) {
-      identical(self, Picker { ..old self, status: :mark_is_ruled_out })
+      identical(self, Picker { ..old self, lock: :mark_is_ruled_out })
     } else if has_just_choices_of(old @wishes, whole) {
       identical(self, old self)
     } else {
@@ -344,7 +341,7 @@ pub fn Picker.go_back(edit self) {
 
   whole = @marked else return
   if not @is_within_limits(whole) {
-    @status = :mark_is_ruled_out
+    @lock = :mark_is_ruled_out
     return
   }
 
@@ -361,26 +358,30 @@ pub fn Picker.go_back(edit self) {
   _ = @change_to(wanted)
 }
 
-// A caller who is flexible about the rest can take the trip on show at any point.
-pub fn Picker.accept(edit self, now: Moment) {
+// Lifts the lock that a refusal to go back has left. Only an update lifts the other.
+pub fn Picker.unlock(edit self) {
+  if @lock is some(:mark_is_ruled_out) { @lock = none }
+}
+
+// Returns the trip to print, or else locks the picker. A caller who is flexible about the rest can
+// take the trip on show at any point.
+pub fn Picker.accept(edit self, now: Moment) -> Trip? {
   // An agent who has just failed to go back would get a trip that they didn't mark.
-  claim if (old @status) is :mark_is_ruled_out {
-    identical(self, old self)
-  } else if (old @shown_trip()).can_be_booked(now) {
-    @status is :accepted(whole)
+  proved require @lock is none
+  claim if (old @shown_trip()).can_be_booked(now) {
+    result is some(whole)
       and identical(whole, old @shown_trip())
       and (old self).is_cheapest_with(old @highlighted(), whole)
   } else {
-    @status is :refused(_)
+    result is none and @lock is some(:too_late(_))
   }
 
   // The caller never gets an itinerary that can't be sold.
-  claim if @status is :accepted(whole) { whole.can_be_booked(now) }
+  claim if result is some(whole) { whole.can_be_booked(now) }
 
-  if @status is :mark_is_ruled_out { return }
-
-  shown = @shown_trip()
-  @status = if shown.lapse(now) is some(reason) { :refused(reason) } else { :accepted(shown) }
+  reason = @shown_trip().lapse(now) else return @shown_trip()
+  @lock = :too_late(reason)
+  none
 }
 
 // Returns what this option is called in `later`, or none if it's a flight that's no longer on sale.
@@ -420,7 +421,7 @@ spec fn kept_of(wanted: [Wish], markets: [Market]) -> [Wish] {
 fn Picker.add_each(edit self, wanted: [Wish]) {
   proved require @wishes.is_empty()
   claim @wishes == kept_of(wanted, @airline.markets) and @past == old @past
-  claim identical(@marked, old @marked)
+  claim identical(@marked, old @marked) and @lock == old @lock
 
   for at, next in wanted {
     invariant identical(@airline, old @airline) and @past == old @past
@@ -432,23 +433,26 @@ fn Picker.add_each(edit self, wanted: [Wish]) {
   }
 }
 
+// What an update couldn't keep. `let_go` counts the choices and limits.
+pub data Losses { let_go: Int, has_lost_mark: Bool }
+
 // Starts afresh at `now`, with the wishes and the mark that can still be had, and the same view of
 // them. Returns none if no round trip is left.
-pub fn Picker.updated(self, now: Moment) -> Picker? {
+pub fn Picker.updated(self, now: Moment) -> (Picker, Losses)? {
   claim (result is not none) == any whole: Trip { sells(@airline.as_of(now).markets, whole) }
-  claim if result is some(made) {
+  claim if result is some((made, losses)) {
     identical(made.airline.value, @airline.as_of(now))
       and made.wishes == kept_of(
         @wishes.filter_map(each => @wish_in(made.airline.value, each)),
         made.airline.markets,
       )
-      and made.status is :updated(let_go, _)
-      and let_go == @wishes.size - made.wishes.size
+      and made.lock is none
+      and losses.let_go == @wishes.size - made.wishes.size
       and made.past.is_empty()
   }
 
   // The mark never moves to other flights.
-  claim if result?.marked is some(found) {
+  claim if result is some((made, _)) and made.marked is some(found) {
     @marked is some(earlier)
       and found.out.journey.is_same_as(earlier.out.journey)
       and found.home.journey.is_same_as(earlier.home.journey)
@@ -466,13 +470,10 @@ pub fn Picker.updated(self, now: Moment) -> Picker? {
     fresh.move_to(row)
   }
 
-  has_lost_mark = @marked is not none and fresh.marked is none
-  fresh.status = :updated(@wishes.size - fresh.wishes.size, has_lost_mark)
-  fresh
-}
+  losses = Losses {
+    let_go: @wishes.size - fresh.wishes.size,
+    has_lost_mark: @marked is not none and fresh.marked is none,
+  }
 
-pub fn Picker.dismiss_news(edit self) {
-  if @status is :updated(_, _) | :mark_is_ruled_out { @status = :choosing }
+  (fresh, losses)
 }
-
-pub fn Picker.sell_out(edit self) { @status = :sold_out }

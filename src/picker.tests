@@ -101,9 +101,9 @@ test "of two choices that no longer go together, an update keeps the earlier" {
   if not is_out_first { choose(edit picker, :out_flights, 1) }
   choose(edit picker, :origin, 0)
 
-  fresh = picker.updated(at("2027-03-02T12:00:00Z")) else panic("trips are left")
+  (fresh, losses) = picker.updated(at("2027-03-02T12:00:00Z")) else panic("trips are left")
   whole = fresh.shown_trip()
-  expect fresh.status is :updated(1, false) and fresh.wishes.size == 2
+  expect losses == Losses { let_go: 1, has_lost_mark: false } and fresh.wishes.size == 2
   expect "{whole.out.journey.first.number} {whole.home.journey.first.number}"
     == if is_out_first { "K2 K4" } else { "K1 K3" }
 }
@@ -114,8 +114,8 @@ test "a chosen or highlighted flight stays the same flight when an earlier one l
   picker.open(:home_flights)
   picker.move_to(1)
 
-  var fresh = picker.updated(at("2027-03-02T18:00:00Z")) else panic("trips are left")
-  expect fresh.status is :updated(0, false) and fresh.field() == :home_flights
+  var (fresh, losses) = picker.updated(at("2027-03-02T18:00:00Z")) else panic("trips are left")
+  expect losses == Losses { let_go: 0, has_lost_mark: false } and fresh.field() == :home_flights
   expect itinerary.printed(fresh.shown_trip()) == itinerary.printed(picker.shown_trip())
   fresh.start_over()
   expect prices(fresh, :out_flights) == [610]
@@ -133,7 +133,7 @@ test "an update tells apart two flights with one number that leave together" {
     ["Y,GOH,BOS,100", "Y,BOS,GOH,100", "Y,GOH,ORD,100", "Y,ORD,GOH,100"],
   )
   choose(edit picker, :out_flights, each(0, 1))
-  fresh = picker.updated(at("2027-03-02T00:00:00Z")) else panic("trips are left")
+  (fresh, _) = picker.updated(at("2027-03-02T00:00:00Z")) else panic("trips are left")
   expect itinerary.printed(fresh.shown_trip()) == itinerary.printed(picker.shown_trip())
 }
 
@@ -183,8 +183,8 @@ test "of a limit and a choice that no longer go together, an update keeps the ea
   choose(edit picker, :home_day, 0)
   if not is_limit_first { expect picker.set_limit(limit_of("nights 3")) }
 
-  fresh = picker.updated(at("2027-03-02T18:00:00Z")) else panic("trips are left")
-  expect fresh.status is :updated(1, false) and fresh.wishes == picker.wishes[..1]
+  (fresh, losses) = picker.updated(at("2027-03-02T18:00:00Z")) else panic("trips are left")
+  expect losses == Losses { let_go: 1, has_lost_mark: false } and fresh.wishes == picker.wishes[..1]
   expect fresh.shown_trip().stay().nights() == if is_limit_first { 3 } else { 2 }
 }
 
@@ -200,8 +200,8 @@ test "an update lets the mark go if its flights are left but no fare covers them
   picker.mark()
   expect picker.marked?.home.journey.first.number == "K2"
 
-  fresh = picker.updated(at("2027-03-02T12:00:00Z")) else panic("a trip is left")
-  expect fresh.marked is none and fresh.status is :updated(0, true)
+  (fresh, losses) = picker.updated(at("2027-03-02T12:00:00Z")) else panic("a trip is left")
+  expect fresh.marked is none and losses == Losses { let_go: 0, has_lost_mark: true }
 }
 
 test "going back chooses From, To, the flights out and the flights home, after the limits" {

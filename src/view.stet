@@ -7,7 +7,7 @@ import ./choice { Choice }
 import ./field { Field, field_of }
 import ./itinerary
 import ./limit_text
-import ./picker { Picker }
+import ./picker { Losses, Picker }
 import ./trip { Lapse, Trip, Way }
 
 // Each way takes a heading and up to three flights. The height is fixed, so that the list above
@@ -17,7 +17,19 @@ const trip_rows = 8
 const heading = Style { color: :cyan, bold: true }
 const notice = Style { color: :yellow, bold: true }
 
-pub type App { pub readonly picker: Picker, mode: Mode = :picking }
+pub type App {
+  pub readonly picker: Picker,
+  mode: Mode = :picking,
+  // What the last update lost. It's on the bottom line until the next key.
+  pub readonly news: Losses? = none,
+  // It stays none if the agent just quits.
+  pub readonly outcome: Outcome? = none,
+}
+
+// How a call ended.
+pub type Outcome =
+  | accepted(Trip)  // This is the trip to print.
+  | sold_out        // There's no round trip on sale.
 
 pub fn App.new(take start: Picker) -> App { App { picker: start } }
 
@@ -36,14 +48,14 @@ pub fn show(edit app: App, clock: fn() -> Moment) {
   match app.mode {
     :picking => {
       trips(edit app.picker, is_typing: false)
-      handle_keys(edit app.picker, edit app.mode, clock)
-      bottom_line(app.picker)
+      handle_keys(edit app, clock)
+      bottom_line(app)
     }
     :typing(draft) => {
       trips(edit app.picker, is_typing: true)
       app.mode = limit_line(edit app.picker, draft)
     }
-    :about_to_update | :holding_update(_) => updating(edit app.picker, edit app.mode, clock)
+    :about_to_update | :holding_update(_) => updating(edit app, clock)
   }
 }
 
@@ -76,23 +88,45 @@ fn marked_line(state: Picker, whole: Trip) {
   ui.text("Marked: {out.from().code} to {out.to().code}, {dates}, {total}", style: notice)
 }
 
-fn handle_keys(edit state: Picker, edit mode: Mode, clock: fn() -> Moment) {
+fn handle_keys(edit app: App, clock: fn() -> Moment) {
   if ui.is_pressed(:char('q')) { ui.quit() }
-  if state.status is :refused(_) {
-    if ui.is_pressed(:enter) { mode = :about_to_update }
+  if app.picker.lock is some(:too_late(_)) {
+    if ui.is_pressed(:enter) { app.mode = :about_to_update }
     return
   }
 
-  // A key clears any news on the bottom line, and then does what it usually does. Ctrl-L only
-  // redraws, and p leaves the status to `accept`.
-  ui.intercept_keys(event => {
-    if event is :key(_, _) and event is not :key(:char('l'), :ctrl) | :key(:char('p'), :plain) {
-      state.dismiss_news()
-    }
+  before_any_key(_ => { app.news = none })
+  handle_printing(edit app, clock)
+  if ui.is_pressed(:char('l')) { app.mode = :typing(Draft {}) }
+  handle_picking(edit app.picker)
+}
 
+// Calls `f` at each key, which then does what it usually does. Ctrl-L only redraws, and isn't one.
+fn before_any_key(f: fn(tui.Event)) {
+  ui.intercept_keys(event => {
+    if event is :key(_, _) and event is not :key(:char('l'), :ctrl) { f(event) }
     false
   })
+}
 
+// After a refused b, p would print a trip that the agent didn't mark. So it does nothing until
+// another key has lifted the lock.
+fn handle_printing(edit app: App, clock: fn() -> Moment) {
+  claim if (old app.picker.lock) is not none { identical(app.outcome, old app.outcome) }
+
+  if app.picker.lock is not none {
+    before_any_key(event => if event is not :key(:char('p'), :plain) { app.picker.unlock() })
+  } else if ui.is_pressed(:char('p')) and app.picker.accept(clock()) is some(whole) {
+    end_call(edit app, :accepted(whole))
+  }
+}
+
+fn end_call(edit app: App, take outcome: Outcome) {
+  app.outcome = outcome
+  ui.quit()
+}
+
+fn handle_picking(edit state: Picker) {
   for field in Field.all {
     if ui.is_pressed(:char(key_for(field))) { state.open(field) }
   }
@@ -100,16 +134,11 @@ fn handle_keys(edit state: Picker, edit mode: Mode, clock: fn() -> Moment) {
   if ui.is_pressed(:right) { state.open(field_beside(state.field(), 1)) }
   if ui.is_pressed(:left) { state.open(field_beside(state.field(), -1)) }
   if ui.is_pressed(:enter) { state.toggle() }
-  if ui.is_pressed(:char('l')) { mode = :typing(Draft {}) }
   if ui.is_pressed(:char('m')) { state.mark() }
   if ui.is_pressed(:char('b')) { state.go_back() }
   if ui.is_pressed(:char('s')) { state.switch_order() }
   if ui.is_pressed(:char('u')) { state.undo() }
   if ui.is_pressed(:char('r')) { state.start_over() }
-  if ui.is_pressed(:char('p')) {
-    state.accept(clock())
-    if state.status is :accepted(_) { ui.quit() }
-  }
 }
 
 const examples = "home lands by 22 Apr 18:00, or nights 5-8"
@@ -163,47 +192,43 @@ fn enter_limit(edit state: Picker, line: Str) -> Text? {
 const beat = 20ms
 const beats_to_hold = 4
 
-fn updating(edit state: Picker, edit mode: Mode, clock: fn() -> Moment) {
+fn updating(edit app: App, clock: fn() -> Moment) {
   ui.spacer()
   ui.label("Updating…", style: notice)
 
   if ui.is_pressed(:char('q')) { ui.quit() }
   ui.intercept_keys(event => {
-    if mode is :holding_update(_) { mode = :holding_update(0) }
+    if app.mode is :holding_update(_) { app.mode = :holding_update(0) }
     event is not :key(:char('q'), :plain) | :key(:char('c'), :ctrl)
   })
 
   if not ui.every("beat", beat) { return }
-  if mode is :holding_update(beats) {
-    mode = if beats + 1 < beats_to_hold { :holding_update(beats + 1) } else { :picking }
+  if app.mode is :holding_update(beats) {
+    app.mode = if beats + 1 < beats_to_hold { :holding_update(beats + 1) } else { :picking }
   } else {
-    update(edit state, clock())
-    mode = :holding_update(0)
+    update(edit app, clock())
+    app.mode = :holding_update(0)
   }
 }
 
-fn update(edit state: Picker, now: Moment) {
-  if state.updated(now) is some(fresh) {
-    state = fresh
-  } else {
-    state.sell_out()
-    ui.quit()
-  }
+fn update(edit app: App, now: Moment) {
+  (fresh, losses) = app.picker.updated(now) else return end_call(edit app, :sold_out)
+  (app.picker, app.news) = (fresh, losses)
 }
 
-fn bottom_line(state: Picker) {
-  match state.status {
-    :refused(reason) =>
+fn bottom_line(app: App) {
+  match (app.picker.lock, app.news) {
+    (some(:too_late(reason)), _) =>
       ui.label("Not printed: {in_words(reason)}. Press Enter to update.", style: notice)
-    :updated(let_go, has_lost_mark) => {
-      loss = if has_lost_mark { ". The marked trip is no longer on sale." } else { "" }
-      ui.label("Updated. Choices let go: {let_go}{loss}", style: notice)
-    }
-    :mark_is_ruled_out => ui.label(
+    (some(:mark_is_ruled_out), _) => ui.label(
       "Can't go back: the marked trip is outside the limits. Press Esc to go on.",
       style: notice,
     )
-    :choosing | :sold_out | :accepted(_) => help_line(state)
+    (none, some(losses)) => {
+      mark = if losses.has_lost_mark { ". The marked trip is no longer on sale." } else { "" }
+      ui.label("Updated. Choices let go: {losses.let_go}{mark}", style: notice)
+    }
+    (none, none) => help_line(app.picker)
   }
 }
 
@@ -310,8 +335,8 @@ fn option_list(edit state: Picker, is_typing: Bool) {
 
   // The list handles its own keys, wheel and clicks. After a refusal, or while a limit is being
   // typed, none may move or scroll it. Home and End then belong to the limit's text.
-  is_locked = is_typing or state.status is :refused(_)
-  if is_locked {
+  is_frozen = is_typing or state.lock is some(:too_late(_))
+  if is_frozen {
     ui.intercept_keys(event => match event {
       :key(:up | :down | :page_up | :page_down, _) => true
       :key(:home | :end, _) => not is_typing
@@ -326,11 +351,11 @@ fn option_list(edit state: Picker, is_typing: Bool) {
     takes_focus: not is_typing,
     at => {
       option_row(state, state.options(field)[at])
-      if is_locked { ui.on_event(event => event is :mouse(_)) }
+      if is_frozen { ui.on_event(event => event is :mouse(_)) }
     },
   )
 
-  if not is_locked { state.move_to(row) }
+  if not is_frozen { state.move_to(row) }
 }
 
 fn option_row(state: Picker, option: Choice) {

@@ -164,7 +164,7 @@ test "p accepts the trip on show, and a key behind it changes nothing" {
   var state = to_london(), session = ui.Session.new((80, 24))
   session.send_keys("8{up}p8p")
   _ = render(edit session, edit state)
-  :accepted(accepted) = state.picker.status else panic("it was accepted")
+  some(:accepted(accepted)) = state.outcome else panic("it was accepted")
   expect session.has_quit() and accepted.home.journey.first.number == "K4"
   expect accepted.price() == 1700
 }
@@ -234,7 +234,7 @@ test "after a refusal, no other key or click does anything, even if the clock is
 
   session.send_keys("q")
   _ = render(edit session, edit state)
-  expect session.has_quit() and state.picker.status is :refused(_)
+  expect session.has_quit() and state.picker.lock is some(:too_late(_)) and state.outcome is none
 }
 
 test "limits are listed under the fields, and one that's refused stays on its line" {
