@@ -105,7 +105,7 @@ pub fn picker_of(flight_rows: [Text], fare_rows: [Text]) -> Picker {
 }
 
 pub fn limit_of(line: Str) -> Limit {
-  some(:set(rule)) = limit_text.parse(line, sale().now) else panic("{line} is a limit")
+  some(:set(rule)) = limit_text.parse(line, sale().now).request else panic("{line} is a limit")
   rule
 }
 

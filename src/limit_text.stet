@@ -7,10 +7,19 @@ import ./trip { Way }
 
 pub type Request = set(Limit) | let_go(Prefix)
 
-// Returns none if the line isn't a limit. A date with no year is found from `now`.
-pub fn parse(line: Str, now: Moment) -> Request? {
+// What a line says. `request` is none if it isn't a limit. It can have a year even so, if it would
+// be a limit without that, as with `29 Feb 2100`.
+pub data Reading { request: Request?, typed_year: Int? }
+
+// A date with no year is found from `now`.
+pub fn parse(line: Str, now: Moment) -> Reading {
   tidy = tidied(line)
-  words = tidy.words().list()
+  var typed_year: Int? = none
+  request = request_in(tidy.words().list(), now, edit typed_year)
+  Reading { request, typed_year }
+}
+
+fn request_in(words: [Str], now: Moment, edit typed_year: Int?) -> Request? {
   match words {
     [.., "any"] => :let_go(try prefix(words[..words.size - 1]))
     ["nights", range] => :set(:nights(try nights(range)))
@@ -18,18 +27,10 @@ pub fn parse(line: Str, now: Moment) -> Request? {
       way: try Way.from_name(way),
       end: try End.from_name(end),
       side: try Side.from_name(side),
-      when: try when(words[3..], now),
+      when: try when(words[3..], now, edit typed_year),
     }))
     else => none
   }
-}
-
-// Returns the year of a line that would be a limit without it, even as in `29 Feb 2100`.
-pub fn typed_year(line: Str, now: Moment) -> Int? {
-  tidy = tidied(line)
-  words = tidy.words().list()
-  [_, _, _, _, _, digits, ..] = words else return none
-  if parse((words[..5] + words[6..]).join(" "), now) is none { none } else { year_in(digits) }
 }
 
 // Case and extra spaces don't matter, even inside `5 - 8`.
@@ -65,12 +66,12 @@ fn nights(word: Str) -> Nights? {
   if range.fewest <= range.most { range } else { none }
 }
 
-fn when(words: [Str], now: Moment) -> When? {
-  clock = time_of_day(try words.last()) else return :date(try date(words, now))
+fn when(words: [Str], now: Moment, edit typed_year: Int?) -> When? {
+  clock = time_of_day(try words.last()) else return :date(try date(words, now, edit typed_year))
   if words.size == 1 {
     :daily(clock)
   } else {
-    :point(try date(words[..words.size - 1], now), clock)
+    :point(try date(words[..words.size - 1], now, edit typed_year), clock)
   }
 }
 
@@ -80,16 +81,29 @@ fn time_of_day(word: Str) -> TimeOfDay? {
   TimeOfDay.of(try number(hour), try number(minute), 0)
 }
 
-fn date(words: [Str], now: Moment) -> Day? {
+// This is the last of a line to be read, so it only sets `typed_year` if the rest makes sense.
+fn date(words: [Str], now: Moment, edit typed_year: Int?) -> Day? {
   [digits, name, ..] = words else return none
   if digits.size > 2 { return none }
   day = try number(digits)
   month = 1 + try time.month_names.find_where(each => each.first_bytes(3).lower_ascii() == name)
   match words[2..] {
     [] => next_date(month, day, now)
-    [year] => time.Date.of(try year_in(year), month, day)?.day_number()
+    [year] => {
+      if next_date(month, day, now) is not none { typed_year = year_in(year) }
+      date_in(year, month, day)
+    }
+    // Of two years, the first may be a time without its colon.
+    [first, second] => {
+      if date_in(second, month, day) is not none { typed_year = year_in(first) }
+      none
+    }
     else => none
   }
+}
+
+fn date_in(year: Str, month: Int, day: Int) -> Day? {
+  time.Date.of(try year_in(year), month, day)?.day_number()
 }
 
 // The first such date on or after yesterday in UTC, which is still today at some airports.

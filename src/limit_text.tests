@@ -2,7 +2,7 @@ import ./fixtures
 
 // How the screen shows the limit that this line sets.
 fn shown_at(line: Str, now: Str) -> Text? {
-  :set(rule) = try parse(line, fixtures.sale(now).now) else panic("it lets go of limits")
+  :set(rule) = try parse(line, fixtures.sale(now).now).request else panic("it lets go of limits")
   in_words(rule)
 }
 
@@ -65,7 +65,7 @@ test "these aren't limits" {
     "home any any",
     "nights ７",
   )
-  expect parse(line, fixtures.sale().now) is none
+  expect parse(line, fixtures.sale().now).request is none
 }
 
 test "a date with no year is the first on or after yesterday in UTC" {
@@ -81,7 +81,7 @@ test "a date with no year is the first on or after yesterday in UTC" {
 }
 
 fn let_go(line: Str) -> Prefix? {
-  :let_go(found) = try parse(line, fixtures.sale().now) else return none
+  :let_go(found) = try parse(line, fixtures.sale().now).request else return none
   found
 }
 
@@ -90,4 +90,18 @@ test let_go {
   "home any"            => some(:bounds(:home, none, none))
   "home lands any"      => some(:bounds(:home, :lands, none))
   "out leaves from any" => some(:bounds(:out, :leaves, :from))
+}
+
+fn typed_year(line: Str) -> Int? { parse(line, fixtures.sale().now).typed_year }
+
+test typed_year {
+  "home lands by 22 Apr 2028"       => 2028
+  "home lands by 22 Apr 0900 9:00"  => 900
+  "home lands by 29 Feb 2100"       => 2100
+  "home lands by 22 Apr 2100 2028"  => 2100
+  "home lands by 22 Apr"            => none
+  "home lands by 30 Feb 2100"       => none
+  "home lands by 29 Feb 2100 2027"  => none
+  "home lands by 22 Apr 2100 24:00" => none
+  "home lands at 22 Apr 2100"       => none
 }

@@ -7,6 +7,7 @@ import ./choice { Choice }
 import ./fare { Money }
 import ./field { Field, field_of }
 import ./limit { Limit, Prefix }
+import ./limit_text
 import ./menu { Menu }
 import ./quote
 import ./search { Offers }

@@ -1,5 +1,6 @@
 import ./fixtures { airline_in, airline_of, limit_of, on_march, picker_for, picker_of, shuttle }
 import ./itinerary
+import ./limit { End, Side }
 import ./model { World }
 
 fn prices(picker: Picker, field: Field) -> List<Int> {
@@ -139,9 +140,9 @@ test "an update tells apart two flights with one number that leave together" {
 
 test "a limit reprices the options, and one that leaves no trip changes nothing" {
   var picker = picker_for(shuttle())
-  expect picker.set_limit(limit_of("nights 0-2")) and prices(picker, :out_day) == [610, 610]
-  expect not picker.set_limit(limit_of("nights 4"))
-  expect not picker.set_limit(limit_of("out leaves from 4 Mar"))
+  expect picker.set_limit(limit_of("nights 0-2")) is none and prices(picker, :out_day) == [610, 610]
+  expect picker.set_limit(limit_of("nights 4")) is some(:no_trip_fits)
+  expect picker.set_limit(limit_of("out leaves from 4 Mar")) is some(:no_trip_fits)
   expect picker.limits() == [limit_of("nights 0-2")] and prices(picker, :out_day) == [610, 610]
   picker.undo()
   expect picker.wishes.is_empty() and prices(picker, :out_day) == [210, 610]
@@ -151,7 +152,7 @@ test "a replacement goes last, and a line that changes nothing leaves nothing to
   var picker = picker_for(shuttle())
   (short, long, early) =
     (limit_of("nights 1"), limit_of("nights 3"), limit_of("out lands by 12:00"))
-  for rule in [short, early, long, early] { expect picker.set_limit(rule) }
+  for rule in [short, early, long, early] { expect picker.set_limit(rule) is none }
   picker.let_go_of_limits(:bounds(:home, none, none))
   expect picker.limits() == [early, long]
   picker.undo()
@@ -162,9 +163,9 @@ test "a limit keeps the highlighted option, or else the field opens at its cheap
   var picker = picker_for(shuttle())
   picker.open(:home_flights)
   picker.move_to(0)
-  expect picker.set_limit(limit_of("nights 2-3"))
+  expect picker.set_limit(limit_of("nights 2-3")) is none
   expect picker.shown_trip().home.journey.first.number == "HOME4"
-  expect picker.set_limit(limit_of("nights 3")) and picker.field() == :home_flights
+  expect picker.set_limit(limit_of("nights 3")) is none and picker.field() == :home_flights
   expect picker.shown_trip().home.journey.first.number == "HOME5"
 }
 
@@ -179,9 +180,9 @@ test "of a limit and a choice that no longer go together, an update keeps the ea
     ["Y,BOS,ORD,300", "Y,ORD,BOS,300"],
   )
   is_limit_first = each(true, false)
-  if is_limit_first { expect picker.set_limit(limit_of("nights 3")) }
+  if is_limit_first { expect picker.set_limit(limit_of("nights 3")) is none }
   choose(edit picker, :home_day, 0)
-  if not is_limit_first { expect picker.set_limit(limit_of("nights 3")) }
+  if not is_limit_first { expect picker.set_limit(limit_of("nights 3")) is none }
 
   (fresh, losses) = picker.updated(at("2027-03-02T18:00:00Z")) else panic("trips are left")
   expect losses == Losses { let_go: 1, has_lost_mark: false } and fresh.wishes == picker.wishes[..1]
@@ -216,7 +217,7 @@ test "going back chooses From, To, the flights out and the flights home, after t
   )
   picker.mark()
   choose(edit picker, :home_flights, 1)
-  expect picker.set_limit(limit_of("nights 4"))
+  expect picker.set_limit(limit_of("nights 4")) is none
   picker.go_back()
 
   carrier = picker.airline
@@ -227,4 +228,48 @@ test "going back chooses From, To, the flights out and the flights home, after t
     :choice(:flight(way, id)) => "{way.name} {carrier.flight(id).number}"
     :choice(_) => "other"
   }) == ["limit", "from BOS", "to SFO", "out K1", "out K2", "home K3", "home K4"]
+}
+
+fn on_date(date: Str, service: Str) -> Text { "{service},,{date},{date}" }
+
+// A flight out and a flight home, and the first and last years that their airports' clocks show.
+fn tours() -> List<(Text, Text, Int, Int)> {
+  spring = on_date("2027-03-04", "K1,BOS,SFO,08:00,390")
+  back_a_day = on_date("2028-01-01", "K2,AKL,HNL,08:00,520")
+  [
+    (spring, on_date("2027-12-31", "K2,SFO,BOS,14:00,330"), 2027, 2027),  // It's 2028 in UTC.
+    (spring, on_date("2027-12-31", "K2,SFO,BOS,22:00,330"), 2027, 2028),
+    (spring, on_date("2030-03-04", "K2,SFO,BOS,08:00,330"), 2027, 2030),
+    (back_a_day, on_date("2028-01-09", "K3,HNL,AKL,08:00,560"), 2027, 2028),
+    (on_date("2027-12-01", "K1,HNL,AKL,08:00,560"), back_a_day, 2027, 2028),
+    (
+      on_date("2028-03-04", "K1,BOS,SFO,08:00,390"),
+      on_date("2028-03-09", "K2,SFO,BOS,08:00,330"),
+      2028,
+      2028,
+    ),
+  ]
+}
+
+type TypedYear = Int where 0 <= it <= 9999
+
+test "whatever year is typed, it's refused just if it's outside those of the flights" (
+  drawn: TypedYear,
+  start: (Way, End, Side),
+  has_time: Bool,
+) {
+  (out, home, first, last) = each(tours())
+  fares: List<Text> = ["Y,BOS,SFO,1", "Y,SFO,BOS,1", "Y,AKL,HNL,1", "Y,HNL,AKL,1"]
+  fresh = picker_for(airline_of([out, home], fares, fixtures.sale(days: 2000)))
+  words = "{start.0.name} {start.1.name} {start.2.name}"
+  for year in [drawn, 2026, 2027, 2028, 2029, 2030, 2031] {
+    var picker = copy fresh
+    line = "{words} 4 Mar {year.zero_pad(4)}{if has_time { " 9:00" } else { "" }}"
+    objection = picker.enter_limit(line)
+    if first <= year <= last {
+      expect objection == if picker.wishes.is_empty() { some(:no_trip_fits) } else { none }
+    } else {
+      expect objection is some(:no_such_year) and picker.wishes.is_empty()
+    }
+  }
 }

@@ -7,7 +7,7 @@ import ./choice { Choice }
 import ./field { Field, field_of }
 import ./itinerary
 import ./limit_text
-import ./picker { Losses, Picker }
+import ./picker { Losses, Objection, Picker }
 import ./trip { Lapse, Trip, Way }
 
 // Each way takes a heading and up to three flights. The height is fixed, so that the list above
@@ -41,7 +41,7 @@ type Mode =
   | holding_update(quiet_beats: Int)  // The update is done, but isn't on show yet.
 
 // A limit that's being typed, and what was wrong with it at the last Enter.
-data Draft { text: Text = "", complaint: Text? = none }
+data Draft { text: Text = "", objection: Objection? = none }
 
 // Only p and an update may read `clock`, so that the screen never changes by itself.
 pub fn show(edit app: App, clock: fn() -> Moment) {
@@ -151,38 +151,27 @@ fn limit_line(edit state: Picker, take draft: Draft) -> Mode {
     is_entered = ui.text_input("limit", edit text)
   })
 
-  if draft.complaint is some(complaint) {
-    ui.label(complaint, style: notice)
+  if draft.objection is some(objection) {
+    ui.label(complaint(objection), style: notice)
   } else {
     ui.label("Enter set  Esc cancel  Example: {examples}", style: Style { dim: true })
   }
 
   if ui.is_pressed(:escape) { return :picking }
   if is_entered {
-    complaint = enter_limit(edit state, text) else return :picking
-    return :typing(Draft { text, complaint })
+    objection = state.enter_limit(text) else return :picking
+    return :typing(Draft { text, objection })
   }
 
   :typing(if text == draft.text { draft } else { Draft { text } })
 }
 
-// Does what the line says, or else returns why it can't.
-fn enter_limit(edit state: Picker, line: Str) -> Text? {
-  if line.is_blank() { return none }
-  now = state.airline.sale.now
-  request = limit_text.parse(line, now)
-  if request is some(:set(rule)) and state.limits().has(rule) { return none }
-  if limit_text.typed_year(line, now) is some(year) and not state.airline.spans_year(year) {
-    return "No flights in that year. Write a time with a colon, as in 21:00."
+fn complaint(objection: Objection) -> Text {
+  match objection {
+    :not_a_limit => "That isn't a limit. Example: {examples}"
+    :no_such_year => "No flights in that year. Write a time with a colon, as in 21:00."
+    :no_trip_fits => "No trip fits that limit."
   }
-
-  match request {
-    none => return "That isn't a limit. Example: {examples}"
-    some(:set(rule)) => if not state.set_limit(rule) { return "No trip fits that limit." }
-    some(:let_go(prefix)) => state.let_go_of_limits(prefix)
-  }
-
-  none
 }
 
 // Keys that are typed during an update wait in the terminal, and can't be told from later ones. So

@@ -2,7 +2,6 @@
 import ./coast_helpers { coast_airline }
 import ./fixtures { airline_of, on_march, picker_for, picker_of }
 import ./keyboard_helpers { choose, click }
-import ./limit { End, Side }
 
 const up = "\x1b[A"
 const right = "\x1b[C"
@@ -334,48 +333,4 @@ test "an option on the list's last row stays in sight when the mark takes a row"
   before = ui.highlighted_text(render(edit session, edit state))
   session.send_keys("m")
   expect ui.highlighted_text(render(edit session, edit state)) == before
-}
-
-fn on_date(date: Str, service: Str) -> Text { "{service},,{date},{date}" }
-
-// A flight out and a flight home, and the first and last years that their airports' clocks show.
-fn tours() -> List<(Text, Text, Int, Int)> {
-  spring = on_date("2027-03-04", "K1,BOS,SFO,08:00,390")
-  back_a_day = on_date("2028-01-01", "K2,AKL,HNL,08:00,520")
-  [
-    (spring, on_date("2027-12-31", "K2,SFO,BOS,14:00,330"), 2027, 2027),  // It's 2028 in UTC.
-    (spring, on_date("2027-12-31", "K2,SFO,BOS,22:00,330"), 2027, 2028),
-    (spring, on_date("2030-03-04", "K2,SFO,BOS,08:00,330"), 2027, 2030),
-    (back_a_day, on_date("2028-01-09", "K3,HNL,AKL,08:00,560"), 2027, 2028),
-    (on_date("2027-12-01", "K1,HNL,AKL,08:00,560"), back_a_day, 2027, 2028),
-    (
-      on_date("2028-03-04", "K1,BOS,SFO,08:00,390"),
-      on_date("2028-03-09", "K2,SFO,BOS,08:00,330"),
-      2028,
-      2028,
-    ),
-  ]
-}
-
-type TypedYear = Int where 0 <= it <= 9999
-
-test "whatever year is typed, it's refused just if it's outside those of the flights" (
-  drawn: TypedYear,
-  start: (Way, End, Side),
-  has_time: Bool,
-) {
-  (out, home, first, last) = each(tours())
-  fares: List<Text> = ["Y,BOS,SFO,1", "Y,SFO,BOS,1", "Y,AKL,HNL,1", "Y,HNL,AKL,1"]
-  fresh = picker_for(airline_of([out, home], fares, fixtures.sale(days: 2000)))
-  words = "{start.0.name} {start.1.name} {start.2.name}"
-  for year in [drawn, 2026, 2027, 2028, 2029, 2030, 2031] {
-    var state = copy fresh
-    line = "{words} 4 Mar {year.zero_pad(4)}{if has_time { " 9:00" } else { "" }}"
-    complaint = enter_limit(edit state, line) else ""
-    if first <= year <= last {
-      expect complaint == if state.wishes.is_empty() { "No trip fits that limit." } else { "" }
-    } else {
-      expect complaint.starts_with("No flights in that year.") and state.wishes.is_empty()
-    }
-  }
 }
