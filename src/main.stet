@@ -13,7 +13,7 @@ import ./flight { Sale }
 import ./itinerary
 import ./load
 import ./picker { Picker }
-import ./type_ahead
+import ./type_ahead { Replay }
 import ./view { App, Outcome }
 
 // Picks a round trip from the airline whose files are in FOLDER.
@@ -34,11 +34,11 @@ Options is cli.Cli { folder as "FOLDER", now as "--now TIME" }
 const time_to_stop = 5s
 
 // Takes over the terminal, runs the view until it ends, and then puts the terminal back.
-fn run_on_screen(edit app: App, clock_offset: Duration) -> ui.Ending {
+fn run_on_screen(edit app: App, kept_keys: Replay, clock_offset: Duration) -> ui.Ending {
   // Esc cancels a limit even if the next key is typed right behind it.
   options = ui.Options { uses_alt: false }
   (ending, received) = terminal.full_screen(time_to_stop, screen => with ScreenIo = screen.io() {
-    with ScreenIo = type_ahead.Replay {} {
+    with ScreenIo = kept_keys {
       ui.run(edit app, options, (edit draft, edit provider) => with ui.View = edit provider {
         view.show(edit draft, () => Clock.now() + clock_offset)
       })
@@ -50,26 +50,23 @@ fn run_on_screen(edit app: App, clock_offset: Duration) -> ui.Ending {
   ending
 }
 
-// Carries the picker from the thread that makes it to the main one.
-type Handoff { picker: Picker? = none }
-
-locked port Started = Handoff { put, take_out }
-default Started = Handoff {}
-
-fn Handoff.put(edit self, take made: Picker?) { @picker = made }
-fn Handoff.take_out(edit self) -> Picker? { @picker.take() }
-
 // Returns how the agent left the screen, or none if no round trip was on sale.
 fn pick(folder: Path, sale: Sale, clock_offset: Duration) -> (ui.Ending, Outcome?)? {
-  type_ahead.keep_during(() => Started.put(Picker.new(load.from_folder(folder, sale))))
-  var app = App(try Started.take_out())
+  type_ahead.start_then_show(
+    () => Picker.new(load.from_folder(folder, sale)),
+    (take made, kept_keys) => {
+      var app = App(made)
 
-  // The screen stays on the terminal even if the itinerary goes to a file or a printer.
-  ending = terminal.take_over_output(() => run_on_screen(edit app, clock_offset)) catch e {
-    fail NoScreen { reason: "{e}" }
-  }
+      // The screen stays on the terminal even if the itinerary goes to a file or a printer.
+      ending = terminal.take_over_output(
+        () => run_on_screen(edit app, kept_keys, clock_offset)
+      ) catch e {
+        fail NoScreen { reason: "{e}" }
+      }
 
-  (ending, app.outcome)
+      (ending, app.outcome)
+    },
+  )
 }
 
 data NoScreen { reason: Text }
@@ -90,7 +87,7 @@ fn main() -> u8 {
   sale = Sale { now: options.now.map(when => when.moment()) else started, days: options.days }
   clock_offset = sale.now - started
 
-  picked = type_ahead.in_raw_mode(() => pick(options.folder.path(), sale, clock_offset)) catch e {
+  picked = pick(options.folder.path(), sale, clock_offset) catch e {
     return io.report(1, "roundtrip: {system.unquoted_line("{e}")}")
   }
 

@@ -4,6 +4,30 @@ import screen_io { ScreenIo }
 import system
 import tasks
 import unix
+import ./picker { Picker }
+
+// Runs `start`, and then `show` with the picker that it made. Returns none if it made none.
+//
+// One stretch of raw mode has to cover both, or the terminal would change the keys that are typed
+// between them. `show` has to make its Replay the ScreenIo, inside the `with` of the real screen.
+pub fn start_then_show<R, E: Copy>(
+  start: concurrent fn() -> Picker? fails E,
+  show: fn(take Picker, Replay) -> R fails E,
+) -> R? fails E {
+  in_raw_mode(() => {
+    keep_during(() => Started.put(start()))
+    some(show(try Started.take_out(), Replay {}))
+  })
+}
+
+// Carries the picker from the thread that makes it to the main one.
+type Handoff { picker: Picker? = none }
+
+locked port Started = Handoff { put, take_out }
+default Started = Handoff {}
+
+fn Handoff.put(edit self, take made: Picker?) { @picker = made }
+fn Handoff.take_out(edit self) -> Picker? { @picker.take() }
 
 // It's closed once the start is over.
 type Keys { bytes: List<u8> = [], closed: Bool = false }
@@ -27,8 +51,9 @@ fn Keys.close(edit self) {
 
 fn Keys.is_closed(self) -> Bool { @closed }
 
-// A screen whose input begins with the keys that were kept.
-pub data Replay {}
+// A screen whose input begins with the keys that were kept. It leaves the rest to the one around
+// it.
+pub type Replay {}
 
 pub Replay is ScreenIo {
   forward size, palette, is_full_screen, hold, release, draw, write, wait_for_resize, suspend
@@ -41,7 +66,7 @@ pub Replay is ScreenIo {
 
 // Runs `f` with the terminal, if there is one, passing on each key as it's typed. In line mode, as
 // a shell leaves it, a terminal changes Enter, and acts on Backspace and other keys itself.
-pub fn in_raw_mode<R, E>(f: fn() -> R fails E) -> R fails E {
+fn in_raw_mode<R, E>(f: fn() -> R fails E) -> R fails E {
   if not Terminal.is_terminal(:input) { return f() }
   :done(before) = Terminal.set_input_mode(:raw) else return f()
   result = f() catch e {
@@ -61,7 +86,7 @@ const chunk_size = 4096  // as much as a terminal holds
 // The keys have to be read on core 0, which is the main thread. That's the one that the system
 // stops first, so any other would run on after asking to stop, and take the terminal back from the
 // shell.
-pub fn keep_during<E: Copy>(f: concurrent fn() fails E) fails E {
+fn keep_during<E: Copy>(f: concurrent fn() fails E) fails E {
   if not Terminal.is_terminal(:input) { return f() }
   keep(waiting_keys(time_to_read))
   cores.each(2, core => if core == 0 {
@@ -77,6 +102,9 @@ const time_to_read = 20ms
 
 // Keys that are already waiting may have been typed in line mode, where Enter becomes a line feed.
 // A carriage return shows that line mode had ended by then.
+//
+// With a `wait` of 0s, this relies on a read returning the keys that are waiting before it can be
+// canceled. Stet doesn't promise that, so test/stopping.py checks it, with keys right behind `fg`.
 fn waiting_keys(wait: Duration) -> List<u8> {
   answer = tasks.cancel_when(() => Stdin.read(chunk_size), () => { _ = tasks.sleep(wait) })
   :ok(keys) = answer else return []
