@@ -1,6 +1,7 @@
 // Where the agent is looking. Nothing here chooses an option.
 import ./choice { Choice }
 import ./field { Field, field_of, position }
+import ./ranking
 import ./search { Offers }
 
 // The options of every field, in the order that they're shown, and the one that's highlighted.
@@ -61,12 +62,8 @@ pub fn Menu.highlighted(self) -> Choice { @options(@field)[@cursor] }
 
 // Opens a field at its cheapest option.
 pub fn Menu.open(edit self, field: Field, offers: Offers) {
-  options = @options(field)
-  var best: Size = 0
-  for at, option in options {
-    if search.is_better(offers[option], offers[options[best]]) { best = at }
-  }
-
+  best = @options(field).find_min_by(option => ranking.for_option(offers[option].borrowed()))
+    else panic("every field has an option")
   (@field, @cursor) = (field, best)
 }
 

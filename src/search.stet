@@ -8,9 +8,10 @@ import ./airline { Market, Route }
 import ./among { is_among }
 import ./calendar
 import ./choice { Choice }
-import ./fare { Fare, Money }
+import ./fare { Fare }
 import ./journey { Journey }
 import ./limit { Nights }
+import ./ranking
 import ./trip { BorrowedHalf, Half, Pairing, Trip, Way }
 import ./wish { Wish }
 
@@ -262,11 +263,6 @@ proof fn has_twin(whole: Trip, way: Way, known: Trip, others: [Shelf]) {
   ) is some(found) and found.trip().has_flights_of(whole)
 }
 
-// Of the trips that share a journey, the one to show has the least of these.
-fn standing(found: Pairing) -> (Money, Int, Duration) {
-  (found.price(), found.nights(), found.travel_time())
-}
-
 fn cheapest_with(
   way: Way,
   route: Journey,
@@ -337,16 +333,13 @@ fn cheapest_with(
 
       own = BorrowedHalf { journey: route, fare: own_fare }
       found = shelf.complete(way, own, stays) else continue
-      if best is not some(known) or standing(found) < standing(known) { best = found }
+      if best is not some(known) or ranking.for_journey(found) < ranking.for_journey(known) {
+        best = found
+      }
     }
   }
 
   best
-}
-
-// Of two trips at one price, the quicker is the better one to show.
-pub fn is_better(one: Trip, other: Trip) -> Bool {
-  (one.price(), one.travel_time()) < (other.price(), other.travel_time())
 }
 
 // Returns whether each option about this way of `rival` is offered, at its price or less.
@@ -381,11 +374,11 @@ fn record(edit offers: Offers, way: Way, route: Journey, found: Pairing) {
   }
 
   options = choice.describing(way, route)
-  merit = (found.price(), found.travel_time())  // as `is_better` compares them
+  key = ranking.for_option(found)
   for at, option in options {
     invariant every done in options[..at] { costs_at_most(offers.get(done), found.trip()) }
 
-    if offers.get(option) is some(known) and merit >= (known.price(), known.travel_time()) {
+    if offers.get(option) is some(known) and key >= ranking.for_option(known.borrowed()) {
       continue
     }
 

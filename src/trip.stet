@@ -49,6 +49,8 @@ pub data BorrowedHalf { journey: read Journey, fare: read Frozen<Fare> }
 
 pub fn BorrowedHalf.owned(self) -> Half { Half { journey: @journey, fare: @fare } }
 
+fn Half.borrowed(self) -> BorrowedHalf { BorrowedHalf { journey: @journey, fare: @fare } }
+
 fn is_allowed(out: BorrowedHalf, home: BorrowedHalf) -> Bool {
   stay = stay_between(out.journey, home.journey)
   is_round_trip(out.journey, home.journey)
@@ -74,6 +76,12 @@ pub fn Pairing.of(out: BorrowedHalf, home: BorrowedHalf) -> Pairing? {
 }
 
 pub fn Pairing.trip(self) -> Trip { Trip { out: @out.owned(), home: @home.owned() } }
+
+pub fn Trip.borrowed(self) -> Pairing {
+  claim identical(result.trip(), self)
+
+  Pairing { out: @out.borrowed(), home: @home.borrowed() }
+}
 
 pub fn Pairing.fare(self, way: Way) -> read Fare {
   match way {
