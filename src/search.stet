@@ -1,9 +1,10 @@
-// Finds the options that are left, and the cheapest trip that has each one.
+// Finds the options that are left, and the best trip that has each one. That's the cheapest, and
+// ranking.stet settles ties by the stay and the travel time.
 //
 // There are too many trips to list, since nearly any journey out goes with any later journey home.
 // But each option is about one journey, and so is each limit except the one on nights. So it's
-// enough to find the cheapest trip for each journey, which takes a binary search and a few steps
-// for each pair of fares.
+// enough to find the best trip for each journey, which takes a binary search and a few steps for
+// each pair of fares.
 import ./airline { Market, Route }
 import ./among { is_among }
 import ./calendar
@@ -226,8 +227,18 @@ spec fn is_made_from(
     and stays.has(whole.stay().nights())
 }
 
-spec fn costs_at_most(found: Trip?, rival: Trip) -> Bool {
-  found is some(whole) and whole.price() <= rival.price()
+// Returns whether none of the trips that are made from these is better than `best`.
+spec fn is_unbeaten(
+  best: Trip?,
+  way: Way,
+  route: Journey,
+  fares: [Frozen<Fare>],
+  others: [Shelf],
+  stays: Nights,
+) -> Bool {
+  every rival: Trip {
+    if is_made_from(rival, way, route, fares, others, stays) { is_no_worse(best, rival) }
+  }
 }
 
 // Returns whether `tried` makes every trip that `paid` does with these shelves, at the same price,
@@ -263,7 +274,108 @@ proof fn has_twin(whole: Trip, way: Way, known: Trip, others: [Shelf]) {
   ) is some(found) and found.trip().has_flights_of(whole)
 }
 
-fn cheapest_with(
+// Returns true if the trips with `own` needn't be tried, since there are none or none beats `best`.
+inline fn can_skip_fare(
+  best: Pairing?,
+  way: Way,
+  own: BorrowedHalf,
+  others: [Shelf],
+  stays: Nights,
+) -> Bool {
+  proved require if best?.trip() is some(known) {
+    identical(known.half(way).journey, own.journey)
+      and is_unbeaten(known, way, own.journey, [known.half(way).fare], others, stays)
+  }
+
+  claim if result {
+    is_unbeaten(best?.trip(), way, own.journey, [own.fare], others, stays)
+  }
+
+  // A limit on nights can rule out most fares, and they needn't be tried with every shelf.
+  fewest = max(stays.fewest, fewest_nights(own.fare.value, way, own.journey))
+  if fewest > stays.most or own.fare.is_too_long(fewest) { return true }
+  if not own.fare.allows_journey(own.journey) { return true }
+
+  // Many fares at one price would otherwise be tried in every pair.
+  known = best else return false
+  if not can_stand_in(known.fare(way), own.fare.value, others) { return false }
+  prove every rival: Trip {
+    if is_made_from(rival, way, own.journey, [own.fare], others, stays) {
+      is_no_worse(best?.trip(), rival)
+    }
+  } by {
+    has_twin(rival, way, known.trip(), others)
+  }
+
+  true
+}
+
+// Returns true if no trip with `own` and this shelf beats `best`. None has fewer than `fewest`
+// nights.
+inline fn can_skip_shelf(best: Pairing?, own: BorrowedHalf, shelf: Shelf, fewest: Int) -> Bool {
+  claim every rival: Trip {
+    if result
+        and identical(rival.half(shelf.way.other()), own.owned())
+        and shelf.has(rival.half(shelf.way))
+        and fewest <= rival.stay().nights() {
+      is_no_worse(best?.trip(), rival)
+    }
+  }
+
+  known = best else return false
+  price = own.fare.price + shelf.fare.price
+  if known.price() != price { return known.price() < price }
+
+  // A tie needs a stay that's no longer, which rules out most of a fare's other seasons.
+  not shelf.reaches(own.journey, Nights { fewest, most: known.nights() })
+}
+
+// Returns the best of `earlier` and the trips with `own`.
+inline fn best_with_fare(
+  earlier: Pairing?,
+  way: Way,
+  own: BorrowedHalf,
+  others: [Shelf],
+  stays: Nights,
+) -> Pairing? {
+  proved require every shelf in others { shelf.way == way.other() }
+  claim is_kept_or_bettered(result?.trip(), earlier?.trip(), way, own.owned(), others, stays)
+  claim is_unbeaten(result?.trip(), way, own.journey, [own.fare], others, stays)
+
+  fewest = max(stays.fewest, fewest_nights(own.fare.value, way, own.journey))
+  var best = earlier
+  for at, shelf in others {
+    invariant is_kept_or_bettered(best?.trip(), earlier?.trip(), way, own.owned(), others, stays)
+    invariant is_unbeaten(best?.trip(), way, own.journey, [own.fare], others[..at], stays)
+
+    if can_skip_shelf(best, own, shelf, fewest) { continue }
+    found = shelf.complete(way, own, stays) else continue
+    if best is not some(known) or ranking.for_journey(found) < ranking.for_journey(known) {
+      best = found
+    }
+  }
+
+  best
+}
+
+// Returns whether `best` is still `earlier`, or else is a trip with `own` that's no worse.
+spec fn is_kept_or_bettered(
+  best: Trip?,
+  earlier: Trip?,
+  way: Way,
+  own: Half,
+  others: [Shelf],
+  stays: Nights,
+) -> Bool {
+  identical(best, earlier)
+    or (best is some(found)
+      and is_made_from(found, way, own.journey, [own.fare], others, stays)
+      and (earlier is not some(known) or is_no_worse(best, known)))
+}
+
+// Returns the trip to show for this journey: the cheapest, with the shortest stay at that price,
+// and then the quickest.
+fn best_with_journey(
   way: Way,
   route: Journey,
   fares: [Frozen<Fare>],
@@ -272,74 +384,26 @@ fn cheapest_with(
 ) -> Pairing? {
   proved require every shelf in others { shelf.way == way.other() }
   claim if result is some(found) { is_made_from(found.trip(), way, route, fares, others, stays) }
-  claim every rival: Trip {
-    if is_made_from(rival, way, route, fares, others, stays) { is_no_worse(result?.trip(), rival) }
-  }
+  claim is_unbeaten(result?.trip(), way, route, fares, others, stays)
 
   var best: Pairing? = none
-  for fare_at, own_fare in fares {
+  for at, paid in fares {
     invariant if best is some(found) {
-      is_made_from(found.trip(), way, route, fares[..fare_at], others, stays)
+      is_made_from(found.trip(), way, route, fares[..at], others, stays)
     }
 
-    invariant every rival: Trip {
-      if is_made_from(rival, way, route, fares[..fare_at], others, stays) {
-        is_no_worse(best?.trip(), rival)
-      }
-    }
+    invariant is_unbeaten(best?.trip(), way, route, fares[..at], others, stays)
 
-    // A limit on nights can rule out most fares, and they needn't be tried with every shelf.
-    fewest = max(stays.fewest, fewest_nights(own_fare.value, way, route))
-    if fewest > stays.most or own_fare.is_too_long(fewest) { continue }
-    if not own_fare.allows_journey(route) { continue }
-
-    // Many fares at one price would otherwise be tried in every pair.
-    if best is some(known) and can_stand_in(known.fare(way), own_fare.value, others) {
-      prove every rival: Trip {
-        if is_made_from(rival, way, route, [own_fare], others, stays) {
-          is_no_worse(best?.trip(), rival)
-        }
-      } by {
-        has_twin(rival, way, known.trip(), others)
-      }
-
-      continue
-    }
-
-    for shelf_at, shelf in others {
-      invariant if best is some(found) {
-        is_made_from(found.trip(), way, route, fares[..fare_at + 1], others, stays)
-      }
-
-      invariant every rival: Trip {
-        if is_made_from(rival, way, route, fares[..fare_at], others, stays) {
-          is_no_worse(best?.trip(), rival)
-        }
-      }
-
-      invariant every rival: Trip {
-        if is_made_from(rival, way, route, [own_fare], others[..shelf_at], stays) {
-          is_no_worse(best?.trip(), rival)
-        }
-      }
-
-      price = own_fare.price + shelf.fare.price
-      if best is some(known) and known.price() <= price {
-        if known.price() < price { continue }
-
-        // A tie needs a stay that's no longer, which rules out most of a fare's other seasons.
-        if not shelf.reaches(route, Nights { fewest, most: known.nights() }) { continue }
-      }
-
-      own = BorrowedHalf { journey: route, fare: own_fare }
-      found = shelf.complete(way, own, stays) else continue
-      if best is not some(known) or ranking.for_journey(found) < ranking.for_journey(known) {
-        best = found
-      }
-    }
+    own = BorrowedHalf { journey: route, fare: paid }
+    if can_skip_fare(best, way, own, others, stays) { continue }
+    best = best_with_fare(best, way, own, others, stays)
   }
 
   best
+}
+
+spec fn costs_at_most(found: Trip?, rival: Trip) -> Bool {
+  found is some(whole) and whole.price() <= rival.price()
 }
 
 // Returns whether each option about this way of `rival` is offered, at its price or less.
@@ -468,7 +532,7 @@ fn add_offers(edit offers: Offers, wishes: [Wish], way: Way, own: Route, other: 
       continue
     }
 
-    if cheapest_with(way, route, own.fares, others, stays) is some(found) {
+    if best_with_journey(way, route, own.fares, others, stays) is some(found) {
       spec before = offers
       record(edit offers, way, route, found)
       proof stays_covered(offers, before)  // No price went up, so earlier journeys still count.
@@ -492,7 +556,7 @@ pub spec fn hides_nothing(offers: Offers, markets: [Market], wishes: [Wish]) -> 
   }
 }
 
-// Returns each option of the trips that meet these wishes, with the cheapest of them that has it.
+// Returns each option of the trips that meet these wishes, with the best of them that has it.
 pub fn offers_for(markets: [Market], wishes: [Wish]) -> Offers {
   claim has_no_dead_end(result, markets, wishes)
   claim hides_nothing(result, markets, wishes)
