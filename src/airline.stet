@@ -108,14 +108,14 @@ pub fn Airline.id_of(self, leg: Flight) -> FlightId? {
 type Ends = (AirportId, AirportId)
 type Routes = Map<Ends, Route>
 
-fn ends(path: Journey) -> Ends { (path.from().id, path.to().id) }
+fn ends(journey: Journey) -> Ends { (journey.from().id, journey.to().id) }
 
 spec fn has_fare(routes: Routes, key: Ends, paid: Frozen<Fare>) -> Bool {
   routes.get(key) is some(route) and is_among(paid, route.fares)
 }
 
-spec fn has_journey(routes: Routes, key: Ends, path: Journey) -> Bool {
-  routes.get(key) is some(route) and is_among(path, route.journeys)
+spec fn has_journey(routes: Routes, key: Ends, journey: Journey) -> Bool {
+  routes.get(key) is some(route) and is_among(journey, route.journeys)
 }
 
 spec fn is_filed(half: Half, routes: Routes) -> Bool {
@@ -155,23 +155,23 @@ spec fn same_fares(after: Routes, before: Routes) -> Bool {
 }
 
 // A journey between airports that have no fare is left out.
-fn file(edit routes: Routes, paths: [Journey]) {
+fn file(edit routes: Routes, journeys: [Journey]) {
   claim same_fares(routes, old routes)
   claim every key: Ends {
-    every path: Journey {
-      has_journey(routes, key, path)
-        == (has_journey(old routes, key, path)
-          or (routes.has(key) and key == ends(path) and is_among(path, paths)))
+    every journey: Journey {
+      has_journey(routes, key, journey)
+        == (has_journey(old routes, key, journey)
+          or (routes.has(key) and key == ends(journey) and is_among(journey, journeys)))
     }
   }
 
-  for at, each in paths {
+  for at, each in journeys {
     invariant same_fares(routes, old routes)
     invariant every key: Ends {
-      every path: Journey {
-        has_journey(routes, key, path)
-          == (has_journey(old routes, key, path)
-            or (routes.has(key) and key == ends(path) and is_among(path, paths[..at])))
+      every journey: Journey {
+        has_journey(routes, key, journey)
+          == (has_journey(old routes, key, journey)
+            or (routes.has(key) and key == ends(journey) and is_among(journey, journeys[..at])))
       }
     }
 
@@ -184,21 +184,21 @@ fn add_journeys(edit routes: Routes, flights: [Frozen<Flight>]) {
   proved require every _, route in routes { route.journeys.is_empty() }
   claim same_fares(routes, old routes)
   claim every key: Ends {
-    every path: Journey {
-      has_journey(routes, key, path)
-        == (routes.has(key) and key == ends(path) and path.is_made_of(flights))
+    every journey: Journey {
+      has_journey(routes, key, journey)
+        == (routes.has(key) and key == ends(journey) and journey.is_made_of(flights))
     }
   }
 
   departures = Departures.new(flights)
   for at, first in flights {
     invariant every key: Ends {
-      every path: Journey {
-        has_journey(routes, key, path)
+      every journey: Journey {
+        has_journey(routes, key, journey)
           == (routes.has(key)
-            and key == ends(path)
-            and path.is_made_of(flights)
-            and is_among(path.first, flights[..at]))
+            and key == ends(journey)
+            and journey.is_made_of(flights)
+            and is_among(journey.first, flights[..at]))
       }
     }
 
@@ -225,8 +225,8 @@ fn freeze(take routes: Routes) -> Map<Ends, Frozen<Route>> {
 
 fn pair_up(take routes: Routes) -> List<Market> {
   proved require every key: Ends {
-    every path: Journey {
-      if has_journey(routes, key, path) { key == ends(path) }
+    every journey: Journey {
+      if has_journey(routes, key, journey) { key == ends(journey) }
     }
   }
 

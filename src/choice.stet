@@ -36,39 +36,39 @@ spec fn Choice.is_true_of(self, legs: [Frozen<Flight>]) -> Bool {
   }
 }
 
-pub fn Choice.describes(self, route: Journey) -> Bool {
-  claim result == @is_true_of(route.flights())
+pub fn Choice.describes(self, journey: Journey) -> Bool {
+  claim result == @is_true_of(journey.flights())
 
   match self {
-    :origin(place) => route.from().id == place
-    :destination(place) => route.to().id == place
-    :day(_, day) => route.departure().day == day
-    :nonstop(_) => route.second is none
-    :via(_, place) => route.second?.from.id == place or route.third?.from.id == place
-    :flight(_, id) => route.first.id == id or route.second?.id == id or route.third?.id == id
+    :origin(place) => journey.from().id == place
+    :destination(place) => journey.to().id == place
+    :day(_, day) => journey.departure().day == day
+    :nonstop(_) => journey.second is none
+    :via(_, place) => journey.second?.from.id == place or journey.third?.from.id == place
+    :flight(_, id) => journey.first.id == id or journey.second?.id == id or journey.third?.id == id
   }
 }
 
 pub fn Choice.is_in(self, whole: Trip) -> Bool { @describes(whole.half(@way()).journey) }
 
-// Lists every choice that's about this way and describes `route`.
-pub fn describing(way: Way, route: Journey) -> List<Choice> {
+// Lists every choice that's about this way and describes `journey`.
+pub fn describing(way: Way, journey: Journey) -> List<Choice> {
   claim every option: Choice {
-    result.has(option) == (option.way() == way and option.describes(route))
+    result.has(option) == (option.way() == way and option.describes(journey))
   }
 
-  var found: List<Choice> = [:day(way, route.departure().day), :flight(way, route.first.id)]
+  var found: List<Choice> = [:day(way, journey.departure().day), :flight(way, journey.first.id)]
   if way == :out {
-    found.extend([:origin(route.from().id), :destination(route.to().id)])
+    found.extend([:origin(journey.from().id), :destination(journey.to().id)])
   }
 
-  if route.second is some(second) {
+  if journey.second is some(second) {
     found.extend([:via(way, second.from.id), :flight(way, second.id)])
   } else {
     found.push(:nonstop(way))
   }
 
-  if route.third is some(third) {
+  if journey.third is some(third) {
     found.extend([:via(way, third.from.id), :flight(way, third.id)])
   }
 
@@ -89,13 +89,13 @@ pub fn pinning(whole: Trip) -> List<Choice> {
   ends + flights_of(:out, out) + flights_of(:home, whole.home.journey)
 }
 
-fn flights_of(way: Way, route: Journey) -> List<Choice> {
+fn flights_of(way: Way, journey: Journey) -> List<Choice> {
   claim every option: Choice {
     result.has(option)
-      == (option is :flight(_, _) and option.way() == way and option.describes(route))
+      == (option is :flight(_, _) and option.way() == way and option.describes(journey))
   }
 
-  route.flights().map(leg => Choice.flight(way, leg.id))
+  journey.flights().map(leg => Choice.flight(way, leg.id))
 }
 
 // Those choices leave no trip with other flights.
@@ -114,16 +114,16 @@ pub proof fn pins_down(carrier: Airline, whole: Trip, rival: Trip) {
   pins_journey(carrier, :home, whole.home.journey, rival.home.journey)
 }
 
-proof fn pins_journey(carrier: Airline, way: Way, route: Journey, rival: Journey) {
-  require route.is_made_of(carrier.flights) and rival.is_made_of(carrier.flights)
-  require route.from().id == rival.from().id and route.to().id == rival.to().id
+proof fn pins_journey(carrier: Airline, way: Way, journey: Journey, rival: Journey) {
+  require journey.is_made_of(carrier.flights) and rival.is_made_of(carrier.flights)
+  require journey.from().id == rival.from().id and journey.to().id == rival.to().id
   require every id: FlightId {
-    if Choice.flight(way, id).describes(route) { Choice.flight(way, id).describes(rival) }
+    if Choice.flight(way, id).describes(journey) { Choice.flight(way, id).describes(rival) }
   }
 
-  claim identical(rival, route)
+  claim identical(rival, journey)
 
-  prove Choice.flight(way, route.first.id).describes(rival)
-  prove if route.second is some(leg) { Choice.flight(way, leg.id).describes(rival) }
-  prove if route.third is some(leg) { Choice.flight(way, leg.id).describes(rival) }
+  prove Choice.flight(way, journey.first.id).describes(rival)
+  prove if journey.second is some(leg) { Choice.flight(way, leg.id).describes(rival) }
+  prove if journey.third is some(leg) { Choice.flight(way, leg.id).describes(rival) }
 }

@@ -31,16 +31,16 @@ pub data Stay { arrives: Day, leaves: Day }
 pub fn Stay.nights(self) -> Int { @leaves - @arrives }
 
 // All of a fare's conditions, as README.md words them, apart from what it combines with.
-pub spec fn Fare.is_met(self, route: Journey, stay: Stay) -> Bool {
-  last = route.third else route.second else route.first
-  day = route.first.departure.day
-  route.first.from.id == @from
+pub spec fn Fare.is_met(self, journey: Journey, stay: Stay) -> Bool {
+  last = journey.third else journey.second else journey.first
+  day = journey.first.departure.day
+  journey.first.from.id == @from
     and last.to.id == @to
     and @season.first <= day <= @season.last
     and @season.weekdays[calendar.weekday(day) - 1]
-    and route.first.days_ahead >= @advance_days
-    and (route.second is not some(second) or @permits_stop(1, second.from.id))
-    and (route.third is not some(third) or @permits_stop(2, third.from.id))
+    and journey.first.days_ahead >= @advance_days
+    and (journey.second is not some(second) or @permits_stop(1, second.from.id))
+    and (journey.third is not some(third) or @permits_stop(2, third.from.id))
     and stay.leaves - stay.arrives >= @min_nights
     and (@max_nights is not some(most) or stay.leaves - stay.arrives <= most)
     and (not @needs_saturday_night or spans_saturday(stay))
@@ -69,14 +69,14 @@ fn Fare.allows_stop(self, place: AirportId) -> Bool {
   if @via is some(places) { places.has(place) } else { true }
 }
 
-pub fn Fare.allows_journey(self, route: Journey) -> Bool {
-  if route.second is some(second) and not @allows_stop(second.from.id) { return false }
-  if route.third is some(third) and not @allows_stop(third.from.id) { return false }
-  route.from().id == @from
-    and route.to().id == @to
-    and route.stops() <= @max_stops
-    and @season.has(route.departure().day)
-    and route.first.days_ahead >= @advance_days
+pub fn Fare.allows_journey(self, journey: Journey) -> Bool {
+  if journey.second is some(second) and not @allows_stop(second.from.id) { return false }
+  if journey.third is some(third) and not @allows_stop(third.from.id) { return false }
+  journey.from().id == @from
+    and journey.to().id == @to
+    and journey.stops() <= @max_stops
+    and @season.has(journey.departure().day)
+    and journey.first.days_ahead >= @advance_days
 }
 
 pub fn Fare.is_too_long(self, nights: Int) -> Bool { @max_nights is some(most) and nights > most }

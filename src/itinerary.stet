@@ -38,9 +38,9 @@ pub fn flight_line(leg: Flight) -> Text {
   "{leg.number.pad_end(6)} {leaves} > {place_and_time(leg.to.value, leg.arrival)}{mark}"
 }
 
-pub fn journey_line(way: Way, route: Journey) -> Text {
-  stops = if route.stops() == 0 { "nonstop" } else { route.stops().with_noun("stop", "stops") }
-  "{way.title}: {route.from().city} to {route.to().city}, {stops}, {hours(route.duration())}"
+pub fn journey_line(way: Way, journey: Journey) -> Text {
+  stops = if journey.stops() == 0 { "nonstop" } else { journey.stops().with_noun("stop", "stops") }
+  "{way.title}: {journey.from().city} to {journey.to().city}, {stops}, {hours(journey.duration())}"
 }
 
 pub fn nights(count: Int) -> Text { count.with_noun("night", "nights") }
@@ -69,8 +69,8 @@ fn conditions(paid: Fare) -> List<Text> {
   all
 }
 
-fn add_flights(edit page: Text, route: Journey) {
-  legs = route.flights()
+fn add_flights(edit page: Text, journey: Journey) {
+  legs = journey.flights()
   for at, leg in legs {
     if at > 0 {
       wait = leg.departure.at - legs[at - 1].arrival.at

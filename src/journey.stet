@@ -112,15 +112,16 @@ spec fn Departures.has(self, leg: Frozen<Flight>) -> Bool {
   @by_airport.get(leg.from.id) is some(board) and is_among(leg, board)
 }
 
-pub spec fn Departures.has_connections(self, route: Journey) -> Bool {
-  (route.second is not some(second) or @has(second))
-    and (route.third is not some(third) or @has(third))
+pub spec fn Departures.has_connections(self, journey: Journey) -> Bool {
+  (journey.second is not some(second) or @has(second))
+    and (journey.third is not some(third) or @has(third))
 }
 
 pub fn Departures.new(flights: [Frozen<Flight>]) -> Departures {
   proved require flight.is_by_departure(flights)
-  claim every route: Journey {
-    route.is_made_of(flights) == (is_among(route.first, flights) and result.has_connections(route))
+  claim every journey: Journey {
+    journey.is_made_of(flights)
+      == (is_among(journey.first, flights) and result.has_connections(journey))
   }
 
   departures = Departures { by_airport: flights.group_by(each => each.from.id) }
@@ -137,8 +138,8 @@ spec fn Journey.extends(self, start: Journey) -> Bool {
 
 fn Departures.extend(self, start: Journey) -> List<Journey> {
   proved require @has_connections(start)
-  claim every route: Journey {
-    is_among(route, result) == (route.extends(start) and @has_connections(route))
+  claim every journey: Journey {
+    is_among(journey, result) == (journey.extends(start) and @has_connections(journey))
   }
 
   var found = List<Journey>()
@@ -146,11 +147,11 @@ fn Departures.extend(self, start: Journey) -> List<Journey> {
   landed = start.arrival().at
   later = board[board.partition_point(each => each.departure.at < landed)..]
   for at, onward in later {
-    invariant every route in found { route.extends(start) and @has_connections(route) }
-    invariant every route: Journey {
-      if route.extends(start)
-          and is_among(route.third else route.second else route.first, later[..at]) {
-        is_among(route, found)
+    invariant every journey in found { journey.extends(start) and @has_connections(journey) }
+    invariant every journey: Journey {
+      if journey.extends(start)
+          and is_among(journey.third else journey.second else journey.first, later[..at]) {
+        is_among(journey, found)
       }
     }
 
@@ -163,8 +164,8 @@ fn Departures.extend(self, start: Journey) -> List<Journey> {
 
 // Lists every journey that starts with this flight.
 pub fn Departures.journeys_from(self, first: Frozen<Flight>) -> List<Journey> {
-  claim every route: Journey {
-    is_among(route, result) == (identical(route.first, first) and @has_connections(route))
+  claim every journey: Journey {
+    is_among(journey, result) == (identical(journey.first, first) and @has_connections(journey))
   }
 
   nonstop = Journey.nonstop(first)
@@ -172,10 +173,14 @@ pub fn Departures.journeys_from(self, first: Frozen<Flight>) -> List<Journey> {
   var found: List<Journey> = [nonstop]
   for at, one_stop in one_stops {
     invariant is_among(Journey.nonstop(first), found)
-    invariant every route in found { identical(route.first, first) and @has_connections(route) }
-    invariant every route: Journey {
-      if @has_connections(route) and is_among(Journey { ..route, third: none }, one_stops[..at]) {
-        is_among(route, found)
+    invariant every journey in found {
+      identical(journey.first, first) and @has_connections(journey)
+    }
+
+    invariant every journey: Journey {
+      if @has_connections(journey)
+          and is_among(Journey { ..journey, third: none }, one_stops[..at]) {
+        is_among(journey, found)
       }
     }
 

@@ -52,10 +52,10 @@ fn When.compare(self, shown: Stamp) -> Int {
   }
 }
 
-pub fn Bound.allows(self, route: Journey) -> Bool {
-  claim result == @is_true_of(route.flights())
+pub fn Bound.allows(self, journey: Journey) -> Bool {
+  claim result == @is_true_of(journey.flights())
 
-  order = @when.compare(if @end == :leaves { route.departure() } else { route.arrival() })
+  order = @when.compare(if @end == :leaves { journey.departure() } else { journey.arrival() })
   if @side == :from { order >= 0 } else { order <= 0 }
 }
 

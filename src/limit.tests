@@ -19,8 +19,8 @@ fn overnight() -> Journey {
 }
 
 // The sides of `when` that this end of the journey is within.
-fn sides(route: Journey, end: End, when: When) -> List<Side> {
-  Side.all.filter(side => Bound { way: :home, end, side, when }.allows(route))
+fn sides(journey: Journey, end: End, when: When) -> List<Side> {
+  Side.all.filter(side => Bound { way: :home, end, side, when }.allows(journey))
 }
 
 test "a date includes its whole day, at the first flight's start or the last one's end" {
@@ -46,8 +46,8 @@ test "a time alone applies on every date, so a landing after midnight is by 18:0
 
 test "in an hour that the clocks repeat, a limit goes by the time that's shown" {
   // It lands at the second 01:15, which is 45 minutes after the first 01:30.
-  route = Journey.nonstop(fixtures.flights(["K1,ORD,BOS,23:00,135,,2027-11-06,2027-11-06"])[0])
-  expect sides(route, :lands, :point(day(11, 7), clock(1, 30))) == [:by]
+  journey = Journey.nonstop(fixtures.flights(["K1,ORD,BOS,23:00,135,,2027-11-06,2027-11-06"])[0])
+  expect sides(journey, :lands, :point(day(11, 7), clock(1, 30))) == [:by]
 }
 
 test "a limit replaces one with the same three words, if both have a date or neither does" {

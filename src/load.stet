@@ -79,7 +79,7 @@ fn airport_named(known: [Frozen<Airport>], code: Str) -> Frozen<Airport> {
     else fail BadRow { message: "unknown airport {code}" }
 }
 
-fn route(known: [Frozen<Airport>], from: Str, to: Str) -> (Frozen<Airport>, Frozen<Airport>) {
+fn ends(known: [Frozen<Airport>], from: Str, to: Str) -> (Frozen<Airport>, Frozen<Airport>) {
   if from == to { fail BadRow { message: "from and to are the same airport" } }
   (airport_named(known, from), airport_named(known, to))
 }
@@ -112,7 +112,7 @@ data FlightRow is csv.Csv {
 pub fn services(text: Str, known: [Frozen<Airport>]) -> List<Service> {
   var found = List<Service>(), seasons = Map<(Text, AirportId), List<Season>>()
   rows.for_each<FlightRow>("flights.csv", text, row => {
-    (from, to) = route(known, row.from, row.to)
+    (from, to) = ends(known, row.from, row.to)
     runs = season(row.weekdays, row.first_date, row.last_date)
 
     // An agent books by number, airport and date, so those have to name just one flight.
@@ -168,7 +168,7 @@ fn via_airports(known: [Frozen<Airport>], codes: Via?) -> List<AirportId>? {
 pub fn fares(text: Str, known: [Frozen<Airport>]) -> List<Frozen<Fare>> {
   var found = List<Frozen<Fare>>()
   rows.for_each<FareRow>("fares.csv", text, row => {
-    (from, to) = route(known, row.from, row.to)
+    (from, to) = ends(known, row.from, row.to)
     min_nights = row.min_nights else 0
     if row.max_nights is some(most) and min_nights > most {
       fail BadRow { message: "min_nights is above max_nights" }

@@ -198,8 +198,8 @@ fn Dates.has(self, day: Int) -> Bool {
 pub fn World.flight_rows(self) -> List<Text> {
   @lines.map(line => {
     (weekdays, first, last) = line.dates.cells()
-    route = "K{line.number},{line.from.code},{line.to.code}"
-    "{route},{clock(line.departs)},{line.minutes},{weekdays},{first},{last}"
+    flight = "K{line.number},{line.from.code},{line.to.code}"
+    "{flight},{clock(line.departs)},{line.minutes},{weekdays},{first},{last}"
   })
 }
 

@@ -41,17 +41,17 @@ pub fn renewed(earlier: Trip, later: Airline) -> Trip? {
 }
 
 // Chooses each of this journey's flights by its id in `later`. Returns none if one isn't on sale.
-fn flights_in(later: Airline, way: Way, route: Journey) -> List<Wish>? {
+fn flights_in(later: Airline, way: Way, journey: Journey) -> List<Wish>? {
   claim if result is some(wishes) {
     every whole: Trip {
       if sells(later.markets, whole) and wish.all_met(wishes, whole) {
-        whole.half(way).journey.takes_all_of(route)
+        whole.half(way).journey.takes_all_of(journey)
       }
     }
   }
 
   var wishes = List<Wish>()
-  legs = route.flights()
+  legs = journey.flights()
   for at, leg in legs {
     invariant every whole: Trip {
       if sells(later.markets, whole) and wish.all_met(wishes, whole) {

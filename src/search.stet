@@ -22,10 +22,10 @@ pub type Offers = Map<Choice, Trip>
 // stay are then the sum of its two journeys' ranks, whichever of them is being looked for.
 type Rank = Int where -calendar.latest <= it <= calendar.latest
 
-fn rank(way: Way, route: Journey) -> Rank {
+fn rank(way: Way, journey: Journey) -> Rank {
   match way {
-    :out => -Int(route.arrival().day)
-    :home => route.departure().day
+    :out => -Int(journey.arrival().day)
+    :home => journey.departure().day
   }
 }
 
@@ -48,12 +48,14 @@ type Shelf {
   kept: List<read Journey>,
 }
   claim is_ranked(@way, @kept)
-  claim every route in @kept { is_among(route, @journeys) and @fare.allows_journey(route) }
-  claim every route in @journeys { has_replacement(@way, @kept, route) }
+  claim every journey in @kept {
+    is_among(journey, @journeys) and @fare.allows_journey(journey)
+  }
+  claim every journey in @journeys { has_replacement(@way, @kept, journey) }
 
-spec fn has_replacement(way: Way, kept: [read Journey], route: Journey) -> Bool {
+spec fn has_replacement(way: Way, kept: [read Journey], journey: Journey) -> Bool {
   any each in kept {
-    can_replace(way, each, route) and each.duration() <= route.duration()
+    can_replace(way, each, journey) and each.duration() <= journey.duration()
   }
 }
 
@@ -79,21 +81,22 @@ spec fn is_shelved(half: Half, all: [Shelf]) -> Bool {
 fn Shelf.new(way: Way, paid: Frozen<Fare>, ranked: [read Journey]) -> Shelf {
   proved require is_ranked(way, ranked)
   claim result.way == way and identical(result.fare, paid)
-  claim every route: Journey {
-    is_among(route, result.journeys) == (is_among(route, ranked) and paid.allows_journey(route))
+  claim every journey: Journey {
+    is_among(journey, result.journeys)
+      == (is_among(journey, ranked) and paid.allows_journey(journey))
   }
 
-  allowed = ranked.filter(route => paid.allows_journey(route))
+  allowed = ranked.filter(journey => paid.allows_journey(journey))
   var kept = List<read Journey>()
-  for at, route in allowed {
+  for at, journey in allowed {
     invariant is_ranked(way, kept)
     invariant every each in kept { is_among(each, allowed[..at]) }
 
     // So leaving a journey out loses no trip's price.
     invariant every each in allowed[..at] { has_replacement(way, kept, each) }
 
-    if kept.last() is some(quicker) and can_replace(way, quicker, route) { continue }
-    kept.push(route)
+    if kept.last() is some(quicker) and can_replace(way, quicker, journey) { continue }
+    kept.push(journey)
   }
 
   Shelf { way, fare: paid, journeys: proof_only(allowed), kept }
@@ -135,17 +138,17 @@ fn join(way: Way, own: BorrowedHalf, other: BorrowedHalf) -> Pairing? {
   }
 }
 
-// The fewest nights of any stay that this fare allows, if it begins or ends with `route`.
-fn fewest_nights(paid: Fare, way: Way, route: Journey) -> Int {
+// The fewest nights of any stay that this fare allows, if it begins or ends with `journey`.
+fn fewest_nights(paid: Fare, way: Way, journey: Journey) -> Int {
   claim every whole: Trip {
-    if identical(whole.half(way).journey, route) and paid.allows_stay(whole.stay()) {
+    if identical(whole.half(way).journey, journey) and paid.allows_stay(whole.stay()) {
       result <= whole.stay().nights()
     }
   }
 
   match way {
-    :out => paid.fewest_nights_from(route.arrival().day)
-    :home => paid.fewest_nights_until(route.departure().day)
+    :out => paid.fewest_nights_from(journey.arrival().day)
+    :home => paid.fewest_nights_until(journey.departure().day)
   }
 }
 
@@ -211,17 +214,17 @@ fn Shelf.complete(self, way: Way, own: BorrowedHalf, stays: Nights) -> Pairing? 
   none
 }
 
-// Returns whether `whole` takes `route` this way on one of these fares, its other half is on a
+// Returns whether `whole` takes `journey` this way on one of these fares, its other half is on a
 // shelf, and it makes one of these stays.
 spec fn is_made_from(
   whole: Trip,
   way: Way,
-  route: Journey,
+  journey: Journey,
   fares: [Frozen<Fare>],
   others: [Shelf],
   stays: Nights,
 ) -> Bool {
-  identical(whole.half(way).journey, route)
+  identical(whole.half(way).journey, journey)
     and is_among(whole.half(way).fare, fares)
     and is_shelved(whole.half(way.other()), others)
     and stays.has(whole.stay().nights())
@@ -231,13 +234,13 @@ spec fn is_made_from(
 spec fn is_unbeaten(
   best: Trip?,
   way: Way,
-  route: Journey,
+  journey: Journey,
   fares: [Frozen<Fare>],
   others: [Shelf],
   stays: Nights,
 ) -> Bool {
   every rival: Trip {
-    if is_made_from(rival, way, route, fares, others, stays) { is_no_worse(best, rival) }
+    if is_made_from(rival, way, journey, fares, others, stays) { is_no_worse(best, rival) }
   }
 }
 
@@ -377,24 +380,27 @@ spec fn is_kept_or_bettered(
 // and then the quickest.
 fn best_with_journey(
   way: Way,
-  route: Journey,
+  journey: Journey,
   fares: [Frozen<Fare>],
   others: [Shelf],
   stays: Nights,
 ) -> Pairing? {
   proved require every shelf in others { shelf.way == way.other() }
-  claim if result is some(found) { is_made_from(found.trip(), way, route, fares, others, stays) }
-  claim is_unbeaten(result?.trip(), way, route, fares, others, stays)
+  claim if result is some(found) {
+    is_made_from(found.trip(), way, journey, fares, others, stays)
+  }
+
+  claim is_unbeaten(result?.trip(), way, journey, fares, others, stays)
 
   var best: Pairing? = none
   for at, paid in fares {
     invariant if best is some(found) {
-      is_made_from(found.trip(), way, route, fares[..at], others, stays)
+      is_made_from(found.trip(), way, journey, fares[..at], others, stays)
     }
 
-    invariant is_unbeaten(best?.trip(), way, route, fares[..at], others, stays)
+    invariant is_unbeaten(best?.trip(), way, journey, fares[..at], others, stays)
 
-    own = BorrowedHalf { journey: route, fare: paid }
+    own = BorrowedHalf { journey, fare: paid }
     if can_skip_fare(best, way, own, others, stays) { continue }
     best = best_with_fare(best, way, own, others, stays)
   }
@@ -429,15 +435,15 @@ proof fn stays_covered(after: Offers, before: Offers) {
 }
 
 // Offers `found` for each option about this way of it, unless there's a better trip for that one.
-fn record(edit offers: Offers, way: Way, route: Journey, found: Pairing) {
-  proved require identical(route, found.trip().half(way).journey)
+fn record(edit offers: Offers, way: Way, journey: Journey, found: Pairing) {
+  proved require identical(journey, found.trip().half(way).journey)
   claim covers(offers, way, found.trip()) and never_dearer(offers, old offers)
   claim every option, whole in offers {
     identical((old offers).get(option), some(whole))
       or (identical(whole, found.trip()) and option.is_in(found.trip()))
   }
 
-  options = choice.describing(way, route)
+  options = choice.describing(way, journey)
   key = ranking.for_option(found)
   for at, option in options {
     invariant every done in options[..at] { costs_at_most(offers.get(done), found.trip()) }
@@ -457,13 +463,14 @@ spec fn is_candidate(whole: Trip, wishes: [Wish], way: Way, own: Route, other: R
 }
 
 fn allowed_by(wishes: [Wish], way: Way, journeys: [Journey]) -> List<read Journey> {
-  claim every route: Journey {
-    is_among(route, result) == (is_among(route, journeys) and wish.all_allow(wishes, way, route))
+  claim every journey: Journey {
+    is_among(journey, result)
+      == (is_among(journey, journeys) and wish.all_allow(wishes, way, journey))
   }
 
   var allowed = List<read Journey>()
-  for route in journeys {
-    if wish.all_allow(wishes, way, route) { allowed.push(route) }
+  for journey in journeys {
+    if wish.all_allow(wishes, way, journey) { allowed.push(journey) }
   }
 
   allowed
@@ -471,9 +478,9 @@ fn allowed_by(wishes: [Wish], way: Way, journeys: [Journey]) -> List<read Journe
 
 fn ranks_of(way: Way, journeys: [read Journey]) -> List<Rank> {
   claim result.is_sorted()
-  claim every route in journeys { result.has(rank(way, route)) }
+  claim every journey in journeys { result.has(rank(way, journey)) }
 
-  var ranks = journeys.map(route => rank(way, route))
+  var ranks = journeys.map(journey => rank(way, journey))
   ranks.dedup()  // They're nearly in order already, so this leaves few to sort.
   ranks.sort()
   ranks
@@ -503,7 +510,7 @@ fn add_offers(edit offers: Offers, wishes: [Wish], way: Way, own: Route, other: 
     if is_candidate(rival, wishes, way, own, other) { covers(offers, way, rival) }
   }
 
-  if not own.journeys.any(route => wish.all_allow(wishes, way, route)) { return }
+  if not own.journeys.any(journey => wish.all_allow(wishes, way, journey)) { return }
 
   partners = allowed_by(wishes, way.other(), other.journeys)
   if partners.is_empty() { return }
@@ -511,7 +518,7 @@ fn add_offers(edit offers: Offers, wishes: [Wish], way: Way, own: Route, other: 
   others = shelves(way.other(), partners, other.fares)
   ranks = ranks_of(way.other(), partners)
   stays = wish.nights_for(wishes)
-  for at, route in own.journeys {
+  for at, journey in own.journeys {
     invariant every rival: Trip {
       if is_candidate(rival, wishes, way, own, other)
           and is_among(rival.half(way).journey, own.journeys[..at]) {
@@ -521,20 +528,20 @@ fn add_offers(edit offers: Offers, wishes: [Wish], way: Way, own: Route, other: 
 
     prove every rival: Trip {
       if is_candidate(rival, wishes, way, own, other)
-          and identical(rival.half(way).journey, route) {
-        wish.all_allow(wishes, way, route)
-          and has_stay(rank(way, route), ranks, stays)
-          and is_made_from(rival, way, route, own.fares, others, stays)
+          and identical(rival.half(way).journey, journey) {
+        wish.all_allow(wishes, way, journey)
+          and has_stay(rank(way, journey), ranks, stays)
+          and is_made_from(rival, way, journey, own.fares, others, stays)
       }
     }
 
-    if not wish.all_allow(wishes, way, route) or not has_stay(rank(way, route), ranks, stays) {
+    if not wish.all_allow(wishes, way, journey) or not has_stay(rank(way, journey), ranks, stays) {
       continue
     }
 
-    if best_with_journey(way, route, own.fares, others, stays) is some(found) {
+    if best_with_journey(way, journey, own.fares, others, stays) is some(found) {
       spec before = offers
-      record(edit offers, way, route, found)
+      record(edit offers, way, journey, found)
       proof stays_covered(offers, before)  // No price went up, so earlier journeys still count.
     }
   }

@@ -143,8 +143,8 @@ fn stay_and_time(whole: Trip) -> (Int, Duration) { (whole.stay().nights(), whole
 fn check_completions(way: Way, own: Route, other: Route, stays: Nights) {
   for shelf in shelves(way.other(), allowed_by([], way.other(), other.journeys), other.fares) {
     for paid in own.fares {
-      for route in own.journeys {
-        half = BorrowedHalf { journey: route, fare: paid }
+      for journey in own.journeys {
+        half = BorrowedHalf { journey, fare: paid }
         all = other.journeys
           .filter_map(
             each => join(way, half, BorrowedHalf { journey: each, fare: shelf.fare })?.trip()

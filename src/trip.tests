@@ -9,9 +9,9 @@ fn Trip.of(out: Half, home: Half) -> Trip? {
 
 fn half(legs: [Text], fare_row: Str) -> Half {
   all = flights(legs)
-  var route = Journey.nonstop(all[0])
-  for onward in all[1..] { route = route.then(onward) else panic("they connect") }
-  Half { journey: route, fare: fares([fare_row])[0] }
+  var journey = Journey.nonstop(all[0])
+  for onward in all[1..] { journey = journey.then(onward) else panic("they connect") }
+  Half { journey, fare: fares([fare_row])[0] }
 }
 
 // A trip from Boston to Chicago and back, on these days of March. March 6 is a Saturday.

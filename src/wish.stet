@@ -26,17 +26,17 @@ pub fn pinning(whole: Trip) -> List<Wish> {
   choice.pinning(whole).map(option => Wish.choice(option))
 }
 
-inline fn Wish.allows(self, way: Way, route: Journey) -> Bool {
+inline fn Wish.allows(self, way: Way, journey: Journey) -> Bool {
   match self {
-    :choice(option) => option.way() != way or option.describes(route)
-    :limit(:bound(bound)) => bound.way != way or bound.allows(route)
+    :choice(option) => option.way() != way or option.describes(journey)
+    :limit(:bound(bound)) => bound.way != way or bound.allows(journey)
     :limit(:nights(_)) => true
   }
 }
 
-// Returns whether a trip that meets all of these wishes could take `route` this way.
-pub inline fn all_allow(wishes: [Wish], way: Way, route: Journey) -> Bool {
-  wishes.all(each => each.allows(way, route))
+// Returns whether a trip that meets all of these wishes could take `journey` this way.
+pub inline fn all_allow(wishes: [Wish], way: Way, journey: Journey) -> Bool {
+  wishes.all(each => each.allows(way, journey))
 }
 
 // The stays that these wishes allow. That's all that they say about both journeys together.
