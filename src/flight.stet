@@ -53,10 +53,12 @@ fn stamp(place: Airport, at: Moment) -> Stamp {
   Stamp { at, day: local.date.day_number(), clock: local.time }
 }
 
-// What `days_ahead` would be for a booking at another time.
-pub fn Flight.days_ahead_of(self, now: Moment) -> Int {
-  @departure.day - stamp(@from.value, now).day
+fn days_until(departure: Stamp, from: Airport, now: Moment) -> Int {
+  departure.day - stamp(from, now).day
 }
+
+// What `days_ahead` would be for a booking at another time.
+pub fn Flight.days_ahead_of(self, now: Moment) -> Int { days_until(@departure, @from.value, now) }
 
 // A number and a departure aren't enough, since a flight that's put off past midnight can leave
 // together with the next day's.
@@ -86,7 +88,7 @@ fn Service.flight(self, id: FlightId, leaves: Moment, now: Moment) -> Flight {
     to: @to,
     departure,
     arrival: stamp(@to.value, leaves + @duration),
-    days_ahead: departure.day - stamp(@from.value, now).day,
+    days_ahead: days_until(departure, @from.value, now),
   }
 }
 
