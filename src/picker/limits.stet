@@ -20,6 +20,9 @@ pub type Objection = not_a_limit | no_such_year | no_trip_fits
 
 // Does what the line says, or else returns why it can't.
 pub fn Picker.enter_limit(edit self, line: Str) -> Objection? {
+  claim identical(@marked, old @marked)
+  claim if result is not none { identical(self, old self) }
+
   if line.is_blank() { return none }
   reading = limit_text.parse(line, @airline.sale.now)
   match reading.request {

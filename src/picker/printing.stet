@@ -8,6 +8,8 @@ pub type Lock =
 
 // Lifts the lock that a refusal to go back has left. Only an update lifts the other.
 pub fn Picker.unlock(edit self) {
+  claim identical(self, Picker { ..old self, lock: @lock })
+
   if @lock is some(:mark_is_ruled_out) { @lock = none }
 }
 
