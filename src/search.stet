@@ -295,8 +295,7 @@ inline fn can_skip_fare(
   }
 
   // A limit on nights can rule out most fares, and they needn't be tried with every shelf.
-  fewest = max(stays.fewest, fewest_nights(own.fare.value, way, own.journey))
-  if fewest > stays.most or own.fare.is_too_long(fewest) { return true }
+  if stays.fewest > stays.most or own.fare.is_too_long(stays.fewest) { return true }
   if not own.fare.allows_journey(own.journey) { return true }
 
   // Many fares at one price would otherwise be tried in every pair.
@@ -345,13 +344,12 @@ inline fn best_with_fare(
   claim is_kept_or_bettered(result?.trip(), earlier?.trip(), way, own.owned(), others, stays)
   claim is_unbeaten(result?.trip(), way, own.journey, [own.fare], others, stays)
 
-  fewest = max(stays.fewest, fewest_nights(own.fare.value, way, own.journey))
   var best = earlier
   for at, shelf in others {
     invariant is_kept_or_bettered(best?.trip(), earlier?.trip(), way, own.owned(), others, stays)
     invariant is_unbeaten(best?.trip(), way, own.journey, [own.fare], others[..at], stays)
 
-    if can_skip_shelf(best, own, shelf, fewest) { continue }
+    if can_skip_shelf(best, own, shelf, stays.fewest) { continue }
     found = shelf.complete(way, own, stays) else continue
     if best is not some(known) or ranking.for_journey(found) < ranking.for_journey(known) {
       best = found
@@ -401,8 +399,10 @@ fn best_with_journey(
     invariant is_unbeaten(best?.trip(), way, journey, fares[..at], others, stays)
 
     own = BorrowedHalf { journey, fare: paid }
-    if can_skip_fare(best, way, own, others, stays) { continue }
-    best = best_with_fare(best, way, own, others, stays)
+    fewest = max(stays.fewest, fewest_nights(paid.value, way, journey))
+    own_stays = Nights { ..stays, fewest }
+    if can_skip_fare(best, way, own, others, own_stays) { continue }
+    best = best_with_fare(best, way, own, others, own_stays)
   }
 
   best
