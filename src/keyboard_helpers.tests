@@ -4,12 +4,17 @@ import server/scenarios { HostProcess, wait }
 import ./fixtures { single_spaced }
 
 // Types the keys, and returns the screen's lines a moment later.
-pub fn press(app: HostProcess, keys: Str) -> List<Text> {
+pub fn screen_after(app: HostProcess, keys: Str) -> List<Text> {
   app.type_text(keys)
   wait(200ms)
   var pane = tui.Pane.new(80, 24, 0)
   _ = pane.push(app.terminal_output().bytes)
-  pane.frame(0).text().lines().map(line => single_spaced(line.replace("─", "")))
+  pane.frame(0).text().lines().map(line => "{line}")
+}
+
+// The same, without the rules and the spaces that line up columns.
+pub fn press(app: HostProcess, keys: Str) -> List<Text> {
+  screen_after(app, keys).map(line => single_spaced(line.replace("─", "")))
 }
 
 // The flights, fares and total that these last keys print.
