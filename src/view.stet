@@ -29,7 +29,7 @@ pub type App {
 // How a call ended.
 pub type Outcome =
   | accepted(Trip)  // This is the trip to print.
-  | sold_out        // There's no round trip on sale.
+  | sold_out        // An update found no round trip.
 
 pub fn App.new(take start: Picker) -> App { App { picker: start } }
 

@@ -30,7 +30,8 @@ fn Picker.narrow_to(edit self, take wishes: List<Wish>) -> Bool {
   true
 }
 
-// The same, as one step to undo. Wishes that are just as they were leave nothing to undo.
+// The same, as one step to undo. Wishes that are just as they were leave nothing to undo. Only
+// a new limit can leave no trip. The other callers ignore the result, and their claims prove why.
 fn Picker.change_to(edit self, take wishes: List<Wish>) -> Bool {
   claim result == has_trip(old wishes, @airline.markets)
   claim identical(@marked, old @marked)
